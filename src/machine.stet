@@ -1,0 +1,39 @@
+// The parts of the machine, and how it's set up before a show.
+//
+// A row of spots lies over the rim of a turntable. The turntable's pockets are numbered by where
+// they are now, so pocket 0 is always the one below spot 0, and those past the last spot are round
+// the back. Numbers start at 0 in the code, and at 1 for the user.
+
+// These limits are what fits in one 64-bit state.
+pub const max_spots = 5
+pub const max_pockets = 8
+pub const cup_capacity = 3
+
+pub type Spot = Int where 0 <= it < max_spots
+pub type Pocket = Int where 0 <= it < max_pockets
+pub type PocketCount = Int where 2 <= it <= max_pockets
+
+pub table Color | letter: Char {
+  red           | 'R'
+  blue          | 'B'
+  green         | 'G'
+  yellow        | 'Y'
+}
+
+// The balls under one cup, in the order of Color's cases.
+pub type Handful = List<Color> where it.size <= cup_capacity
+
+// The way that the pockets below the row move, as the audience would see it.
+pub type Direction = left | right
+
+// One spot on the table. `cup` is what's under the cup that starts there, or none if it's bare.
+pub data Station { has_trapdoor: Bool, cup: Handful? = none }
+
+pub data Setup { stations: List<Station>, pockets: List<Color?> }
+  where 2 <= stations.size <= max_spots and stations.size <= pockets.size <= max_pockets
+
+// A move that the audience doesn't see.
+pub type HiddenMove =
+  | sink(spot: Spot, color: Color)  // a ball goes from a cup into the pocket below it
+  | rise(spot: Spot)                // the ball in a pocket goes up into the cup above it
+  | turn(Direction)                 // the turntable moves by one pocket

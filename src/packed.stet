@@ -1,0 +1,151 @@
+// Where all of the balls are, in one 64-bit word.
+//
+//   bits 0..40   a byte for each spot, with a 2-bit count of each color that's under its cup
+//   bits 40..64  3 bits for each pocket, which are 0 if it's empty, or else 4 + the ball's color
+//
+// Balls of one color aren't told apart, and the turntable's angle isn't stored, so arrangements
+// that differ only in those ways are one state.
+import ./machine { Color, Direction, Handful, Pocket, PocketCount, Setup, Spot }
+
+const ring_start = 40
+const cups_mask: u64 = (1 << ring_start) - 1
+const occupied: u64 = 4
+
+pub data State { bits: u64 }
+
+pub fn State.of(setup: Setup) -> State {
+  var bits: u64 = 0
+  for spot, station in setup.stations {
+    if station.cup is some(balls) { bits |= cup_bits(spot, balls) }
+  }
+
+  for pocket, ball in setup.pockets {
+    if ball is some(color) { bits |= ball_in_pocket(pocket, color) }
+  }
+
+  State { bits }
+}
+
+// Returns the bits of a state that has just these balls, under the cup on this spot.
+pub fn cup_bits(spot: Spot, balls: Handful) -> u64 {
+  var bits: u64 = 0
+  for color in balls { bits += ball_in_cup(spot, color) }
+  bits
+}
+
+// Returns the bits of a state that describe the cup on this spot.
+pub inline fn cup_mask(spot: Spot) -> u64 { u64(0xff) << (8 * spot) }
+
+pub inline fn State.in_cup(self, spot: Spot, color: Color) -> Int {
+  Int((@bits >> (8 * spot + 2 * Int(color))) & 3)
+}
+
+// Counts the balls of one color under all of the cups in `cups`, which is made of cup masks.
+pub inline fn State.in_cups(self, cups: u64, color: Color) -> Int {
+  counts = (@bits & cups) >> (2 * Int(color))
+  (counts & 0x01_0101_0101).count_ones() + 2 * (counts & 0x02_0202_0202).count_ones()
+}
+
+// Counts the balls of any color under one cup.
+pub inline fn State.cup_size(self, spot: Spot) -> Int {
+  counts = @bits >> (8 * spot)
+  (counts & 0x55).count_ones() + 2 * (counts & 0xaa).count_ones()
+}
+
+pub inline fn State.in_pocket(self, pocket: Pocket) -> Color? {
+  match (@bits >> (ring_start + 3 * pocket)) & 7 {
+    4 => :red
+    5 => :blue
+    6 => :green
+    7 => :yellow
+    else => none
+  }
+}
+
+// Counts the balls of one color, wherever they are.
+pub fn State.total(self, color: Color) -> Int {
+  var total = @in_cups(cups_mask, color)
+  for pocket in 0..machine.max_pockets { total += Int(@in_pocket(pocket) == color) }
+  total
+}
+
+// Lowers a ball from a cup into the empty pocket below it.
+pub inline fn State.sunk(self, spot: Spot, color: Color) -> State {
+  require @in_cup(spot, color) > 0, @in_pocket(spot) is none
+
+  claim every other: Spot, kind: Color {
+    result.in_cup(other, kind) == @in_cup(other, kind) - Int(other == spot and kind == color)
+  } by bits
+
+  claim every pocket: Pocket {
+    result.in_pocket(pocket) == if pocket == spot { some(color) } else { @in_pocket(pocket) }
+  } by bits
+
+  emptied = (@bits - ball_in_cup(spot, color)) & ~pocket_mask(spot)
+  State { bits: emptied | ball_in_pocket(spot, color) }
+}
+
+// Raises the ball that's in the pocket below a cup.
+pub inline fn State.risen(self, spot: Spot, color: Color) -> State {
+  require @in_pocket(spot) == color, @in_cup(spot, color) < machine.cup_capacity
+
+  claim every other in 0..machine.max_spots, kind: Color {
+    result.in_cup(other, kind) == @in_cup(other, kind) + Int(other == spot and kind == color)
+  } by bits
+
+  claim every pocket: Pocket {
+    result.in_pocket(pocket) == if pocket == spot { none } else { @in_pocket(pocket) }
+  } by bits
+
+  State { bits: (@bits + ball_in_cup(spot, color)) & ~pocket_mask(spot) }
+}
+
+// Moves every pocket along by one, on a turntable that has this many.
+pub inline fn State.turned(self, direction: Direction, pockets: PocketCount) -> State {
+  claim every spot: Spot, color: Color {
+    result.in_cup(spot, color) == @in_cup(spot, color)
+  } by bits
+
+  claim every pocket: Pocket {
+    if pocket < pockets {
+      next = if pocket + 1 == pockets { 0 } else { pocket + 1 }
+      match direction {
+        :right => result.in_pocket(next) == @in_pocket(pocket)
+        :left => result.in_pocket(pocket) == @in_pocket(next)
+      }
+    } else {
+      result.in_pocket(pocket) is none
+    }
+  } by bits
+
+  ring_mask = (u64(1) << (3 * pockets)) - 1
+  ring = (@bits >> ring_start) & ring_mask
+  last = 3 * (pockets - 1)
+  rotated = match direction {
+    :right => (ring << 3) | (ring >> last)
+    :left => (ring >> 3) | (ring << last)
+  }
+
+  State { bits: (@bits & cups_mask) | ((rotated & ring_mask) << ring_start) }
+}
+
+// Trades the cups on two spots, with their balls. A bare spot counts as an empty cup.
+pub fn State.swapped(self, a: Spot, b: Spot) -> State {
+  claim every spot: Spot, color: Color {
+    source = if spot == a { b } else if spot == b { a } else { spot }
+    result.in_cup(spot, color) == @in_cup(source, color)
+  } by bits
+
+  claim every pocket: Pocket { result.in_pocket(pocket) == @in_pocket(pocket) } by bits
+
+  difference = ((@bits >> (8 * a)) ^ (@bits >> (8 * b))) & 0xff
+  State { bits: @bits ^ (difference << (8 * a)) ^ (difference << (8 * b)) }
+}
+
+inline fn ball_in_cup(spot: Spot, color: Color) -> u64 { u64(1) << (8 * spot + 2 * Int(color)) }
+
+inline fn ball_in_pocket(pocket: Pocket, color: Color) -> u64 {
+  (occupied | u64(Int(color))) << (ring_start + 3 * pocket)
+}
+
+inline fn pocket_mask(pocket: Pocket) -> u64 { u64(7) << (ring_start + 3 * pocket) }

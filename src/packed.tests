@@ -1,0 +1,37 @@
+import ./machine { Station }
+
+fn state_of(cups: [Handful], pockets: [Color?]) -> State {
+  stations = cups.map(balls => Station { has_trapdoor: true, cup: balls })
+  State.of(Setup { stations, pockets: copy pockets })
+}
+
+test "a setup reads back from its state" {
+  state = state_of([[:red, :red, :yellow], [], [:blue]], [none, :green, :red])
+  expect state.in_cup(0, :red) == 2 and state.in_cup(0, :yellow) == 1
+  expect state.cup_size(0) == 3 and state.cup_size(1) == 0 and state.cup_size(2) == 1
+  expect state.in_pocket(0) is none and state.in_pocket(1) == :green
+  expect Color.all.map(color => state.total(color)) == [3, 1, 1, 1]
+  expect state.in_cups(cup_mask(1) | cup_mask(2), :red) == 0
+}
+
+test "a ball sinks into the pocket below its cup, and rises again" {
+  color = each(Color.all)
+  above = state_of([[], [:red, color]], [none, none])
+  below = state_of([[], [:red]], [none, color])
+  expect above.sunk(1, color) == below
+  expect below.risen(1, color) == above
+}
+
+test "the last pocket comes round to the first" {
+  count = each(2..=8)
+  first = state_of([[:red], []], List.filled_by(count, i => if i == 0 { :yellow } else { none }))
+  last =
+    state_of([[:red], []], List.filled_by(count, i => if i == count - 1 { :yellow } else { none }))
+  expect last.turned(:right, count) == first
+  expect first.turned(:left, count) == last
+}
+
+test "swapped cups keep their balls" {
+  expect state_of([[:red], [:green], [:blue, :blue]], [:red, none, none]).swapped(0, 2)
+    == state_of([[:blue, :blue], [:green], [:red]], [:red, none, none])
+}

@@ -1,0 +1,92 @@
+// The plain version of the hidden machinery, for tests. It keeps the balls in lists, and knows
+// nothing of packed states or of which moves are worth making.
+import random { Rng }
+import ./machine { Color, Direction, HiddenMove, Setup, Spot, Station }
+
+pub data Plain { cups: List<List<Color>?>, pockets: List<Color?> }
+
+pub fn Plain.of(setup: Setup) -> Plain {
+  var cups = List<List<Color>?>()
+  for station in setup.stations { cups.push(station.cup.map(balls => copy balls[..])) }
+  Plain { cups, pockets: setup.pockets }
+}
+
+// Returns none if the machine can't make the move.
+pub fn Plain.after(self, move: HiddenMove, setup: Setup) -> Plain? {
+  var cups = copy @cups, pockets = copy @pockets
+  match move {
+    :sink(spot, color) => {
+      if not setup.stations[spot].has_trapdoor or pockets[spot] is not none { return none }
+      edit balls = cups[spot] else return none
+      pockets[spot] = balls.remove(try balls.find(color))
+    }
+    :rise(spot) => {
+      edit balls = cups[spot] else return none
+      if not setup.stations[spot].has_trapdoor or balls.size == 3 { return none }
+      balls.push(try pockets[spot].take())
+      balls.sort_by(color => Int(color))
+    }
+    :turn(:right) => pockets.insert(0, pockets.remove(pockets.size - 1))
+    :turn(:left) => pockets.push(pockets.remove(0))
+  }
+
+  Plain { cups, pockets }
+}
+
+pub fn every_move(setup: Setup) -> List<HiddenMove> {
+  var moves = Direction.all.map(direction => HiddenMove.turn(direction))
+  for spot in 0..setup.stations.size {
+    moves.push(:rise(spot))
+    for color in Color.all { moves.push(:sink(spot, color)) }
+  }
+
+  moves
+}
+
+// Makes a machine with at most this many pockets, at least one cup, and the balls anywhere.
+pub fn random_setup(edit rng: Rng, max_pockets: Int) -> Setup {
+  pocket_count = 2 + rng.below(max_pockets - 1)
+  spot_count = 2 + rng.below(min(pocket_count, 5) - 1)
+  colors = Color.all[..1 + rng.below(4)]
+  var cups = List<List<Color>?>(), pockets = List<Color?>()
+  for spot in 0..spot_count {
+    cups.push(if spot == 0 or rng.chance(0.7) { some([]) } else { none })
+  }
+
+  rng.shuffle(edit cups)
+  for _ in 0..pocket_count {
+    ball = if rng.chance(0.75) { rng.choice(colors) } else { none }
+    if ball is some(color)
+        and edit cups[rng.below(spot_count)] is some(balls)
+        and balls.size < 3
+        and rng.chance(0.7) {
+      balls.push(color)
+      balls.sort_by(each_color => Int(each_color))
+      pockets.push(none)
+    } else {
+      pockets.push(ball)
+    }
+  }
+
+  var stations = List<Station>()
+  for cup in cups {
+    stations.push(Station { has_trapdoor: rng.chance(0.75), cup })
+  }
+
+  Setup { stations, pockets }
+}
+
+pub fn balls_of(setup: Setup) -> List<Color> {
+  var balls = setup.pockets.filter_map(ball => ball)
+  for station in setup.stations {
+    if station.cup is some(hidden) { balls.extend(hidden) }
+  }
+
+  balls
+}
+
+// Takes up to three balls from a pile.
+pub fn random_handful(edit rng: Rng, edit pile: List<Color>) -> List<Color> {
+  rng.shuffle(edit pile)
+  pile.split_off(pile.size - min(rng.below(4), pile.size)).sorted_by(color => Int(color))
+}

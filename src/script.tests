@@ -1,0 +1,71 @@
+const setup_lines = "table trap solid trap\nturntable red empty empty\ncup 1 blue\ncup 3 empty\n"
+
+fn complaint(text: Str) -> Text {
+  _ = parse(text) catch mistake { return "{mistake.line}: {mistake.reason}" }
+  "accepted"
+}
+
+test "it reads a setup and each kind of gesture" {
+  gestures = ["lift 1 red blue", "slide 1 2", "swap 3 2", "tap 2", "lift 3 empty and 2 red"]
+  script = parse(setup_lines + gestures.join("\n"))
+  expect script.setup.pockets == [:red, none, none]
+  expect script.setup.stations == [
+    Station { has_trapdoor: true, cup: some([:blue]) },
+    Station { has_trapdoor: false },
+    Station { has_trapdoor: true, cup: some([]) },
+  ]
+  expect script.cues[1] == Cue { line: 6, gesture: :slide(0, 1) }
+  expect script.cues.map(cue => cue.gesture.wording()).join(",") == gestures.join(",")
+}
+
+test "comments, blank lines, Windows text and the order of colors don't matter" {
+  script = parse("\u{feff}# Æsken\r\n\r\n{setup_lines}\tlift  1 blue red # ta-da\r\n")
+  expect script.cues == [Cue { line: 7, gesture: :lift(Reveal { spot: 0, balls: [:red, :blue] }) }]
+}
+
+test "a bad setup is refused, with its line" {
+  head = "table trap trap\nturntable red empty\n"
+  expect complaint("") == "1: expected a `table` line"
+  expect complaint("cup 1 red") == "1: expected a `table` line"
+  expect complaint("table trap") == "1: a table has from 2 to 5 spots"
+  expect complaint("table" + " trap".repeat(6)) == "1: a table has from 2 to 5 spots"
+  expect complaint("table trap hole") == "1: a spot is `trap` or `solid`, not `hole`"
+  expect complaint("table trap trap") == "2: expected a `turntable` line"
+  expect complaint("table trap trap trap\nturntable red red")
+    == "2: this table needs from 3 to 8 pockets"
+  expect complaint("table trap trap\nturntable" + " red".repeat(9))
+    == "2: this table needs from 2 to 8 pockets"
+  expect complaint(head + "tap 1") == "3: expected a `cup` line"
+  expect complaint(head + "cup 1 red\ncup 1 empty") == "4: spot 1 already has a cup"
+  expect complaint(head + "cup 1 red\ncup 2 red")
+    == "4: the turntable needs a pocket for each ball, and has only 2"
+  expect complaint(head + "cup 1 red") == "3: expected a gesture after this line"
+}
+
+test "a bad gesture is refused, with its line" {
+  for (gesture, reason) in [
+    ("wave 1", "a gesture is `lift`, `slide`, `swap` or `tap`, not `wave`"),
+    ("lift 1", "expected a spot, and then colors or `empty`"),
+    ("lift 1 red and", "expected a spot, and then colors or `empty`"),
+    ("lift 2 red", "there's no cup on spot 2"),
+    ("lift 1 pink", "a ball is red, blue, green or yellow, not `pink`"),
+    ("lift 1 red empty", "a ball is red, blue, green or yellow, not `empty`"),
+    ("lift 1 red red red red", "a cup hides at most 3 balls"),
+    ("lift 1 red and 1 red", "the arms can't both take the cup on spot 1"),
+    ("lift 1 red and 3 red and 2 red", "two arms can lift only two cups"),
+    ("slide 1 3", "spot 3 already has a cup"),
+    ("slide 2 1", "there's no cup on spot 2"),
+    ("slide 1", "`slide` takes two spots"),
+    ("swap 1 2", "there's no cup on spot 2"),
+    ("swap 3 3", "the arms can't both take the cup on spot 3"),
+    ("tap", "`tap` takes one spot"),
+    ("tap 0", "a spot is a number from 1 to 3, not `0`"),
+    ("tap 4", "a spot is a number from 1 to 3, not `4`"),
+  ] {
+    expect complaint(setup_lines + gesture) == "5: {reason}"
+  }
+}
+
+test "a cup is no longer where it slid from" {
+  expect complaint(setup_lines + "slide 1 2\ntap 1") == "6: there's no cup on spot 1"
+}

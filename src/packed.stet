@@ -40,6 +40,10 @@ pub inline fn State.in_cup(self, spot: Spot, color: Color) -> Int {
   Int((@bits >> (8 * spot + 2 * Int(color))) & 3)
 }
 
+pub fn State.handful(self, spot: Spot) -> Handful {
+  Color.all.flat_map(color => List.filled(@in_cup(spot, color), color))
+}
+
 // Counts the balls of one color under all of the cups in `cups`, which is made of cup masks.
 pub inline fn State.in_cups(self, cups: u64, color: Color) -> Int {
   counts = (@bits & cups) >> (2 * Int(color))

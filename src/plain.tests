@@ -90,3 +90,44 @@ pub fn random_handful(edit rng: Rng, edit pile: List<Color>) -> List<Color> {
   rng.shuffle(edit pile)
   pile.split_off(pile.size - min(rng.below(4), pile.size)).sorted_by(color => Int(color))
 }
+
+fn words_for(balls: [Color]) -> Text {
+  if balls.is_empty() { "empty" } else { balls.map(color => color.name).join(" ") }
+}
+
+// Writes a well-formed script with this many gestures. If the table has solid spots, it may be
+// impossible to perform.
+pub fn random_script(edit rng: Rng, setup: Setup, gestures: Int) -> Text {
+  spots = setup.stations.map(station => if station.has_trapdoor { "trap" } else { "solid" })
+  pockets = setup.pockets.map(ball => ball?.name else "empty")
+  var text = "table {spots.join(" ")}\nturntable {pockets.join(" ")}\n"
+  var cups = List<Int>(), bare = List<Int>()
+  for spot, station in setup.stations {
+    if station.cup is some(balls) {
+      text.add("cup {spot + 1} {words_for(balls)}\n")
+      cups.push(spot + 1)
+    } else {
+      bare.push(spot + 1)
+    }
+  }
+
+  for _ in 0..gestures {
+    rng.shuffle(edit cups)
+    rng.shuffle(edit bare)
+    var pile = balls_of(setup)
+    first = "{cups[0]} {words_for(random_handful(edit rng, edit pile))}"
+    match rng.below(8) {
+      0 => text.add("tap {cups[0]}\n")
+      1 | 2 if cups.size > 1 => text.add("swap {cups[0]} {cups[1]}\n")
+      3 | 4 if bare.size > 0 => {
+        text.add("slide {cups[0]} {bare[0]}\n")
+        swap(edit cups[0], edit bare[0])
+      }
+      5 if cups.size > 1 =>
+        text.add("lift {first} and {cups[1]} {words_for(random_handful(edit rng, edit pile))}\n")
+      else => text.add("lift {first}\n")
+    }
+  }
+
+  text
+}

@@ -1,0 +1,90 @@
+import random
+import ./plain { Plain }
+import ./script { Gesture }
+
+// Returns none if the gesture would show something other than it says.
+fn after_gesture(state: Plain, gesture: Gesture) -> Plain? {
+  var cups = copy state.cups
+  match gesture {
+    :lift(a) => if cups[a.spot] != a.balls[..] { return none }
+    :lift_two(a, b) => if cups[a.spot] != a.balls[..] or cups[b.spot] != b.balls[..] { return none }
+    :slide(a, b) | :swap(a, b) => cups.swap(a, b)
+    :tap(_) => {}
+  }
+
+  Plain { cups, pockets: state.pockets }
+}
+
+// Follows every state that the machine could be in, through the whole script.
+fn is_possible(trick: Script) -> Bool {
+  moves = plain.every_move(trick.setup)
+  var states: List<Plain> = [Plain.of(trick.setup)]
+  for cue in trick.cues {
+    var reached = Set.of(states)
+    while states.pop() is some(state) {
+      for move in moves {
+        if state.after(move, trick.setup) is some(next) and reached.add(next) { states.push(next) }
+      }
+    }
+
+    states = reached.keys().filter_map(state => after_gesture(state, cue.gesture))
+  }
+
+  not states.is_empty()
+}
+
+fn check_against_full_search(seed: Int) -> Bool {
+  var rng = random.new(seed)
+  setup = plain.random_setup(edit rng, 4)
+  trick = script.parse(plain.random_script(edit rng, setup, 1 + seed % 7))
+  steps = plan(trick) catch _ {
+    expect not is_possible(trick)
+    return false
+  }
+
+  expect steps.map(step => step.cue) == trick.cues
+  var state = Plain.of(setup)
+  for step in steps {
+    for move in step.moves {
+      state = state.after(move, setup) else panic("an impossible move")
+    }
+
+    state = after_gesture(state, step.cue.gesture) else panic("a wrong reveal")
+  }
+
+  true
+}
+
+test "a plan works, and there is one whenever a full search finds one" {
+  var planned = 0
+  for seed in 0..2000 { planned += Int(check_against_full_search(seed)) }
+  expect 500 < planned < 1500  // Both answers have to be common, or this would show little.
+}
+
+fn outcome(lines: [Str]) -> Text {
+  head = "table trap trap solid solid\nturntable red blue empty empty\ncup 1 empty\ncup 2 empty\n"
+  steps = plan(script.parse(head + lines.join("\n"))) catch mistake {
+    return "{mistake.line}: {mistake.reason}"
+  }
+
+  steps.map(step => "{step.moves.count(move => move is not :turn(_))}").join(" ")
+}
+
+test "a cup is loaded before it leaves its trapdoor" {
+  expect outcome(["slide 1 3", "slide 3 4", "tap 4", "lift 4 red blue"]) == "2 0 0 0"
+}
+
+test "a cup leaves its ball behind if another will need it" {
+  expect outcome(["lift 1 red", "slide 1 3", "lift 2 red"]) == "1 1 1"
+}
+
+test "an impossible script is refused, with the reason" {
+  expect outcome(["lift 1 green"]) == "5: this needs 1 green ball, but the machine has 0"
+  expect outcome(["lift 1 red and 2 red"]) == "5: this needs 2 red balls, but the machine has 1"
+  expect outcome(["slide 1 3", "lift 2 red", "lift 3 red"])
+    == "6: this needs 1 red ball, but the machine has 1, with 1 stuck on solid spots"
+  expect outcome(["slide 1 3", "lift 3 red", "swap 2 3", "lift 3 red"])
+    == "8: this needs 1 red ball loaded before line 7, but the machine has 1, with 1 stuck on solid spots"
+  expect outcome(["slide 1 3", "lift 3 red", "lift 3 empty"])
+    == "7: spot 3 is solid, so its cup can't change from `red`"
+}

@@ -141,6 +141,11 @@ pub fn Stage.colors_at(self, place: Place) -> List<Color> {
   colors
 }
 
+// Whether the audience can see under the cup on this spot when the tick ends.
+pub fn Stage.is_lifted(self, spot: Spot) -> Bool {
+  [@arms.near, @arms.far].any(arm => arm.column == spot and arm.motion.to == :aloft)
+}
+
 pub fn Arms.on(self, side: Side) -> Arm {
   match side {
     :near => @near

@@ -5,6 +5,7 @@ import server/scenarios { CommandResult, run_command, start_command }
 const vanish_bytes: [u8] = embed "../tricks/vanish.cups"
 const fair_bytes: [u8] = embed "../tricks/fair.cups"
 const vanish_score: [u8] = embed "../test/vanish.score"
+const vanish_picture: [u8] = embed "../test/vanish.picture"
 
 fn with_tool(scene: fn()) {
   scenarios.run(
@@ -30,6 +31,15 @@ test "the score tells of waits, and of balls in tow" with scenarios {
     expect output.contains(
       `  38  pull 3    pull 5    /#\  _   _   _   _  | ...  _   _   _   _   Y . . . . (. B G)  near tows RRR`
     )
+  })
+}
+
+test "--pictures draws every tick" with scenarios {
+  with_tool(() => {
+    output = run_command("--pictures vanish").stdout
+    expect output.count("the workings") == 18
+    expect output.contains(vanish_picture.utf8_lossy())
+    expect not output.contains("\u{1b}")
   })
 }
 

@@ -1,0 +1,38 @@
+import random
+import ./plain
+import ./script
+import ./show { Show }
+
+fn balls_in(canvas: Canvas) -> List<Color> {
+  cells = canvas.rows.flat_map(row => copy row)
+  cells
+    .filter_map(cell => if cell is :ball(color) { color } else { none })
+    .sorted_by(color => Int(color))
+}
+
+test "the workings show every ball once, and the audience only those under a lifted cup" {
+  for seed in 0..120 {
+    var rng = random.new(seed)
+    setup = plain.random_setup(edit rng, 8)
+    performance = Show.of(script.parse(plain.random_script(edit rng, setup, 6))) catch _ {
+      continue
+    }
+
+    performance.each_tick((_, now, _) => {
+      expect balls_in(panel(now, :workings)) == plain.balls_of(setup).sorted_by(color => Int(color))
+      exposed = now.balls.filter(
+        ball => [now.arms.near, now.arms.far].any(
+          arm => arm.motion is :raise | :show and ball.place == :on_spot(arm.column)
+        )
+      )
+      expect balls_in(panel(now, :audience))
+        == exposed.map(ball => ball.color).sorted_by(color => Int(color))
+    })
+  }
+}
+
+test "a ball is painted only when that's asked for" {
+  now = Stage.new(script.parse("table trap trap\nturntable red empty\ncup 1 empty\ntap 1").setup)
+  expect draw(now, true).contains("(\u{1b}[1;31mR\u{1b}[0m)")
+  expect draw(now, false).contains("(R)")
+}

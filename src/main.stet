@@ -1,20 +1,24 @@
-// cups [--pictures] [SCRIPT]
+// cups [--pictures | --play] [SCRIPT]
 //
 // Reads the script of a cups-and-balls trick, works out how the machine performs it, and prints
 // what the audience sees beside what happens below the table.
 import cli
 import io
 import system
+import tasks
 import ./score
 import ./script
 import ./show { Show }
 import ./storyboard
 
+const tick_time = 250ms
+
 // Stages a cups-and-balls trick on a simulated machine. With no SCRIPT, it reads standard input.
 data Options {
   script: cli.File?,
   pictures: Bool,  // draw each tick, in place of the score
-}
+  play: Bool,      // show the pictures one after another, four to a second
+} where not (pictures and play), "choose either --pictures or --play"
 
 Options is cli.Cli { script as "SCRIPT" }
 
@@ -34,6 +38,18 @@ fn print_show(performance: Show, options: Options) {
   })
 }
 
+// On a terminal, each picture replaces the last. Elsewhere they follow one another.
+fn play_show(performance: Show) {
+  is_terminal = Terminal.is_terminal(:output)
+  clear_screen = if is_terminal { "\u{1b}[H\u{1b}[J" } else { "" }
+  storyboard.each_frame(performance, is_terminal, frame => {
+    io.write_stdout("{clear_screen}{frame}\n")
+    _ = tasks.sleep(tick_time)  // Nothing cancels main's task, so this isn't cut short.
+  })
+
+  io.write_stdout(score.summary(performance))
+}
+
 fn main() -> u8 {
   options = cli.read<Options>("cups") catch e { return cli.report(e) }
   source = read_script(options.script) catch e { return io.report(2, "cups: {e}") }
@@ -43,7 +59,9 @@ fn main() -> u8 {
     return io.report(1, "cups: line {mistake.line}: {system.unquoted_line(mistake.reason)}")
   }
 
-  print_show(performance, options) catch e {
+  {
+    if options.play { play_show(performance) } else { print_show(performance, options) }
+  } catch e {
     return io.report(3, "cups: the output is incomplete: {e}")
   }
 

@@ -43,6 +43,16 @@ test "--pictures draws every tick" with scenarios {
   })
 }
 
+test "--play shows the same pictures, four to a second" with scenarios {
+  with_tool(() => {
+    start = Clock.monotonic()
+    played = run_command("--play vanish")
+    expect 18 * 250ms <= Clock.monotonic() - start < 5s
+    expect played == run_command("--pictures vanish")
+    expect run_command("--play --pictures vanish").exit_code == 2
+  })
+}
+
 test "a script that can't be performed prints no part of a show" with scenarios {
   with_tool(() => {
     expect run_command("", input: vanish_bytes.utf8_lossy() + "lift 2 blue") == CommandResult {

@@ -43,9 +43,9 @@ pub fn summary(performance: Show) -> Text {
   explored = performance.explored.sum(states => Int(states)).with_noun("state", "states")
   most = performance.explored.max() else panic("a script has at least one gesture")
   """
-    {gestures} in {beats.size} ticks.
-    Hidden moves run in {busy} of them, and hold up the arms for {wait}.
-    The search explored {explored}, and at most {most} for one gesture.
+    {gestures} in {beats.size.with_commas()} ticks.
+    Hidden moves run in {busy.with_commas()} of them, and hold up the arms for {wait.with_commas()}.
+    The search explored {explored}, and at most {most.with_commas()} for one gesture.
 
     """
 }

@@ -16,3 +16,14 @@ SPEC.md is a brief, so the machine had to be invented. The owner may want to che
 5. The turntable never turns while a trapdoor is open, and no pocket or cup is overfilled.
 6. A script is refused only if it's malformed, or the machine really can't perform it.
 7. The search stays small, however long the script is.
+
+## Other rules that a user would notice
+- Gestures happen one after another, in the script's order. Only an arm's approach overlaps the gesture before.
+- The near arm starts at the first spot and the far arm at the last. A gesture goes to the arm that can begin it sooner, then to the one that travels less, and then to the near arm.
+- A lift takes 4 ticks and a tap 3. A slide or a swap takes 2, and 1 more for each spot that it moves.
+- A ball takes 3 ticks to pass a trapdoor: opening, moving and shutting. Several trapdoors can work at once, and one stays open if a second ball follows at once.
+- A trapdoor may work under a cup that's being tapped or held, but not in any tick when the cup is being raised, lowered, pulled or pushed.
+- A cup that goes to a solid spot, and isn't lifted before it's back on a trapdoor, is emptied first.
+- The order of the colors in a `lift` doesn't matter, and balls of one color are interchangeable.
+- Balls are drawn in color only when the output is a terminal.
+- A closed output pipe ends the tool quietly with 141, except under `--play`, which reports it and exits with 3.

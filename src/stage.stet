@@ -1,5 +1,5 @@
 // The simulated machine. It moves real balls, one tick at a time, and refuses any orders that would
-// break a rule. It shares no logic with the search or the scheduler, so that it can judge them.
+// break a rule. It knows nothing of the search or the scheduler, so that it can judge them.
 import ./machine { Color, Direction, Pocket, PocketCount, Setup, Spot }
 import ./motion { Beat, Door, Motion, Side }
 

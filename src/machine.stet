@@ -10,6 +10,7 @@ pub const max_pockets = 8
 pub const cup_capacity = 3
 
 pub type Spot = Int where 0 <= it < max_spots
+pub type SpotByte = u8 where it < max_spots  // a Spot, where many are stored
 pub type Pocket = Int where 0 <= it < max_pockets
 pub type PocketCount = Int where 2 <= it <= max_pockets
 
@@ -34,6 +35,6 @@ pub data Setup { stations: List<Station>, pockets: List<Color?> }
 
 // A move that the audience doesn't see.
 pub type HiddenMove =
-  | sink(spot: Spot, color: Color)  // a ball goes from a cup into the pocket below it
-  | rise(spot: Spot)                // the ball in a pocket goes up into the cup above it
-  | turn(Direction)                 // the turntable moves by one pocket
+  | sink(spot: SpotByte, color: Color)  // a ball goes from a cup into the pocket below it
+  | rise(spot: SpotByte)                // the ball in a pocket goes up into the cup above it
+  | turn(Direction)                     // the turntable moves by one pocket

@@ -7,11 +7,14 @@
 // that differ only in those ways are one state.
 import ./machine { Color, Direction, Handful, Pocket, PocketCount, Setup, Spot }
 
-const ring_start = 40
-const cups_mask: u64 = (1 << ring_start) - 1
+pub const ring_start = 40
+pub const cups_mask: u64 = (1 << ring_start) - 1
 const occupied: u64 = 4
 
 pub data State { bits: u64 }
+
+// A number of balls for each color.
+pub type Tally = [Int; 4]
 
 pub fn State.of(setup: Setup) -> State {
   var bits: u64 = 0
@@ -71,6 +74,14 @@ pub fn State.total(self, color: Color) -> Int {
   var total = @in_cups(cups_mask, color)
   for pocket in 0..machine.max_pockets { total += Int(@in_pocket(pocket) == color) }
   total
+}
+
+// Counts the balls of each color under all of the cups in `cups`, which is made of cup masks.
+pub inline fn State.tally(self, cups: u64) -> Tally {
+  // The product's top byte is the sum of five bytes, each of which has the counts of two colors.
+  even = ((@bits & cups & 0x33_3333_3333) *% 0x01_0101_0101) >> 32
+  odd = ((((@bits & cups) >> 2) & 0x33_3333_3333) *% 0x01_0101_0101) >> 32
+  [Int(even & 15), Int(odd & 15), Int((even >> 4) & 15), Int((odd >> 4) & 15)]
 }
 
 // Lowers a ball from a cup into the empty pocket below it.

@@ -12,6 +12,7 @@ test "a setup reads back from its state" {
   expect state.cup_size(0) == 3 and state.cup_size(1) == 0 and state.cup_size(2) == 1
   expect state.in_pocket(0) is none and state.in_pocket(1) == :green
   expect Color.all.map(color => state.total(color)) == [3, 1, 1, 1]
+  expect state.tally(cups_mask) == [2, 1, 0, 1] and state.tally(cup_mask(2)) == [0, 1, 0, 0]
   expect state.in_cups(cup_mask(1) | cup_mask(2), :red) == 0
 }
 

@@ -36,8 +36,8 @@ pub fn Plain.after(self, move: HiddenMove, setup: Setup) -> Plain? {
 pub fn every_move(setup: Setup) -> List<HiddenMove> {
   var moves = Direction.all.map(direction => HiddenMove.turn(direction))
   for spot in 0..setup.stations.size {
-    moves.push(:rise(spot))
-    for color in Color.all { moves.push(:sink(spot, color)) }
+    moves.push(:rise(u8(spot)))
+    for color in Color.all { moves.push(:sink(u8(spot), color)) }
   }
 
   moves

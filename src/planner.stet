@@ -5,9 +5,10 @@
 // ahead: such a cup is loaded with what it will have to show there, or else it's emptied, so that
 // it keeps no ball out of reach. That's why it never has to go back on a choice.
 import ./machine { Color, Handful, HiddenMove, Setup, Spot }
+import ./goal { Goal }
 import ./packed { State }
 import ./script { Cue, Mistake, Script }
-import ./search { Goal }
+import ./search { Searcher }
 
 // A gesture, and the hidden moves that have to be made before it.
 pub data Step { moves: List<HiddenMove>, cue: Cue, explored: Size }
@@ -19,31 +20,20 @@ data Demand { spot: Spot, balls: Handful, line: Int }
 pub fn plan(trick: Script) -> List<Step> {
   setup = trick.setup
   var state = State.of(setup), steps = List<Step>()
-  var has_cup = setup.stations.map(station => station.cup is not none)
+  var searcher = Searcher.new(setup)
   for index, demands in demands_by_cue(trick) {
     cue = trick.cues[index]
-    goal = goal_for(demands, cue, state, setup)
-    route = search.find_route(state, goal, covered_doors(setup, has_cup), setup.pockets.size)
+    target = goal_for(demands, cue, state, setup)
+    var moves = List<HiddenMove>()
+    route = searcher.find_route(state, target, edit moves)
       else panic("a goal can be reached whenever there are enough balls for it")
     state = route.end
-    if cue.gesture.exchange() is some((a, b)) {
-      state = state.swapped(a, b)
-      has_cup.swap(a, b)
-    }
+    if cue.gesture.exchange() is some((a, b)) { state = state.swapped(a, b) }
 
-    steps.push(Step { moves: route.moves, cue, explored: route.explored })
+    steps.push(Step { moves, cue, explored: route.explored })
   }
 
   steps
-}
-
-fn covered_doors(setup: Setup, has_cup: [Bool]) -> List<Spot> {
-  var doors = List<Spot>()
-  for spot, station in setup.stations {
-    if station.has_trapdoor and has_cup[spot] { doors.push(spot) }
-  }
-
-  doors
 }
 
 // Returns what the cups have to hold just before each cue. It reads the script backward, and

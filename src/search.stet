@@ -11,164 +11,213 @@
 //
 // It goes breadth first, one move to a level, and keeps only the most promising states of a level
 // that's too wide. That may cost a turn or two, but never the route.
-import ./machine { Color, Direction, Handful, HiddenMove, PocketCount, Spot }
+import ./goal { Goal }
+import ./machine { HiddenMove, Setup }
 import ./packed { State }
+import ./rules { Lane, Row, Rules }
 import ./seen { Seen }
 
 // On hard goals, this many states a level gave 0.5% more turns than keeping them all, and cut the
 // largest search from 956,000 states to 2,300.
-const default_beam_width = 128
-
-// Any pocket can reach any spot in this many turns.
-const max_gap = machine.max_pockets / 2
+const max_beam_width = 128
+type BeamWidth = Int where 1 <= it <= max_beam_width
 
 // Each ball sinks at most once and rises at most once, and each transfer may need turns first.
-const max_route_size = 2 * machine.max_pockets * (max_gap + 1)
+const max_route_size = 2 * machine.max_pockets * (rules.max_gap + 1)
 
-// What some of the cups have to hold, as the bits of a state.
-pub type Goal { cups: u64, bits: u64 }
-
-pub fn Goal.new() -> Goal { Goal { cups: 0, bits: 0 } }
-
-pub fn Goal.add(edit self, spot: Spot, balls: Handful) {
-  require not @mentions(spot)
-
-  @cups |= packed.cup_mask(spot)
-  @bits |= packed.cup_bits(spot, balls)
-}
-
-pub fn Goal.is_met(self, state: State) -> Bool { state.bits & @cups == @bits }
-
-// Counts the balls of one color that the goal asks for.
-pub fn Goal.total(self, color: Color) -> Int { State { bits: @bits }.in_cups(@cups, color) }
-
-fn Goal.mentions(self, spot: Spot) -> Bool { @cups & packed.cup_mask(spot) != 0 }
-
-fn Goal.in_cup(self, spot: Spot, color: Color) -> Int { State { bits: @bits }.in_cup(spot, color) }
+// A node has at most 16 children, and a row may be read or written past the last.
+const max_level_size = 16 * max_beam_width
+const slack = 64
 
 // `explored` counts the states whose moves were tried.
-pub data Route { moves: List<HiddenMove>, end: State, explored: Size }
+pub data Route { end: State, explored: Size }
 
-// Returns a route with the fewest transfers, or none if the goal is out of reach. `doors` lists the
-// trapdoors that have a cup over them.
-pub fn find_route(
+// Searches on one machine, and keeps its memory from one search to the next. `nodes` has the levels
+// one after another, and `level_starts` says where each begins.
+pub type Searcher {
+  rules: Rules,
+  seen: Seen,
+  nodes: List<u64> = [],
+  level_starts: [Size; max_route_size] = [0; max_route_size],
+  ranks: [u8; max_level_size + slack] = [0; max_level_size + slack],
+  best: [u64; max_beam_width + 8] = [0; max_beam_width + 8],
+}
+
+pub fn Searcher.new(setup: Setup) -> Searcher {
+  Searcher { rules: Rules.new(setup), seen: Seen.new() }
+}
+
+// Adds a route with the fewest transfers to `moves`, or returns none if the goal is out of reach.
+// The goal's cups have to be on trapdoors.
+pub inline fn Searcher.find_route(
+  edit self,
   start: State,
-  goal: Goal,
-  doors: [Spot],
-  pockets: PocketCount,
-  beam_width: Size = default_beam_width,
+  target: Goal,
+  edit moves: List<HiddenMove>,
+  beam_width: BeamWidth = max_beam_width,
 ) -> Route? {
-  require beam_width > 0
+  tested claim if result is some(route) { target.is_met(route.end) }
+  tested claim if result is some(route) { route.explored <= 80 * beam_width }
 
-  claim if result is some(route) { goal.is_met(route.end) }
-  claim if result is some(route) { route.explored <= 80 * beam_width }
+  if target.is_met(start) { return Route { end: start, explored: 0 } }
+  @search(start, target, edit moves, beam_width)
+}
 
-  rules = Rules.new(start, goal, doors, pockets)
-  var seen = Seen.new(), explored = List<Node>()
-  var level: List<Node> = [Node { state: start, transfers: 0, parent: 0, move: none }]
-  _ = seen.add(start)
-  for depth in 0..max_route_size + 1 {
-    invariant explored.size <= depth * beam_width
-
-    if level.first_where(node => goal.is_met(node.state)) is some(last) {
-      return Route { moves: moves_to(last, explored), end: last.state, explored: explored.size }
+simd fn Searcher.search(
+  edit self,
+  start: State,
+  target: Goal,
+  edit moves: List<HiddenMove>,
+  beam_width: BeamWidth,
+) -> Route? {
+  @nodes.grow_to(1, 0)
+  @nodes[0] = @rules.aim(start, target)
+  @seen.clear()
+  var first: Size = 0, size = @seen.keep_new(edit @nodes[..1])
+  for depth in 0..max_route_size {
+    @level_starts[depth] = first
+    if size > beam_width {
+      @keep_best(first, size, beam_width)
+      size = beam_width
     }
 
-    if level.size > beam_width {
-      level.sort_by_int(node => rules.rank(node))
-      level.truncate(beam_width)
+    end = first + size
+    @nodes.grow_to(end + 16 * size + slack, 0)
+    outcome = if @rules.first_lane < 8 {
+      expand(@rules, 0, @nodes[first..end], edit @nodes[end..])
+    } else {
+      expand(@rules, 1, @nodes[first..end], edit @nodes[end..])
     }
 
-    first = explored.size
-    explored.extend(level)
-    level.clear()
-    for parent in first..explored.size {
-      node = explored[parent]
-      rules.each_move(node.state, (state, move) => {
-        transfers = node.transfers + u8(Int(move is not :turn(_)))
-        if seen.add(state) {
-          level.push(Node { state, transfers, parent: u32(parent), move })
-        }
-      })
+    match outcome {
+      :finished(node, lane) => {
+        return Route { end: @retrace(start, node, lane, depth, edit moves), explored: end }
+      }
+      :children(count) => (first, size) = (end, @seen.keep_new(edit @nodes[end..end + count]))
     }
   }
 
   none
 }
 
-// A state, and how it was first reached. The start has no move.
-type Node { state: State, transfers: u8, parent: u32, move: HiddenMove? }
+type Expansion = children(count: Size) | finished(node: u64, lane: Lane)
 
-fn moves_to(last: Node, explored: [Node]) -> List<HiddenMove> {
-  var moves = List<HiddenMove>(), node = last
-  while node.move is some(move) {
-    moves.push(move)
-    node = explored[node.parent]
+// Writes the children of each node in order, but stops at a node that has a move to the goal.
+inline fn expand(allowing: Rules, first_half: Int, level: [u64], edit out: [u64]) -> Expansion {
+  var count: Size = 0
+  for position, node in level {
+    early = if first_half == 0 { allowing.allowed(0, node) } else { 0 }
+    late = allowing.allowed(1, node)
+    lanes = u64(early) | (u64(late) << 8)
+    if rules.finishes(node, lanes) { return :finished(node, lanes.trailing_zeros()) }
+    if first_half == 0 {
+      count = pack(allowing.children(0, node, u64(position)), early, edit out, count)
+    }
+
+    count = pack(allowing.children(1, node, u64(position)), late, edit out, count)
   }
 
-  moves.reverse()
-  moves
+  :children(count)
 }
 
-// What decides which moves are worth making. `spare` is how many balls of each color can stay in
-// the cups that the goal doesn't mention.
-type Rules { goal: Goal, doors: [Spot], pockets: PocketCount, spare: [Int; 4] }
+// Moves the best nodes of a level to its front, in order of rank. Equals keep their order.
+inline fn Searcher.keep_best(edit self, first: Size, size: Size, beam_width: BeamWidth) {
+  rows = size.ceil_div(8)
+  edit level = @nodes[first..first + 8 * rows]
+  for row in 0..rows {
+    ranks = @rules.ranks(row_at(level, 8 * row))
+    for k in 0..8 { @ranks[8 * row + k] = ranks[k] }
+  }
 
-fn Rules.new(start: State, goal: Goal, doors: [Spot], pockets: PocketCount) -> Rules {
-  var spare = [0; 4]
-  for color in Color.all { spare[Int(color)] = start.total(color) - goal.total(color) }
-  Rules { goal, doors, pockets, spare }
+  for k in 0..slack { @ranks[size + k] = 255 }
+  var count: Size = 0, floor: u8 = 0
+  while count < beam_width {
+    rank = lowest_from(@ranks[..size.round_up(64)], floor)
+    for row in 0..rows {
+      var lanes: u8 = 0
+      for k in 0..8 {
+        lanes |= if @ranks[8 * row + k] == rank { u8(1) << k } else { 0 }
+      }
+
+      count = pack(row_at(level, 8 * row), lanes, edit @best, count)
+      if count >= beam_width { break }
+    }
+
+    // The search ends at the first of these, so the rest needn't be sorted.
+    if rank == 0 { break }
+    floor = rank + 1
+  }
+
+  level[..beam_width].copy_from(@best[..beam_width])
 }
 
-inline fn Rules.each_move(self, state: State, visit: fn(State, HiddenMove)) {
-  @each_transfer(state, visit)
-  for direction in Direction.all { visit(state.turned(direction, @pockets), :turn(direction)) }
+// Returns the lowest rank that isn't below `floor`. Those below it wrap round to be higher.
+inline fn lowest_from(ranks: [u8], floor: u8) -> u8 {
+  var lowest = [u8(255); 64], result: u8 = 255
+  for at in 0..ranks.size / 64 {
+    for k in 0..64 { lowest[k] = min(lowest[k], ranks[64 * at + k] -% floor) }
+  }
+
+  for k in 0..64 { result = min(result, lowest[k]) }
+  result + floor
 }
 
-// Calls `visit` with each transfer that brings the goal nearer.
-inline fn Rules.each_transfer(self, state: State, visit: fn(State, HiddenMove)) {
-  for spot in @doors {
-    if state.in_pocket(spot) is some(color) {
-      if @should_rise(state, spot, color) { visit(state.risen(spot, color), :rise(spot)) }
-    } else {
-      for color in Color.all {
-        if @should_sink(state, spot, color) { visit(state.sunk(spot, color), :sink(spot, color)) }
+// Adds the moves that lead to `last`, which is in the level at `depth`, and then its move to the
+// goal. Returns the state that they end in.
+inline fn Searcher.retrace(
+  self,
+  start: State,
+  last: u64,
+  last_lane: Lane,
+  depth: Int,
+  edit moves: List<HiddenMove>,
+) -> State {
+  first = moves.size
+  moves.grow_by(depth + 1, @rules.move_in(last_lane))
+  end = @rules.after_transfer(last, last_lane)
+  var state = @rules.cups_after(start, last_lane, end), node = last
+  for level in reverse 0..depth {
+    parent = @nodes[@level_starts[level] + Int(node >> rules.parent_start)]
+    lane = @rules.lane_between(parent, node)
+    moves[first + level] = @rules.move_in(lane)
+    state = @rules.cups_after(state, lane, end)
+    node = parent
+  }
+
+  state
+}
+
+inline fn row_at(nodes: [u64], at: Size) -> Row {
+  require at + 8 <= nodes.size
+
+  var row = [u64(0); 8]
+  for k in 0..8 { row[k] = nodes[at + k] }
+  row
+}
+
+// Writes the chosen lanes of a row side by side, and returns where they end. It spoils the rest of
+// the eight places.
+inline fn pack(row: Row, lanes: u8, edit out: [u64], at: Size) -> Size {
+  require at + 8 <= out.size
+
+  var packed_row = [u64(0); 8]
+  for k in 0..8 { packed_row[k] = row[set_bits[lanes][k] & 7] }
+  for k in 0..8 { out[at + k] = packed_row[k] }
+  at + lanes.count_ones()
+}
+
+// The positions of the bits that are set in each byte.
+const set_bits = list_set_bits()
+
+fn list_set_bits() -> [[u8; 8]; 256] {
+  var positions = [[u8(0); 8]; 256]
+  for byte in 0..256 {
+    for bit in 0..8 {
+      if (byte >> bit) & 1 == 1 {
+        positions[byte][(byte & ((1 << bit) - 1)).count_ones()] = u8(bit)
       }
     }
   }
-}
 
-inline fn Rules.should_rise(self, state: State, spot: Spot, color: Color) -> Bool {
-  state.in_cup(spot, color) < @goal.in_cup(spot, color)
-    and state.cup_size(spot) < machine.cup_capacity
-}
-
-inline fn Rules.should_sink(self, state: State, spot: Spot, color: Color) -> Bool {
-  state.in_cup(spot, color) > @goal.in_cup(spot, color)
-    and (@goal.mentions(spot) or state.in_cups(~@goal.cups, color) > @spare[Int(color)])
-}
-
-// The lowest rank goes to the node with the most transfers behind it, and then the fewest turns
-// before its next. The best node of a level always has a child with a lower rank still, which is
-// why dropping the others can't lose the way to the goal.
-fn Rules.rank(self, node: Node) -> Int {
-  @turns_to_transfer(node.state) - (max_gap + 2) * Int(node.transfers)
-}
-
-// Returns more than `max_gap` if no transfer is left.
-fn Rules.turns_to_transfer(self, state: State) -> Int {
-  var left = state, right = state
-  for turns in 0..=max_gap {
-    if @has_transfer(left) or @has_transfer(right) { return turns }
-    left = left.turned(:left, @pockets)
-    right = right.turned(:right, @pockets)
-  }
-
-  max_gap + 1
-}
-
-fn Rules.has_transfer(self, state: State) -> Bool {
-  var is_found = false
-  @each_transfer(state, (_, _) => { is_found = true })
-  is_found
+  positions
 }

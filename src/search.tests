@@ -1,17 +1,30 @@
 import random
-import ./machine { Setup, Station }
+import ./machine { Color, Handful, Spot, Station }
 import ./plain { Plain }
+import ./plain_search { PlainRoute }
 
 type Wanted = List<(Spot, List<Color>)>
 
-fn route_for(setup: Setup, wanted: Wanted, beam_width: Size = default_beam_width) -> Route? {
-  var goal = Goal.new(), doors = List<Spot>()
-  for (spot, balls) in wanted { goal.add(spot, balls) }
+// Returns the plain search's route. If a gesture could have this goal, the real search has to
+// agree.
+fn route_for(setup: Setup, wanted: Wanted, beam_width: Size = max_beam_width) -> PlainRoute? {
+  var plain_goal = plain_search.Goal.new(), doors = List<Spot>()
+  for (spot, balls) in wanted { plain_goal.add(spot, balls) }
   for spot, station in setup.stations {
     if station.has_trapdoor and station.cup is not none { doors.push(spot) }
   }
 
-  find_route(State.of(setup), goal, doors, setup.pockets.size, beam_width)
+  start = State.of(setup)
+  expected = plain_search.find_route(start, plain_goal, doors, setup.pockets.size, beam_width)
+  if wanted.size <= 2 and wanted.all(((spot, _)) => doors.has(spot)) and beam_width <= 128 {
+    var searcher = Searcher.new(setup), target = Goal.new(), moves = List<HiddenMove>()
+    for (spot, balls) in wanted { target.add(spot, balls) }
+    found = searcher.find_route(start, target, edit moves, beam_width)
+    expect found.map(route => PlainRoute { moves, end: route.end, explored: route.explored })
+      == expected
+  }
+
+  expected
 }
 
 fn holds(state: Plain, wanted: Wanted) -> Bool {
@@ -56,13 +69,13 @@ fn random_case(seed: u32, max_pockets: Int) -> (Setup, Wanted) {
   (setup, wanted)
 }
 
-fn works(route: Route, setup: Setup, wanted: Wanted) -> Bool {
+fn works(route: PlainRoute, setup: Setup, wanted: Wanted) -> Bool {
   var state = Plain.of(setup)
   for move in route.moves { state = state.after(move, setup) else return false }
   holds(state, wanted)
 }
 
-fn transfers(route: Route) -> Int { route.moves.count(move => move is not :turn(_)) }
+fn transfers(route: PlainRoute) -> Int { route.moves.count(move => move is not :turn(_)) }
 
 test "with no state dropped, a route is as short as any that a plain search finds" (seed: u32) {
   (setup, wanted) = random_case(seed, 5)
@@ -74,11 +87,42 @@ test "with no state dropped, a route is as short as any that a plain search find
 test "however narrow the beam, it finds a route with the fewest transfers" (seed: u32) {
   (setup, wanted) = random_case(seed, 8)
   fewest = route_for(setup, wanted, 2000).map(transfers)
-  for beam_width in [1, 2, default_beam_width] {
+  for beam_width in [1, 2, max_beam_width] {
     found = route_for(setup, wanted, beam_width)
     expect found.map(transfers) == fewest
     if found is some(route) { expect works(route, setup, wanted) }
   }
+}
+
+test "it finds the plain search's route on any machine, and explores as many states" {
+  for seed in 0..1500 {
+    (setup, wanted) = random_case(u32(seed), 8)
+    on_doors = wanted.filter(((spot, _)) => setup.stations[spot].has_trapdoor)
+    for beam_width in [1, 7, max_beam_width] {
+      _ = route_for(setup, copy on_doors.last_items(2), beam_width)
+    }
+  }
+}
+
+// These have the most kinds of transfer, the largest counters and the widest levels.
+test "it finds the plain search's route when all eight balls are under the cups" (seed: u32) {
+  var rng = random.new(seed), wanted = Wanted()
+  colors = Color.all[..1 + rng.below(4)]
+  var pile = List.filled_by(8, index => colors[index % colors.size]), sizes = [3, 3, 1, 1, 0]
+  rng.shuffle(edit pile)
+  rng.shuffle(edit sizes)
+  var stations = List<Station>()
+  for index, size in sizes {
+    stations.push(trapdoor(pile[sizes[..index].sum()..][..size].sorted_by(color => Int(color))))
+  }
+
+  rng.shuffle(edit pile)
+  first = rng.below(5)
+  for index, spot in [first, (first + 1 + rng.below(4)) % 5] {
+    wanted.push((spot, pile[3 * index..][..3].sorted_by(color => Int(color))))
+  }
+
+  expect route_for(Setup { stations, pockets: List.filled(8, none) }, wanted) is not none
 }
 
 fn trapdoor(balls: Handful) -> Station { Station { has_trapdoor: true, cup: balls } }

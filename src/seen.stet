@@ -1,53 +1,91 @@
-// The states that a search has reached: a hash set with open addressing, whose slots are the
-// states themselves.
-import ./packed { State }
+// The states that one search has reached: a hash set with open addressing, which is emptied by
+// changing a number, so that one table serves for many searches.
+import hint
+import ./rules
 
-// No state has these bits, since they would put twelve balls under one cup.
-const vacant = u64.max_value()
-const initial_slots = 64
+// A slot has a state's hash in its top bits, and the number of its search in the rest. The factor
+// is an odd number moved up past those, so the hash ignores the rest of a node, and is different
+// for each state.
+const round_bits = 64 - rules.state_bits
+const last_round: u64 = (1 << round_bits) - 1
+const factor = u64(0x9e37_79b9_7f4a_7c15) <<% round_bits
 
-// The number of slots is a power of two, and at least half of them are vacant.
-pub type Seen { slots: List<u64>, size: Size } where slots.size > 0
+const first_slots = 1 << 9
 
-pub fn Seen.new() -> Seen { Seen { slots: List.filled(initial_slots, vacant), size: 0 } }
+// The number of slots is a power of two.
+pub type Seen { slots: List<u64>, round: u64 = 1, size: Size = 0 }
 
-// Returns false if the state was already there.
-pub inline fn Seen.add(edit self, state: State) -> Bool {
-  require state.bits != vacant
+pub fn Seen.new() -> Seen { Seen { slots: List.filled(first_slots, 0) } }
 
-  slot = find_slot(@slots, state.bits)
-  if @slots[slot] != vacant { return false }
-  @slots[slot] = state.bits
-  @size += 1
-  if 2 * @size > @slots.size { @grow() }
-  true
+pub inline fn Seen.clear(edit self) {
+  if @round == last_round {
+    @slots.fill(0)
+    @round = 0
+  }
+
+  @round += 1
+  @size = 0
+}
+
+// Adds the nodes' states. It moves the nodes that were new to the front, and returns their number.
+pub inline fn Seen.keep_new(edit self, edit nodes: [u64]) -> Size {
+  while 8 * (@size + nodes.size) > @slots.size { @grow() }
+  var kept: Size = 0
+  shift = shift_for(@slots)
+  round = @round
+  edit slots = @slots[..]
+  for at in 0..nodes.size {
+    node = nodes[at]
+    is_new = insert(edit slots, shift, (node *% factor) | round)
+    nodes[kept] = node
+    kept += Int(is_new)
+  }
+
+  @size += kept
+  kept
 }
 
 fn Seen.grow(edit self) {
-  var larger = List.filled(4 * @slots.size, vacant)
-  for bits in @slots {
-    if bits != vacant { larger[find_slot(larger, bits)] = bits }
+  var larger = List.filled(2 * @slots.size, u64(0))
+  for entry in @slots {
+    if entry & last_round == @round { _ = insert(edit larger, shift_for(larger), entry) }
   }
 
   @slots = larger
 }
 
-// Returns the slot that holds these bits, or else the vacant one where they belong.
-inline fn find_slot(slots: [u64], bits: u64) -> Int {
-  require slots.size > 0
+inline fn shift_for(slots: [u64]) -> Int { (64 - slots.size.trailing_zeros()) & 63 }
 
-  // Both halves of the product are used, so that the pockets in the top bits affect the slot.
-  factor = u64(0x9e37_79b9_7f4a_7c15)
-  last = slots.size - 1
-  var slot = Int(((bits *% factor) ^ bits.mul_high(factor)) & u64(last))
-  while slots[slot] != vacant and slots[slot] != bits { slot = (slot + 1) & last }
-  slot
+// Returns false if the entry was already there.
+inline fn insert(edit slots: [u64], shift: Int, entry: u64) -> Bool {
+  var slot = Int.wrap(entry >> shift), difference = slots[slot] ^ entry
+  while is_collision(difference) {
+    hint.cold_path()
+    slot = (slot + 1) & (slots.size - 1)
+    difference = slots[slot] ^ entry
+  }
+
+  slots[slot] = entry
+  difference != 0
 }
 
-test "it agrees with the built-in Set as it grows" (shift: u8) {
-  var seen = Seen.new(), model = Set<u64>()
-  for i in 0..600 {
-    bits = u64(i * i % 401) << (shift % 55)
-    expect seen.add(State { bits }) == model.add(bits)
+// Whether two entries are different states of one round. It's a single test, which seldom passes.
+inline fn is_collision(difference: u64) -> Bool {
+  difference.rotate_right(round_bits) -% 1 < (1 << rules.state_bits) - 1
+}
+
+test "it agrees with the built-in Set as it grows, and after it's cleared" (shift: u8) {
+  var seen = Seen.new()
+  for round in 0..520 {
+    var model = Set<u64>()
+    for batch in 0..if round % 260 == 0 { 30 } else { 1 } {
+      states = List.filled_by(20, i => u64((20 * batch + i).pow(2) % 401) << (shift % 47))
+      var nodes = states.map(state => state | (u64(batch) << rules.state_bits))
+      expected = nodes.filter(node => model.add(node <<% round_bits))
+      nodes.truncate(seen.keep_new(edit nodes))
+      expect nodes == expected
+    }
+
+    seen.clear()
   }
 }

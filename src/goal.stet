@@ -1,13 +1,13 @@
 // What one or two of the cups have to hold before a gesture.
-import ./machine { Color, Handful, Spot }
-import ./packed { State }
+import ./machine { Color, Spot }
+import ./packed { Balls, State }
 
 // `cups` is made of cup masks, and `wanted` has those cups' balls and no others.
 pub type Goal { pub readonly cups: u64, pub readonly wanted: State }
 
 pub fn Goal.new() -> Goal { Goal { cups: 0, wanted: State { bits: 0 } } }
 
-pub inline fn Goal.add(edit self, spot: Spot, balls: Handful) {
+pub inline fn Goal.add(edit self, spot: Spot, balls: Balls) {
   require not @mentions(spot), @cups.count_ones() <= 8
 
   @cups |= packed.cup_mask(spot)

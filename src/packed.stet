@@ -13,13 +13,31 @@ const occupied: u64 = 4
 
 pub data State { bits: u64 }
 
+// The balls under one cup, as one byte of a state.
+pub data Balls { counts: u8 = 0 }
+
+pub fn Balls.of(colors: Handful) -> Balls {
+  var counts: u8 = 0
+  for color in colors { counts += u8(1) << (2 * Int(color)) }
+  Balls { counts }
+}
+
+pub fn Balls.colors(self) -> List<Color> {
+  Color.all.flat_map(color => List.filled(Int((@counts >> (2 * Int(color))) & 3), color))
+}
+
+// Returns the balls as a script would have them.
+pub fn Balls.wording(self) -> Text {
+  if @counts == 0 { "empty" } else { @colors().map(color => color.name).join(" ") }
+}
+
 // A number of balls for each color.
 pub type Tally = [Int; 4]
 
 pub fn State.of(setup: Setup) -> State {
   var bits: u64 = 0
   for spot, station in setup.stations {
-    if station.cup is some(balls) { bits |= cup_bits(spot, balls) }
+    if station.cup is some(balls) { bits |= cup_bits(spot, Balls.of(balls)) }
   }
 
   for pocket, ball in setup.pockets {
@@ -30,11 +48,7 @@ pub fn State.of(setup: Setup) -> State {
 }
 
 // Returns the bits of a state that has just these balls, under the cup on this spot.
-pub fn cup_bits(spot: Spot, balls: Handful) -> u64 {
-  var bits: u64 = 0
-  for color in balls { bits += ball_in_cup(spot, color) }
-  bits
-}
+pub inline fn cup_bits(spot: Spot, balls: Balls) -> u64 { u64(balls.counts) << (8 * spot) }
 
 // Returns the bits of a state that describe the cup on this spot.
 pub inline fn cup_mask(spot: Spot) -> u64 { u64(0xff) << (8 * spot) }
@@ -43,8 +57,8 @@ pub inline fn State.in_cup(self, spot: Spot, color: Color) -> Int {
   Int((@bits >> (8 * spot + 2 * Int(color))) & 3)
 }
 
-pub fn State.handful(self, spot: Spot) -> Handful {
-  Color.all.flat_map(color => List.filled(@in_cup(spot, color), color))
+pub inline fn State.under(self, spot: Spot) -> Balls {
+  Balls { counts: u8.wrap(@bits >> (8 * spot)) }
 }
 
 // Counts the balls of one color under all of the cups in `cups`, which is made of cup masks.

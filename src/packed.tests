@@ -8,7 +8,7 @@ fn state_of(cups: [Handful], pockets: [Color?]) -> State {
 test "a setup reads back from its state" {
   state = state_of([[:red, :red, :yellow], [], [:blue]], [none, :green, :red])
   expect state.in_cup(0, :red) == 2 and state.in_cup(0, :yellow) == 1
-  expect state.handful(0) == [:red, :red, :yellow] and state.handful(1).is_empty()
+  expect state.under(0).colors() == [:red, :red, :yellow] and state.under(1) == Balls {}
   expect state.cup_size(0) == 3 and state.cup_size(1) == 0 and state.cup_size(2) == 1
   expect state.in_pocket(0) is none and state.in_pocket(1) == :green
   expect Color.all.map(color => state.total(color)) == [3, 1, 1, 1]

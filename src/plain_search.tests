@@ -1,7 +1,7 @@
 // The plain version of the search, which works out each state's moves from the rules, one at a
 // time. The real one has to find the same route, and explore as many states.
 import ./machine { Color, Direction, Handful, HiddenMove, PocketCount, Spot }
-import ./packed { State }
+import ./packed { Balls, State }
 
 // Any pocket can reach any spot in this many turns.
 const max_gap = machine.max_pockets / 2
@@ -18,7 +18,7 @@ pub fn Goal.add(edit self, spot: Spot, balls: Handful) {
   require not @mentions(spot)
 
   @cups |= packed.cup_mask(spot)
-  @bits |= packed.cup_bits(spot, balls)
+  @bits |= packed.cup_bits(spot, Balls.of(balls))
 }
 
 pub fn Goal.is_met(self, state: State) -> Bool { state.bits & @cups == @bits }

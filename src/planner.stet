@@ -4,9 +4,9 @@
 // only choice that can't be undone is what a cup takes onto a solid spot. So the planner looks
 // ahead: such a cup is loaded with what it will have to show there, or else it's emptied, so that
 // it keeps no ball out of reach. That's why it never has to go back on a choice.
-import ./machine { Color, Handful, HiddenMove, Setup, Spot }
+import ./machine { Color, HiddenMove, Setup, Spot }
 import ./goal { Goal }
-import ./packed { State }
+import ./packed { Balls, State }
 import ./script { Cue, Mistake, Script }
 import ./search { Searcher }
 
@@ -14,7 +14,7 @@ import ./search { Searcher }
 pub data Step { moves: List<HiddenMove>, cue: Cue, explored: Size }
 
 // What the cup on a spot has to hold, and the line of the script that says so.
-data Demand { spot: Spot, balls: Handful, line: Int }
+data Demand { spot: Spot, balls: Balls, line: Int }
 
 // Returns a step for each cue. It fails with a Mistake if the machine can't perform the script.
 pub fn plan(trick: Script) -> List<Step> {
@@ -22,7 +22,7 @@ pub fn plan(trick: Script) -> List<Step> {
   var state = State.of(setup), steps = List<Step>()
   var searcher = Searcher.new(setup)
   for index, demands in demands_by_cue(trick) {
-    cue = trick.cues[index]
+    cue = trick.cue(index)
     target = goal_for(demands, cue, state, setup)
     var moves = List<HiddenMove>()
     route = searcher.find_route(state, target, edit moves)
@@ -41,7 +41,8 @@ pub fn plan(trick: Script) -> List<Step> {
 fn demands_by_cue(trick: Script) -> List<List<Demand>> {
   stations = trick.setup.stations
   var by_cue = List<List<Demand>>(), next_reveal: List<Demand?> = List.filled(stations.size, none)
-  for cue in reverse trick.cues {
+  for index in reverse 0..trick.gestures.size {
+    cue = trick.cue(index)
     var demands = List<Demand>()
     for shown in cue.gesture.reveals() {
       demand = Demand { spot: shown.spot, balls: shown.balls, line: cue.line }
@@ -54,7 +55,8 @@ fn demands_by_cue(trick: Script) -> List<List<Demand>> {
       next_reveal.swap(a, b)
       for (from, to) in [(a, b), (b, a)] {
         if stations[from].has_trapdoor and not stations[to].has_trapdoor {
-          load = next_reveal[from].take() else Demand { spot: from, balls: [], line: cue.line }
+          load = next_reveal[from].take()
+            else Demand { spot: from, balls: Balls {}, line: cue.line }
           demands.push(Demand { ..load, spot: from })
         }
       }
@@ -76,8 +78,8 @@ fn goal_for(demands: [Demand], cue: Cue, state: State, setup: Setup) -> Goal {
       for color in Color.all {
         check_supply(goal.total(color), color, demand, cue, state, setup)
       }
-    } else if state.handful(demand.spot) != demand.balls {
-      held = script.handful_wording(state.handful(demand.spot))
+    } else if state.under(demand.spot) != demand.balls {
+      held = state.under(demand.spot).wording()
       reason = "spot {demand.spot + 1} is solid, so its cup can't change from `{held}`"
       fail Mistake { line: demand.line, reason }
     }

@@ -1,17 +1,12 @@
 import random
+import ./gesture { Gesture }
 import ./plain { Plain }
-import ./script { Gesture }
 
 // Returns none if the gesture would show something other than it says.
 fn after_gesture(state: Plain, gesture: Gesture) -> Plain? {
   var cups = copy state.cups
-  match gesture {
-    :lift(a) => if cups[a.spot] != a.balls[..] { return none }
-    :lift_two(a, b) => if cups[a.spot] != a.balls[..] or cups[b.spot] != b.balls[..] { return none }
-    :slide(a, b) | :swap(a, b) => cups.swap(a, b)
-    :tap(_) => {}
-  }
-
+  if gesture.reveals().any(shown => cups[shown.spot] != shown.balls.colors()) { return none }
+  if gesture.exchange() is some((a, b)) { cups.swap(a, b) }
   Plain { cups, pockets: state.pockets }
 }
 
@@ -19,7 +14,7 @@ fn after_gesture(state: Plain, gesture: Gesture) -> Plain? {
 fn is_possible(trick: Script) -> Bool {
   moves = plain.every_move(trick.setup)
   var states: List<Plain> = [Plain.of(trick.setup)]
-  for cue in trick.cues {
+  for next_gesture in trick.gestures {
     var reached = Set.of(states)
     while states.pop() is some(state) {
       for move in moves {
@@ -27,7 +22,7 @@ fn is_possible(trick: Script) -> Bool {
       }
     }
 
-    states = reached.keys().filter_map(state => after_gesture(state, cue.gesture))
+    states = reached.keys().filter_map(state => after_gesture(state, next_gesture))
   }
 
   not states.is_empty()
@@ -42,7 +37,7 @@ fn check_against_full_search(seed: Int) -> Bool {
     return false
   }
 
-  expect steps.map(step => step.cue) == trick.cues
+  expect steps.map(step => step.cue.gesture) == trick.gestures
   var state = Plain.of(setup)
   for step in steps {
     for move in step.moves {

@@ -3,10 +3,11 @@
 // The steps of a plan are taken in order, and each is given the first tick at which the parts that
 // it needs are free. The arms and the turntable only wait for each other where they meet at a cup,
 // so the work for one reveal usually goes on while the audience watches an earlier gesture.
+import ./gesture { Gesture }
 import ./machine { Direction, HiddenMove, Setup, Spot }
 import ./motion { Beat, Door, Motion, Side }
 import ./planner { Step }
-import ./script { Cue, Gesture }
+import ./script { Cue }
 
 // When a gesture begins, and for how many ticks before that it waited only for hidden moves.
 pub data Timing { cue: Cue, start: Size, wait: Size }
@@ -33,13 +34,14 @@ fn Job.moves_cup(self) -> Bool { @motions.any(next => next.moves_cup()) }
 
 // The jobs of one gesture start together, and take equally long.
 fn jobs_for(gesture: Gesture) -> List<Job> {
-  match gesture {
-    :lift(only) => [lift(only.spot)]
-    :lift_two(first, second) => [lift(first.spot), lift(second.spot)]
-    :slide(from, to) => [tow(from, to)]
-    :swap(a, b) => [tow(a, b), tow(b, a)]
+  (a, b) = (gesture.first.spot, gesture.second.spot)
+  match gesture.kind {
+    :lift => [lift(a)]
+    :lift_two => [lift(a), lift(b)]
+    :slide => [tow(a, b)]
+    :swap => [tow(a, b), tow(b, a)]
     // Three taps are just long enough to cover a ball's passage through a trapdoor.
-    :tap(spot) => [Job { from: spot, to: spot, motions: [:tap, :tap, :tap] }]
+    :tap => [Job { from: a, to: a, motions: [:tap, :tap, :tap] }]
   }
 }
 

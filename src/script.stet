@@ -1,118 +1,137 @@
 // Reads a script: the setup, and then the gestures that the audience should see. README.md gives
 // the format.
+import ./gesture { Gesture, Reveal }
 import ./machine { Color, Handful, Setup, Spot, Station }
-
-// What lifting the cup on one spot has to show.
-pub data Reveal { spot: Spot, balls: Handful }
-
-pub type Gesture =
-  | lift(Reveal)
-  | lift_two(Reveal, Reveal)
-  | slide(from: Spot, to: Spot)
-  | swap(Spot, Spot)
-  | tap(Spot)
-
-pub fn Gesture.reveals(self) -> List<Reveal> {
-  match self {
-    :lift(only) => [only]
-    :lift_two(first, second) => [first, second]
-    :slide(_, _) | :swap(_, _) | :tap(_) => []
-  }
-}
-
-// Returns the two spots whose cups trade places. One of them is bare in a slide.
-pub fn Gesture.exchange(self) -> (Spot, Spot)? {
-  match self {
-    :slide(a, b) | :swap(a, b) => (a, b)
-    :lift(_) | :lift_two(_, _) | :tap(_) => none
-  }
-}
-
-// Returns the gesture as a script would have it.
-pub fn Gesture.wording(self) -> Text {
-  match self {
-    :lift(only) => "lift {only.wording()}"
-    :lift_two(first, second) => "lift {first.wording()} and {second.wording()}"
-    :slide(from, to) => "slide {from + 1} {to + 1}"
-    :swap(a, b) => "swap {a + 1} {b + 1}"
-    :tap(spot) => "tap {spot + 1}"
-  }
-}
-
-fn Reveal.wording(self) -> Text { "{@spot + 1} {handful_wording(@balls)}" }
-
-pub fn handful_wording(balls: [Color]) -> Text {
-  if balls.is_empty() { "empty" } else { balls.map(color => color.name).join(" ") }
-}
+import ./packed { Balls }
 
 pub data Cue { line: Int, gesture: Gesture }
 
-// Only `parse` makes one, so each gesture finds a cup where it needs one, and there's a pocket for
+// The gesture at `index` is on this line, and those after it are on the next, until another jump.
+data Jump { index: Size, line: Int }
+
+// Only a Parser makes one, so each gesture finds a cup where it needs one, and there's a pocket for
 // every ball.
-pub type Script { pub readonly setup: Setup, pub readonly cues: List<Cue> }
+pub type Script {
+  pub readonly setup: Setup,
+  pub readonly gestures: List<Gesture>,
+  jumps: List<Jump>,
+}
+
+// Returns the number of the line that a gesture is on.
+pub inline fn Script.line_of(self, index: Int) -> Int {
+  jump = @jumps[@jumps.partition_point(each_jump => each_jump.index <= index) - 1]
+  jump.line + (index - jump.index)
+}
+
+pub fn Script.cue(self, index: Int) -> Cue {
+  Cue { line: @line_of(index), gesture: @gestures[index] }
+}
 
 // Something that's wrong with a script, for its author.
 pub data Mistake { line: Int, reason: Text }
 
 // A line that isn't blank, without its comment.
-type Line { number: Int, keyword: Str, words: List<Str> }
+type Line { number: Int, keyword: Str, words: [Str] }
 
 fn Line.mistake(self, reason: Str) -> Mistake { Mistake { line: @number, reason } }
 
 pub fn parse(text: Str) -> Script {
-  lines = lines_of(text)
-  table_line = line_with("table", lines, 0)
-  var stations = parse_table(table_line)
-  pockets = parse_turntable(line_with("turntable", lines, 1), stations.size)
+  var parser = Parser.new()
+  for line in text.lines() { parser.add_line(line) }
+  parser.finish()
+}
 
-  var ball_count = pockets.count(ball => ball is not none), at = 2
-  _ = line_with("cup", lines, at)
-  while lines.get(at) is some(line) and line.keyword == "cup" {
-    Reveal { spot, balls } = parse_spot_and_balls(line, line.words, stations.size)
-    if stations[spot].cup is not none { fail line.mistake("spot {spot + 1} already has a cup") }
-    ball_count += balls.size
-    if ball_count > pockets.size {
-      fail line.mistake("the turntable needs a pocket for each ball, and has only {pockets.size}")
+// The lines of a script come in this order. `cup_or_gesture` follows the first cup.
+type Part = table_line | turntable_line | first_cup | cup_or_gesture | gestures
+
+// Reads a script a line at a time. `last_line` is the last one that wasn't blank.
+pub type Parser {
+  expected: Part = :table_line,
+  line_count: Size = 0,
+  last_line: Size = 0,
+  stations: List<Station> = [],
+  pockets: List<Color?> = [],
+  has_cup: List<Bool> = [],
+  gestures: List<Gesture> = [],
+  jumps: List<Jump> = [],
+}
+
+pub fn Parser.new() -> Parser { Parser {} }
+
+fn Parser.add_line(edit self, text: Str) {
+  @line_count += 1
+  unmarked = if @line_count == 1 { text.trim_prefix("\u{feff}") } else { text }
+  words = unmarked.cut('#').0.words().list()
+  keyword = words.first() else return
+  line = Line { number: @line_count, keyword, words: words[1..] }
+  if @required_keyword() is some(required) and keyword != required {
+    fail line.mistake("expected a `{required}` line")
+  }
+
+  match @expected {
+    :table_line => {
+      @stations = parse_table(line)
+      @has_cup = List.filled(@stations.size, false)
+      @expected = :turntable_line
     }
-
-    stations[spot].cup = balls
-    at += 1
+    :turntable_line => {
+      @pockets = parse_turntable(line, @stations.size)
+      @expected = :first_cup
+    }
+    :first_cup | :cup_or_gesture if keyword == "cup" => @add_cup(line)
+    else => @add_gesture(parse_gesture(line, @has_cup))
   }
 
-  if at == lines.size {
-    fail lines[at - 1].mistake("expected a gesture after this line")
-  }
-
-  var has_cup = stations.map(station => station.cup is not none), cues = List<Cue>()
-  for line in lines[at..] {
-    gesture = parse_gesture(line, has_cup)
-    if gesture.exchange() is some((a, b)) { has_cup.swap(a, b) }
-    cues.push(Cue { line: line.number, gesture })
-  }
-
-  Script { setup: Setup { stations, pockets }, cues }
+  @last_line = @line_count
 }
 
-fn lines_of(text: Str) -> List<Line> {
-  var lines = List<Line>()
-  for index, line in text.trim_prefix("\u{feff}").lines() {
-    words = line.cut('#').0.words().list()
-    keyword = words.first() else continue
-    lines.push(Line { number: index + 1, keyword, words: copy words[1..] })
+fn Parser.required_keyword(self) -> Text? {
+  match @expected {
+    :table_line => "table"
+    :turntable_line => "turntable"
+    :first_cup => "cup"
+    :cup_or_gesture | :gestures => none
   }
-
-  lines
 }
 
-// Returns a line of the setup, which has to come in a fixed order.
-fn line_with(keyword: Str, lines: [Line], at: Int) -> read Line {
-  line = lines.get(at) else fail Mistake {
-    line: (lines.last()?.number else 0) + 1,
-    reason: "expected a `{keyword}` line",
+fn Parser.add_cup(edit self, line: Line) {
+  Reveal { spot, balls } = parse_spot_and_balls(line, line.words, @stations.size)
+  if @has_cup[spot] { fail line.mistake("spot {spot + 1} already has a cup") }
+  @has_cup[spot] = true
+  @stations[spot].cup = balls.colors()
+  ball_count = @pockets.count(ball => ball is not none)
+    + @stations.sum(each_one => Int(each_one.cup?.size else 0))
+  if ball_count > @pockets.size {
+    fail line.mistake("the turntable needs a pocket for each ball, and has only {@pockets.size}")
   }
 
-  if line.keyword != keyword { fail line.mistake("expected a `{keyword}` line") }
-  line
+  @expected = :cup_or_gesture
+}
+
+fn Parser.add_gesture(edit self, next: Gesture) {
+  if @gestures.is_empty() or @line_count != @last_line + 1 {
+    @jumps.push(Jump { index: @gestures.size, line: @line_count })
+  }
+
+  if next.exchange() is some((a, b)) { @has_cup.swap(a, b) }
+  @gestures.push(next)
+  @expected = :gestures
+}
+
+pub fn Parser.finish(take self) -> Script {
+  if @required_keyword() is some(required) {
+    fail Mistake { line: @last_line + 1, reason: "expected a `{required}` line" }
+  }
+
+  if @gestures.is_empty() {
+    fail Mistake { line: @last_line, reason: "expected a gesture after this line" }
+  }
+
+  Script {
+    setup: Setup { stations: @stations, pockets: @pockets },
+    gestures: @gestures,
+    jumps: @jumps,
+  }
 }
 
 fn parse_table(line: Line) -> List<Station> {
@@ -138,26 +157,26 @@ fn parse_turntable(line: Line, spot_count: Int) -> List<Color?> {
 fn parse_gesture(line: Line, has_cup: [Bool]) -> Gesture {
   match (line.keyword, line.words[..]) {
     ("lift", words) => {
-      split = words.find("and") else return :lift(parse_reveal(line, words, has_cup))
+      split = words.find("and") else return Gesture.lift(parse_reveal(line, words, has_cup))
       if words[split + 1..].has("and") { fail line.mistake("two arms can lift only two cups") }
       first = parse_reveal(line, words[..split], has_cup)
       second = parse_reveal(line, words[split + 1..], has_cup)
       check_different(line, first.spot, second.spot)
-      :lift_two(first, second)
+      Gesture.lift_two(first, second)
     }
     ("slide", [from_word, to_word]) => {
       from = parse_cup(line, from_word, has_cup)
       to = parse_spot(line, to_word, has_cup.size)
       if has_cup[to] { fail line.mistake("spot {to + 1} already has a cup") }
-      :slide(from, to)
+      Gesture.slide(from, to)
     }
     ("swap", [a_word, b_word]) => {
       a = parse_cup(line, a_word, has_cup)
       b = parse_cup(line, b_word, has_cup)
       check_different(line, a, b)
-      :swap(a, b)
+      Gesture.swap(a, b)
     }
-    ("tap", [word]) => :tap(parse_cup(line, word, has_cup))
+    ("tap", [word]) => Gesture.tap(parse_cup(line, word, has_cup))
     ("slide" | "swap", _) => fail line.mistake("`{line.keyword}` takes two spots")
     ("tap", _) => fail line.mistake("`tap` takes one spot")
     else => fail line.mistake("a gesture is `lift`, `slide`, `swap` or `tap`, not `{line.keyword}`")
@@ -182,13 +201,13 @@ fn parse_spot_and_balls(line: Line, words: [Str], spot_count: Int) -> Reveal {
     fail line.mistake("expected a spot, and then colors or `empty`")
   }
 
-  spot = parse_spot(line, words[0], spot_count)
-  if words[1..] is ["empty"] { return Reveal { spot, balls: [] } }
+  spot = u8(parse_spot(line, words[0], spot_count))
+  if words[1..] is ["empty"] { return Reveal { spot, balls: Balls {} } }
   colors = words[1..].map(word => parse_color(line, word))
-  balls = Handful.of(colors.sorted_by(color => Int(color)))
-    else fail line.mistake("a cup hides at most {machine.cup_capacity} balls")
+  balls =
+    Handful.of(colors) else fail line.mistake("a cup hides at most {machine.cup_capacity} balls")
 
-  Reveal { spot, balls }
+  Reveal { spot, balls: Balls.of(balls) }
 }
 
 fn parse_cup(line: Line, word: Str, has_cup: [Bool]) -> Spot {

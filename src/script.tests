@@ -14,13 +14,19 @@ test "it reads a setup and each kind of gesture" {
     Station { has_trapdoor: false },
     Station { has_trapdoor: true, cup: some([]) },
   ]
-  expect script.cues[1] == Cue { line: 6, gesture: :slide(0, 1) }
-  expect script.cues.map(cue => cue.gesture.wording()).join(",") == gestures.join(",")
+  expect script.cue(1) == Cue { line: 6, gesture: Gesture.slide(0, 1) }
+  expect script.gestures.map(next => next.wording()).join(",") == gestures.join(",")
 }
 
 test "comments, blank lines, Windows text and the order of colors don't matter" {
   script = parse("\u{feff}# Æsken\r\n\r\n{setup_lines}\tlift  1 blue red # ta-da\r\n")
-  expect script.cues == [Cue { line: 7, gesture: :lift(Reveal { spot: 0, balls: [:red, :blue] }) }]
+  expect script.gestures == [Gesture.lift(Reveal { spot: 0, balls: Balls.of([:red, :blue]) })]
+  expect script.line_of(0) == 7
+}
+
+test "each gesture knows its line" {
+  script = parse("{setup_lines}tap 1\ntap 1\n\n# Now the other.\ntap 3\ntap 3\n\ntap 1\n")
+  expect List.filled_by(5, index => script.line_of(index)) == [5, 6, 9, 10, 12]
 }
 
 test "a bad setup is refused, with its line" {

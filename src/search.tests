@@ -1,5 +1,6 @@
 import random
 import ./machine { Color, Handful, Spot, Station }
+import ./packed { Balls }
 import ./plain { Plain }
 import ./plain_search { PlainRoute }
 
@@ -18,7 +19,7 @@ fn route_for(setup: Setup, wanted: Wanted, beam_width: Size = max_beam_width) ->
   expected = plain_search.find_route(start, plain_goal, doors, setup.pockets.size, beam_width)
   if wanted.size <= 2 and wanted.all(((spot, _)) => doors.has(spot)) and beam_width <= 128 {
     var searcher = Searcher.new(setup), target = Goal.new(), moves = List<HiddenMove>()
-    for (spot, balls) in wanted { target.add(spot, balls) }
+    for (spot, balls) in wanted { target.add(spot, Balls.of(balls)) }
     found = searcher.find_route(start, target, edit moves, beam_width)
     expect found.map(route => PlainRoute { moves, end: route.end, explored: route.explored })
       == expected

@@ -1,8 +1,10 @@
 // A script that has been planned, scheduled and rehearsed on the simulated machine. The output is
 // made only from a Show, so a mistake in the search or the scheduler is never printed.
+import ./gesture { Reveal }
 import ./motion { Beat }
+import ./packed { Balls }
 import ./schedule { Schedule, Timing }
-import ./script { Reveal, Script }
+import ./script { Script }
 import ./stage { Stage }
 import ./planner
 
@@ -36,7 +38,7 @@ pub fn Show.each_tick<E>(self, visit: fn(Int, Stage, Timing?) fails E) {
 
 // Performs the beats, and says what went wrong, if anything did.
 fn flaw_in(trick: Script, beats: [Beat]) -> Str? {
-  scripted = trick.cues.map(cue => cue.gesture.reveals()).filter(lifts => not lifts.is_empty())
+  scripted = trick.gestures.map(next => next.reveals()).filter(lifts => not lifts.is_empty())
   var now = Stage.new(trick.setup), seen = 0
   for beat in beats {
     now = now.after(beat) catch hazard { return hazard.message }
@@ -57,7 +59,8 @@ fn flaw_in(trick: Script, beats: [Beat]) -> Str? {
 
 // Returns what's under each cup that's raised in this tick.
 fn reveals_on(now: Stage) -> List<Reveal> {
-  [now.arms.near, now.arms.far]
-    .filter(arm => arm.motion == :raise)
-    .map(arm => Reveal { spot: arm.column, balls: now.colors_at(:on_spot(arm.column)) })
+  [now.arms.near, now.arms.far].filter(arm => arm.motion == :raise).map(arm => Reveal {
+    spot: u8(arm.column),
+    balls: Balls.of(now.colors_at(:on_spot(arm.column))),
+  })
 }

@@ -1,7 +1,7 @@
 import random
+import ./gesture { Gesture }
 import ./motion { Motion }
 import ./plain
-import ./script { Gesture }
 
 // Watches the cups and nothing else, and writes down each gesture as a script would.
 fn as_watched(show: Show) -> List<Text> {
@@ -30,12 +30,13 @@ fn as_watched(show: Show) -> List<Text> {
 }
 
 fn as_scripted(gesture: Gesture) -> Text {
-  match gesture {
-    :lift(a) => "lift {["{a.spot} {a.balls}"].sorted()}"
-    :lift_two(a, b) => "lift {["{a.spot} {a.balls}", "{b.spot} {b.balls}"].sorted()}"
-    :slide(from, to) => "tow {[(from, to)].sorted()}"
-    :swap(a, b) => "tow {[(a, b), (b, a)].sorted()}"
-    :tap(spot) => "tap {spot}"
+  (a, b) = (gesture.first.spot, gesture.second.spot)
+  lifts = gesture.reveals().map(shown => "{shown.spot} {shown.balls.colors()}")
+  match gesture.kind {
+    :lift | :lift_two => "lift {lifts.sorted()}"
+    :slide => "tow {[(a, b)].sorted()}"
+    :swap => "tow {[(a, b), (b, a)].sorted()}"
+    :tap => "tap {a}"
   }
 }
 
@@ -50,7 +51,7 @@ test "the audience sees every gesture of a random script, in order, and no rule 
       continue
     }
 
-    expect as_watched(show) == trick.cues.map(cue => as_scripted(cue.gesture))
+    expect as_watched(show) == trick.gestures.map(as_scripted)
     performed += 1
   }
 

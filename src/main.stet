@@ -6,8 +6,9 @@ import cli
 import io
 import system
 import tasks
+import ./input
 import ./score
-import ./script
+import ./script { Mistake }
 import ./show { Show }
 import ./storyboard
 
@@ -21,8 +22,6 @@ data Options {
 } where not (pictures and play), "choose either --pictures or --play"
 
 Options is cli.Cli { script as "SCRIPT" }
-
-fn read_script(file: cli.File?) -> List<u8> { io.reader_or_stdin(file?.path()).read_all() }
 
 fn print_show(performance: Show, options: Options) {
   in_color = Terminal.is_terminal(:output)
@@ -52,11 +51,12 @@ fn play_show(performance: Show) {
 
 fn main() -> u8 {
   options = cli.read<Options>("cups") catch e { return cli.report(e) }
-  source = read_script(options.script) catch e { return io.report(2, "cups: {e}") }
-
-  // A byte that isn't UTF-8 is harmless in a comment, and anywhere else it makes an unknown word.
-  performance = Show.of(script.parse(source.utf8_lossy())) catch mistake {
-    return io.report(1, "cups: line {mistake.line}: {system.unquoted_line(mistake.reason)}")
+  performance = Show.of(input.read_script(io.reader_or_stdin(options.script?.path()))) catch e {
+    return match e {
+      io.Error(problem) => io.report(2, "cups: {problem}")
+      Mistake(mistake) =>
+        io.report(1, "cups: line {mistake.line}: {system.unquoted_line(mistake.reason)}")
+    }
   }
 
   {

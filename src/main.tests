@@ -66,6 +66,20 @@ test "a script that can't be performed prints no part of a show" with scenarios 
   })
 }
 
+test "a long input is read in batches, whatever the length of its lines" with scenarios {
+  with_tool(() => {
+    padded =
+      "# {"long ".repeat(20_000)}\n{vanish_bytes.utf8_lossy()}{"tap 1\r\n# ok\n".repeat(9000)}"
+    expect run_command("", input: "{padded}tap 3\n{padded}") == CommandResult {
+      exit_code: 1,
+      stderr: "cups: line 18012: a spot is a number from 1 to 2, not `3`\n",
+    }
+
+    expect run_command("", input: "{padded}lift 2 blue").stderr
+      .starts_with("cups: line 18012: this needs")
+  })
+}
+
 test "a missing file or a wrong option exits with 2" with scenarios {
   with_tool(() => {
     expect run_command("x")

@@ -3,6 +3,7 @@
 import ./gesture { Gesture, Reveal }
 import ./machine { Color, Handful, Setup, Spot, Station }
 import ./packed { Balls }
+import ./skim { Skimmed }
 
 pub data Cue { line: Int, gesture: Gesture }
 
@@ -37,8 +38,27 @@ fn Line.mistake(self, reason: Str) -> Mistake { Mistake { line: @number, reason 
 
 pub fn parse(text: Str) -> Script {
   var parser = Parser.new()
-  for line in text.lines() { parser.add_line(line) }
+  parser.add_lines(skim.lines(copy text.bytes))
   parser.finish()
+}
+
+// Which spots have cups, as a bit for each.
+type Cups { spot_count: Size = 0, bits: Int = 0 }
+
+inline fn Cups.has(self, spot: Spot) -> Bool { (@bits >> spot) & 1 == 1 }
+
+// Whether `parse_gesture` would accept this. The halves aren't tested in turn, for speed.
+inline fn Cups.allow(self, next: Gesture) -> Bool {
+  (a, b) = (next.first.spot, next.second.spot)
+  @has(a)
+    & (b < @spot_count)
+    & (@has(b) != (next.kind == :slide))
+    & ((a != b) | (next.kind.arms == 1))
+}
+
+inline fn Cups.after(self, next: Gesture) -> Cups {
+  moved = ((1 << next.first.spot) | (1 << next.second.spot)) * Int(next.kind == :slide)
+  Cups { ..self, bits: @bits ^ moved }
 }
 
 // The lines of a script come in this order. `cup_or_gesture` follows the first cup.
@@ -51,17 +71,54 @@ pub type Parser {
   last_line: Size = 0,
   stations: List<Station> = [],
   pockets: List<Color?> = [],
-  has_cup: List<Bool> = [],
+  cups: Cups = Cups {},
   gestures: List<Gesture> = [],
   jumps: List<Jump> = [],
 }
 
 pub fn Parser.new() -> Parser { Parser {} }
 
+pub fn Parser.add_lines(edit self, skimmed: Skimmed) {
+  var done: Size = 0
+  for other in skimmed.other_lines {
+    @add_gestures(skimmed.gestures[done..other.position])
+    done = other.position
+
+    // A byte that isn't UTF-8 is harmless in a comment, and anywhere else it makes an unknown word.
+    @add_line(skimmed.text[other.start..other.end].cut('#').0.utf8_lossy())
+  }
+
+  @add_gestures(skimmed.gestures[done..])
+}
+
+// Adds gestures that are on a line each, with nothing between them.
+fn Parser.add_gestures(edit self, run: [Gesture]) {
+  if run.is_empty() { return }
+  var cups = @cups, is_valid = @required_keyword() is none
+  for next in run {
+    is_valid &= cups.allow(next)
+    cups = cups.after(next)
+  }
+
+  if not is_valid {
+    // One of these fails, and says what's wrong.
+    for next in run { @add_line(next.wording()) }
+    return
+  }
+
+  @line_count += 1
+  @note_gesture_line()
+  @gestures.extend(run)
+  @cups = cups
+  @line_count += run.size - 1
+  @last_line = @line_count
+}
+
+// `text` has no comment.
 fn Parser.add_line(edit self, text: Str) {
   @line_count += 1
   unmarked = if @line_count == 1 { text.trim_prefix("\u{feff}") } else { text }
-  words = unmarked.cut('#').0.words().list()
+  words = unmarked.words().list()
   keyword = words.first() else return
   line = Line { number: @line_count, keyword, words: words[1..] }
   if @required_keyword() is some(required) and keyword != required {
@@ -71,7 +128,7 @@ fn Parser.add_line(edit self, text: Str) {
   match @expected {
     :table_line => {
       @stations = parse_table(line)
-      @has_cup = List.filled(@stations.size, false)
+      @cups = Cups { spot_count: @stations.size }
       @expected = :turntable_line
     }
     :turntable_line => {
@@ -79,7 +136,12 @@ fn Parser.add_line(edit self, text: Str) {
       @expected = :first_cup
     }
     :first_cup | :cup_or_gesture if keyword == "cup" => @add_cup(line)
-    else => @add_gesture(parse_gesture(line, @has_cup))
+    else => {
+      next = parse_gesture(line, @cups)
+      @note_gesture_line()
+      @gestures.push(next)
+      @cups = @cups.after(next)
+    }
   }
 
   @last_line = @line_count
@@ -96,8 +158,8 @@ fn Parser.required_keyword(self) -> Text? {
 
 fn Parser.add_cup(edit self, line: Line) {
   Reveal { spot, balls } = parse_spot_and_balls(line, line.words, @stations.size)
-  if @has_cup[spot] { fail line.mistake("spot {spot + 1} already has a cup") }
-  @has_cup[spot] = true
+  if @cups.has(spot) { fail line.mistake("spot {spot + 1} already has a cup") }
+  @cups.bits |= 1 << spot
   @stations[spot].cup = balls.colors()
   ball_count = @pockets.count(ball => ball is not none)
     + @stations.sum(each_one => Int(each_one.cup?.size else 0))
@@ -108,13 +170,12 @@ fn Parser.add_cup(edit self, line: Line) {
   @expected = :cup_or_gesture
 }
 
-fn Parser.add_gesture(edit self, next: Gesture) {
+// Records that the next gesture is on the current line.
+fn Parser.note_gesture_line(edit self) {
   if @gestures.is_empty() or @line_count != @last_line + 1 {
     @jumps.push(Jump { index: @gestures.size, line: @line_count })
   }
 
-  if next.exchange() is some((a, b)) { @has_cup.swap(a, b) }
-  @gestures.push(next)
   @expected = :gestures
 }
 
@@ -154,29 +215,29 @@ fn parse_turntable(line: Line, spot_count: Int) -> List<Color?> {
   line.words.map(word => if word == "empty" { none } else { some(parse_color(line, word)) })
 }
 
-fn parse_gesture(line: Line, has_cup: [Bool]) -> Gesture {
+fn parse_gesture(line: Line, cups: Cups) -> Gesture {
   match (line.keyword, line.words[..]) {
     ("lift", words) => {
-      split = words.find("and") else return Gesture.lift(parse_reveal(line, words, has_cup))
+      split = words.find("and") else return Gesture.lift(parse_reveal(line, words, cups))
       if words[split + 1..].has("and") { fail line.mistake("two arms can lift only two cups") }
-      first = parse_reveal(line, words[..split], has_cup)
-      second = parse_reveal(line, words[split + 1..], has_cup)
+      first = parse_reveal(line, words[..split], cups)
+      second = parse_reveal(line, words[split + 1..], cups)
       check_different(line, first.spot, second.spot)
       Gesture.lift_two(first, second)
     }
     ("slide", [from_word, to_word]) => {
-      from = parse_cup(line, from_word, has_cup)
-      to = parse_spot(line, to_word, has_cup.size)
-      if has_cup[to] { fail line.mistake("spot {to + 1} already has a cup") }
+      from = parse_cup(line, from_word, cups)
+      to = parse_spot(line, to_word, cups.spot_count)
+      if cups.has(to) { fail line.mistake("spot {to + 1} already has a cup") }
       Gesture.slide(from, to)
     }
     ("swap", [a_word, b_word]) => {
-      a = parse_cup(line, a_word, has_cup)
-      b = parse_cup(line, b_word, has_cup)
+      a = parse_cup(line, a_word, cups)
+      b = parse_cup(line, b_word, cups)
       check_different(line, a, b)
       Gesture.swap(a, b)
     }
-    ("tap", [word]) => Gesture.tap(parse_cup(line, word, has_cup))
+    ("tap", [word]) => Gesture.tap(parse_cup(line, word, cups))
     ("slide" | "swap", _) => fail line.mistake("`{line.keyword}` takes two spots")
     ("tap", _) => fail line.mistake("`tap` takes one spot")
     else => fail line.mistake("a gesture is `lift`, `slide`, `swap` or `tap`, not `{line.keyword}`")
@@ -189,9 +250,9 @@ fn check_different(line: Line, a: Spot, b: Spot) {
   }
 }
 
-fn parse_reveal(line: Line, words: [Str], has_cup: [Bool]) -> Reveal {
-  parsed = parse_spot_and_balls(line, words, has_cup.size)
-  check_has_cup(line, parsed.spot, has_cup)
+fn parse_reveal(line: Line, words: [Str], cups: Cups) -> Reveal {
+  parsed = parse_spot_and_balls(line, words, cups.spot_count)
+  check_has_cup(line, parsed.spot, cups)
   parsed
 }
 
@@ -210,14 +271,14 @@ fn parse_spot_and_balls(line: Line, words: [Str], spot_count: Int) -> Reveal {
   Reveal { spot, balls: Balls.of(balls) }
 }
 
-fn parse_cup(line: Line, word: Str, has_cup: [Bool]) -> Spot {
-  spot = parse_spot(line, word, has_cup.size)
-  check_has_cup(line, spot, has_cup)
+fn parse_cup(line: Line, word: Str, cups: Cups) -> Spot {
+  spot = parse_spot(line, word, cups.spot_count)
+  check_has_cup(line, spot, cups)
   spot
 }
 
-fn check_has_cup(line: Line, spot: Spot, has_cup: [Bool]) {
-  if not has_cup[spot] { fail line.mistake("there's no cup on spot {spot + 1}") }
+fn check_has_cup(line: Line, spot: Spot, cups: Cups) {
+  if not cups.has(spot) { fail line.mistake("there's no cup on spot {spot + 1}") }
 }
 
 fn parse_spot(line: Line, word: Str, spot_count: Int) -> Spot {

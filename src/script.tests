@@ -1,3 +1,6 @@
+import random
+import ./plain
+
 const setup_lines = "table trap solid trap\nturntable red empty empty\ncup 1 blue\ncup 3 empty\n"
 
 fn complaint(text: Str) -> Text {
@@ -69,6 +72,63 @@ test "a bad gesture is refused, with its line" {
     ("tap 4", "a spot is a number from 1 to 3, not `4`"),
   ] {
     expect complaint(setup_lines + gesture) == "5: {reason}"
+  }
+}
+
+// The plain version gives every line to the full parser.
+fn plain_parse(text: Str) -> Script {
+  var parser = Parser.new()
+  for line in text.lines() { parser.add_line(line.cut('#').0) }
+  parser.finish()
+}
+
+fn outcome(read: fn() -> Script fails Mistake) -> Text {
+  script = read() catch mistake { return "{mistake.line}: {mistake.reason}" }
+  cues = List.filled_by(script.gestures.size, index => script.cue(index))
+  "{script.setup} {cues.map(cue => "{cue.line} {cue.gesture.wording()}")}"
+}
+
+test "skimming changes nothing, even in a damaged script" {
+  insertions = [
+    "\n",
+    "\r\n",
+    "\r",
+    " ",
+    "#",
+    "0",
+    "1",
+    "5",
+    "6",
+    "\u{0}",
+    "é",
+    " red",
+    " empty",
+    " and",
+    " and 1 red",
+    "\ntap 1",
+    "\ntap 5",
+    "\nswap 2 2",
+    "\nswap 1 2",
+    "\nslide 1 1",
+    "\nslide 1 2",
+    "\nslide 2 5",
+    "\nlift 1 red and 1 red",
+    "\ncup 2 empty",
+  ]
+
+  for seed in 0..3000 {
+    var rng = random.new(seed)
+    setup = plain.random_setup(edit rng, 8)
+    var bytes = plain.random_script(edit rng, setup, 6).into_bytes()
+    for _ in 0..seed % 3 {
+      start = rng.below(bytes.size)
+      at = if rng.chance(0.5) { start } else { start + bytes[start..].find_or_end('\n') }
+      inserted = insertions[rng.below(insertions.size)]
+      bytes.replace_range(at, min(at + rng.below(4) / 3, bytes.size), copy inserted.bytes)
+    }
+
+    text = bytes.utf8_lossy()
+    expect outcome(() => parse(text)) == outcome(() => plain_parse(text))
   }
 }
 

@@ -95,7 +95,7 @@ test "a damaged script is staged or refused, without a panic" (position: u16, ne
   if new_byte is some(byte) { input[index] = byte } else { input.truncate(index) }
   _ = tasks.isolated(limits: tasks.Limits { cpu: :total(5s), memory: 1 << 28 }, () => {
     performance = Show.of(script.parse(input.utf8_lossy())) catch _ { return 0 }
-    performance.beats.size
+    performance.tape.size()
   })
 }
 

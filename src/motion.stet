@@ -49,5 +49,3 @@ pub data Beat {
   doors: [Door; machine.max_spots] = [:shut; machine.max_spots],
   turn: Direction? = none,
 }
-
-pub fn Beat.has_hidden_work(self) -> Bool { @turn is not none or @doors.any(door => door != :shut) }

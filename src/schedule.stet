@@ -3,58 +3,19 @@
 // The steps of a plan are taken in order, and each is given the first tick at which the parts that
 // it needs are free. The arms and the turntable only wait for each other where they meet at a cup,
 // so the work for one reveal usually goes on while the audience watches an earlier gesture.
-import ./gesture { Gesture }
-import ./machine { Direction, HiddenMove, Setup, Spot }
-import ./motion { Beat, Door, Motion, Side }
-import ./planner { Step }
-import ./script { Cue }
+//
+// Most choices here can't be predicted, so they're made by arithmetic and not by branches.
+import ./gesture { Gesture, Kind }
+import ./machine { HiddenMove, Setup, Spot }
+import ./motion { Motion }
+import ./tape { Tape }
 
-// When a gesture begins, and for how many ticks before that it waited only for hidden moves.
-pub data Timing { cue: Cue, start: Size, wait: Size }
+// How long after the one before a gesture begins, and for how many of those ticks it waited only
+// for hidden moves. Both fit, since a route takes under 120 ticks, and is over when its gesture
+// begins.
+pub data Timing { gap: u8, wait: u8 }
 
-pub data Schedule { beats: List<Beat>, timings: List<Timing> }
-
-pub fn Schedule.of(setup: Setup, steps: [Step]) -> Schedule {
-  var booking = Booking { arms: [Arm { column: 0 }, Arm { column: setup.stations.size - 1 }] }
-
-  var timings = List<Timing>()
-  for step in steps {
-    for move in step.moves { booking.add_hidden_move(move) }
-    timings.push(booking.add_gesture(step.cue))
-  }
-
-  Schedule { beats: booking.beats, timings }
-}
-
-// One arm's part in a gesture. It begins with the hand on the cup at `from`, and ends with the hand
-// on that cup at `to`.
-data Job { from: Spot, to: Spot, motions: List<Motion> }
-
-fn Job.moves_cup(self) -> Bool { @motions.any(next => next.moves_cup()) }
-
-// The jobs of one gesture start together, and take equally long.
-fn jobs_for(gesture: Gesture) -> List<Job> {
-  (a, b) = (gesture.first.spot, gesture.second.spot)
-  match gesture.kind {
-    :lift => [lift(a)]
-    :lift_two => [lift(a), lift(b)]
-    :slide => [tow(a, b)]
-    :swap => [tow(a, b), tow(b, a)]
-    // Three taps are just long enough to cover a ball's passage through a trapdoor.
-    :tap => [Job { from: a, to: a, motions: [:tap, :tap, :tap] }]
-  }
-}
-
-fn lift(spot: Spot) -> Job {
-  Job { from: spot, to: spot, motions: [:raise, :show, :show, :lower] }
-}
-
-fn tow(from: Spot, to: Spot) -> Job {
-  var motions: List<Motion> = [:pull]
-  motions.grow_by((to - from).abs(), if to < from { :tow_left } else { :tow_right })
-  motions.push(:push)
-  Job { from, to, motions }
-}
+pub data Schedule { tape: Tape, timings: List<Timing> }
 
 // Where an arm is after all that's been booked for it, and its first free tick.
 data Arm { column: Spot, free_at: Size = 0 }
@@ -62,115 +23,198 @@ data Arm { column: Spot, free_at: Size = 0 }
 // The first tick at which each thing is true of a spot, after all that's been booked there.
 data SpotTimes { hand_gone_at: Size = 0, covered_at: Size = 0, shut_at: Size = 0 }
 
-type Booking {
+// A schedule that's being made. The tape runs on past what's been booked.
+pub type Booking {
   arms: [Arm; 2],
   spots: [SpotTimes; machine.max_spots] = [SpotTimes {}; machine.max_spots],
   turntable_still_at: Size = 0,
+  all_shut_at: Size = 0,
+  gesture_start: Size = 0,
   gesture_over_at: Size = 0,
-  beats: List<Beat> = [],
+  pub readonly tape: Tape = Tape {},
+  pub readonly timings: List<Timing> = [],
 }
 
-fn Booking.add_hidden_move(edit self, move: HiddenMove) {
-  match move {
-    :sink(spot, color) => @add_transfer(spot, :sinking(color))
-    :rise(spot) => @add_transfer(spot, :rising)
-    :turn(direction) => @add_turn(direction)
+pub fn Booking.new(setup: Setup) -> Booking {
+  Booking { arms: [Arm { column: 0 }, Arm { column: setup.stations.size - 1 }] }
+}
+
+// Books a gesture, and the hidden moves that have to be made before it.
+pub inline fn Booking.add(edit self, moves: [HiddenMove], next: Gesture) {
+  needed = @end() + 3 * moves.size + 16
+  if @tape.size() < needed { @tape.resize(needed + 256) }
+  for move in moves {
+    match move {
+      :sink(spot, color) => @add_transfer(spot, tape.sinking_code(color))
+      :rise(spot) => @add_transfer(spot, tape.rising)
+      :turn(direction) => @add_turn(tape.turn_code(direction))
+    }
   }
+
+  @add_gesture(next)
 }
 
-fn Booking.add_transfer(edit self, spot: Spot, transfer: Door) {
+pub fn Booking.finish(take self) -> Schedule {
+  @tape.resize(@end())
+  Schedule { tape: take @tape, timings: take @timings }
+}
+
+// The last gesture is followed by a tick in which its arms withdraw.
+inline fn Booking.end(self) -> Size {
+  max(@gesture_over_at + 1, max(@all_shut_at, @turntable_still_at))
+}
+
+inline fn Booking.add_transfer(edit self, spot: Spot, transfer: u16) {
   times = @spots[spot]
   start = max(times.shut_at, max(times.covered_at, @turntable_still_at))
 
   // A trapdoor that would shut only to open again stays open.
-  stays_open = start > 0 and start == times.shut_at
-  at = if stays_open { start - 1 } else { start + 1 }
-  @beats.grow_to(at + 2, Beat {})
-  if not stays_open { @beats[start].doors[spot] = :opening }
-  @beats[at].doors[spot] = transfer
-  @beats[at + 1].doors[spot] = :closing
+  stays_open = Int((start > 0) & (start == times.shut_at))
+  at = start + 1 - 2 * stays_open
+  @tape.hidden[at - 1] |= (tape.opening * u16(1 - stays_open)) << (3 * spot)
+  @tape.hidden[at] ^= (transfer ^ (tape.closing * u16(stays_open))) << (3 * spot)
+  @tape.hidden[at + 1] |= tape.closing << (3 * spot)
   @spots[spot].shut_at = at + 2
+  @all_shut_at = max(@all_shut_at, at + 2)
 }
 
-fn Booking.add_turn(edit self, direction: Direction) {
-  var start = @turntable_still_at
-  for times in @spots { start = max(start, times.shut_at) }
-  @beats.grow_to(start + 1, Beat {})
-  @beats[start].turn = direction
+inline fn Booking.add_turn(edit self, turn: u16) {
+  start = max(@turntable_still_at, @all_shut_at)
+  @tape.hidden[start] |= turn
   @turntable_still_at = start + 1
 }
 
-fn Booking.add_gesture(edit self, cue: Cue) -> Timing {
-  jobs = jobs_for(cue.gesture)
-  near_first: [Side; 2] = [:near, :far]
-  far_first: [Side; 2] = [:far, :near]
-  sides = if @effort(far_first, jobs) < @effort(near_first, jobs) { far_first } else { near_first }
-  (ready, _) = @effort(sides, jobs)
-  var start = ready
-  for job in jobs {
-    if job.moves_cup() { start = max(start, @spots[job.from].shut_at) }
+// `side` is the arm that takes the first spot. If there's a second job, the other arm has that.
+inline fn Booking.add_gesture(edit self, next: Gesture) {
+  (a, b) = (Int(next.first.spot), Int(next.second.spot))
+  is_pair = next.kind.arms == 2
+  var near_first = @effort(0, a), far_first = @effort(1, a)
+  if is_pair {
+    near_first = near_first.together_with(@effort(1, b))
+    far_first = far_first.together_with(@effort(0, b))
   }
+
+  side = Int(far_first.order() < near_first.order())
+  ready = min(near_first.ready, far_first.ready)
+  shut_at = max(@spots[a].shut_at, @spots[b].shut_at * Int(is_pair))
+  start = max(ready, shut_at * Int(next.kind != :tap))
 
   // Both arms approach before either job is booked, since in a swap each ends on the other's spot.
-  for index, job in jobs { @approach(sides[index], job.from, start) }
-  for index, job in jobs { @add_job(sides[index], job, start) }
-  Timing { cue, start, wait: start - ready }
-}
-
-// Returns the first tick at which these arms could begin these jobs, and how far they would travel.
-fn Booking.effort(self, sides: [Side; 2], jobs: [Job]) -> (Int, Int) {
-  var ready = @gesture_over_at, travel = 0
-  for index, job in jobs {
-    arm = @arms[Int(sides[index])]
-    distance = (job.from - arm.column).abs()
-    travel += distance
-    on_cup_at = if @can_stay(arm, job.from) {
-      arm.free_at - 1
-    } else {
-      max(arm.free_at + distance, @spots[job.from].hand_gone_at) + 1
-    }
-
-    ready = max(ready, on_cup_at)
+  stays = @approach(side, a, start)
+  shift = (b - a) * Int(next.kind.is_exchange)
+  if is_pair {
+    other_stays = @approach(1 - side, b, start)
+    @add_job(1 - side, next.kind, b, b - shift, start, other_stays)
   }
 
-  (ready, travel)
+  @add_job(side, next.kind, a, a + shift, start, stays)
+  @timings.push(Timing { gap: u8(start - @gesture_start), wait: u8(start - ready) })
+  @gesture_start = start
+}
+
+// The first tick at which some arms could begin their jobs, and how far they would travel.
+data Effort { ready: Int, travel: Int }
+
+inline fn Effort.together_with(self, other: Effort) -> Effort {
+  Effort { ready: max(@ready, other.ready), travel: @travel + other.travel }
+}
+
+// The lower effort is the one that's ready sooner, and then the one with less travel.
+inline fn Effort.order(self) -> Int { 16 * @ready + @travel }
+
+inline fn Booking.effort(self, side: Int, spot: Spot) -> Effort {
+  arm = @arms[side]
+  travel = (spot - arm.column).abs()
+
+  // An arm that stays has no travel, and saves both its withdrawal and its reach.
+  on_cup_at =
+    max(arm.free_at + travel, @spots[spot].hand_gone_at) + 1 - 2 * Int(@can_stay(arm, spot))
+  Effort { ready: max(@gesture_over_at, on_cup_at), travel }
 }
 
 // Each job is booked with a withdrawal at its end. That can be taken back if the arm's next job is
 // at the same spot, and the other arm hasn't been there since.
-fn Booking.can_stay(self, arm: Arm, spot: Spot) -> Bool {
-  arm.free_at > 0 and arm.column == spot and @spots[spot].hand_gone_at == arm.free_at
+inline fn Booking.can_stay(self, arm: Arm, spot: Spot) -> Bool {
+  (arm.free_at > 0) & (arm.column == spot) & (@spots[spot].hand_gone_at == arm.free_at)
 }
 
-// Has the hand on the cup by `start`. It travels at once, but reaches in at the last moment.
-fn Booking.approach(edit self, side: Side, spot: Spot, start: Int) {
-  arm = @arms[Int(side)]
-  if @can_stay(arm, spot) {
-    for tick in arm.free_at - 1..start { @set_motion(side, tick, :rest) }
-    return
+// Brings an arm level with a spot at once, or rests its hand there until `start`. Returns 1 if it
+// rests, and 0 if it has still to reach in.
+inline fn Booking.approach(edit self, side: Int, spot: Spot, start: Int) -> Int {
+  arm = @arms[side]
+  stays = Int(@can_stay(arm, spot))
+  @set_motions(
+    side,
+    arm.free_at - stays,
+    trips[spot - arm.column + max_shift] | (resting * u64(stays)),
+  )
+  var tick = arm.free_at + 7
+  while tick < start * stays {
+    @set_motions(side, tick, resting)
+    tick += 8
   }
 
-  for step in 0..(spot - arm.column).abs() {
-    @set_motion(side, arm.free_at + step, if spot < arm.column { :go_left } else { :go_right })
-  }
-
-  @set_motion(side, start - 1, :reach)
+  stays
 }
 
-fn Booking.add_job(edit self, side: Side, job: Job, start: Int) {
-  for offset, next in job.motions { @set_motion(side, start + offset, next) }
-  end = start + job.motions.size
-  @set_motion(side, end, :withdraw)
-  @arms[Int(side)] = Arm { column: job.to, free_at: end + 1 }
-  @spots[job.to].hand_gone_at = end + 1
-  if job.moves_cup() { @spots[job.to].covered_at = end }
+// A job begins with the hand on the cup at `from`, and ends with the hand on that cup at `to`.
+inline fn Booking.add_job(
+  edit self,
+  side: Int,
+  kind: Kind,
+  from: Spot,
+  to: Spot,
+  start: Int,
+  stays: Int,
+) {
+  job = jobs[Int(kind)][to - from + max_shift]
+  @set_motions(side, start - 1 + stays, job.motions >> (8 * stays))
+  end = start + job.size
+  @arms[side] = Arm { column: to, free_at: end + 1 }
+  @spots[to].hand_gone_at = end + 1
+  @spots[to].covered_at = max(@spots[to].covered_at, end * Int(kind != :tap))
   @gesture_over_at = end
 }
 
-fn Booking.set_motion(edit self, side: Side, tick: Int, next: Motion) {
-  @beats.grow_to(tick + 1, Beat {})
-  match side {
-    :near => @beats[tick].near = next
-    :far => @beats[tick].far = next
+// Sets one arm's motions for eight ticks.
+inline fn Booking.set_motions(edit self, side: Int, tick: Int, motions: Motions) {
+  other_arm = @tape.arms.load_le64(tick) & (0xf0f0_f0f0_f0f0_f0f0 >> (4 * side))
+  @tape.arms.store_le64(tick, other_arm | (motions << (4 * side)))
+}
+
+// One arm's motions for eight ticks, with a byte for each.
+type Motions = u64
+
+fn motions_of(list: [Motion]) -> Motions { list.map(next => u8(Int(next))).load_le64_padded() }
+
+// The tables below have an entry for each number of spots that an arm may move to the right.
+const max_shift = machine.max_spots - 1
+
+const resting = motions_of([Motion.rest; 8])
+
+const trips = List.filled_by(
+  2 * max_shift + 1,
+  index => motions_of(travel(index - max_shift, :go_left, :go_right)),
+)
+
+const jobs =
+  Kind.all.map(kind => List.filled_by(2 * max_shift + 1, index => Job(kind, index - max_shift)))
+
+fn travel(shift: Int, leftward: Motion, rightward: Motion) -> List<Motion> {
+  List.filled(shift.abs(), if shift < 0 { leftward } else { rightward })
+}
+
+// One arm's part in a gesture, with a reach before it and a withdrawal after. `size` counts
+// neither.
+data Job { motions: Motions, size: u8 }
+
+fn Job.new(kind: Kind, shift: Int) -> Job {
+  work: List<Motion> = match kind {
+    :lift | :lift_two => [:raise, :show, :show, :lower]
+    :slide | :swap => [Motion.pull] + travel(shift, :tow_left, :tow_right) + [Motion.push]
+    // Three taps are just long enough to cover a ball's passage through a trapdoor.
+    :tap => [:tap, :tap, :tap]
   }
+
+  Job { motions: motions_of([Motion.reach] + work + [Motion.withdraw]), size: u8(work.size) }
 }

@@ -1,7 +1,41 @@
-fn schedule_for(lines: [Str]) -> Schedule {
+import random
+import ./plain
+import ./plain_schedule
+import ./planner
+import ./script { Script }
+
+// Returns the plain scheduler's answer, once the real one has given the same.
+fn checked_schedule(trick: Script) -> plain_schedule.Schedule {
+  steps = planner.plan(trick)
+  var booking = Booking.new(trick.setup)
+  for step in steps { booking.add(step.moves, step.cue.gesture) }
+  made = booking.finish()
+  expected = plain_schedule.Schedule.of(trick.setup, steps)
+  expect List.filled_by(made.tape.size(), tick => made.tape.beat(tick)) == expected.beats
+  var start = 0
+  for index, timing in made.timings {
+    start += timing.gap
+    expect start == expected.timings[index].start and timing.wait == expected.timings[index].wait
+  }
+
+  expected
+}
+
+test "it agrees with the plain scheduler on random scripts" {
+  for seed in 0..1000 {
+    var rng = random.new(seed)
+    setup = plain.random_setup(edit rng, 8)
+    _ = checked_schedule(
+      script.parse(plain.random_script(edit rng, setup, 1 + seed % 30))
+    ) catch _ {
+      continue
+    }
+  }
+}
+
+fn schedule_for(lines: [Str]) -> plain_schedule.Schedule {
   head = "table trap trap trap\nturntable red blue empty\ncup 1 green\ncup 2 empty\ncup 3 empty\n"
-  trick = script.parse(head + lines.join("\n"))
-  Schedule.of(trick.setup, planner.plan(trick))
+  checked_schedule(script.parse(head + lines.join("\n")))
 }
 
 fn near_arm(lines: [Str]) -> Text {
@@ -22,6 +56,11 @@ test "the nearer arm does a gesture, and the other gets ready meanwhile" {
 
 test "a hand stays on a cup that it needs again" {
   expect near_arm(["tap 1", "lift 1 green"]) == "reach tap tap tap raise show show lower withdraw"
+}
+
+test "a hand rests on its cup for as long as the other arm is busy" {
+  taps = each(0..8)
+  expect near_arm(["tap 1", "tap 3\n".repeat(taps), "tap 1"]).count("rest") == 3 * taps
 }
 
 test "in a swap, the arms pass each other" {

@@ -2,8 +2,7 @@
 // workings on the right.
 import ./machine { Color, Spot }
 import ./motion { Side }
-import ./schedule { Timing }
-import ./show { Show }
+import ./show { Entrance, Show }
 import ./stage { Arm, Stage }
 
 const arm_width = 10
@@ -11,7 +10,7 @@ const arm_width = 10
 pub fn write<E>(performance: Show, add: fn([u8]) fails E) {
   opening = Stage.new(performance.trick.setup)
   layout = Layout {
-    tick_width: max("tick".size, "{performance.beats.size}".size),
+    tick_width: max("tick".size, "{performance.tape.size()}".size),
     table_width: max("under cups".size, 4 * opening.spot_count - 1),
     turntable_width: max("turntable".size, turntable_text(opening).size),
   }
@@ -25,7 +24,7 @@ pub fn write<E>(performance: Show, add: fn([u8]) fails E) {
 }
 
 // Says which line of the script a gesture comes from, and whether it kept the audience waiting.
-pub fn caption(timing: Timing) -> Text {
+pub fn caption(timing: Entrance) -> Text {
   wait = if timing.wait > 0 {
     " (after a wait of {timing.wait.with_noun("tick", "ticks")})"
   } else {
@@ -36,14 +35,14 @@ pub fn caption(timing: Timing) -> Text {
 }
 
 pub fn summary(performance: Show) -> Text {
-  beats = performance.beats
+  ticks = performance.tape.size()
   gestures = performance.timings.size.with_noun("gesture", "gestures")
-  busy = beats.count(beat => beat.has_hidden_work())
+  busy = performance.tape.hidden.count(code => code != 0)
   wait = performance.timings.sum(timing => Int(timing.wait))
   explored = performance.explored.sum(states => Int(states)).with_noun("state", "states")
   most = performance.explored.max() else panic("a script has at least one gesture")
   """
-    {gestures} in {beats.size.with_commas()} ticks.
+    {gestures} in {ticks.with_commas()} ticks.
     Hidden moves run in {busy.with_commas()} of them, and hold up the arms for {wait.with_commas()}.
     The search explored {explored}, and at most {most.with_commas()} for one gesture.
 

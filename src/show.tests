@@ -60,7 +60,10 @@ test "the audience sees every gesture of a random script, in order, and no rule 
 
 fn flaw(gestures: Str, motions: [Motion]) -> Text {
   trick = script.parse("table trap trap\nturntable empty empty\ncup 1 red\ncup 2 empty\n{gestures}")
-  flaw_in(trick, motions.map(near => Beat { near })) else "none"
+  flaw_in(trick, Tape {
+    arms: motions.map(near => u8(Int(near))),
+    hidden: List.filled(motions.size, 0),
+  }) else "none"
 }
 
 test "the rehearsal rejects a performance that's wrong" {

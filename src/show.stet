@@ -1,8 +1,7 @@
 // A script that has been planned, scheduled and rehearsed on the simulated machine. The output is
 // made only from a Show, so a mistake in the search or the scheduler is never printed.
-import ./gesture { Reveal }
-import ./motion { Beat }
-import ./packed { Balls }
+import ./rehearsal { Rehearsal }
+import ./rig { Rig }
 import ./schedule { Booking, Timing }
 import ./script { Cue, Script }
 import ./stage { Stage }
@@ -14,8 +13,9 @@ pub type Show {
   pub readonly tape: Tape,
   pub readonly timings: List<Timing>,
   pub readonly explored: List<Size>,  // how many states each gesture's search explored
+  pub readonly bookmarks: List<Rig>,
 }
-  claim flaw_in(@trick, @tape) is none
+  tested claim flaw_in(@trick, @tape) is none
 
 // Fails with a Mistake if the machine can't perform the script.
 pub fn Show.of(take trick: Script) -> Show {
@@ -23,8 +23,17 @@ pub fn Show.of(take trick: Script) -> Show {
   var booking = Booking.new(trick.setup)
   for step in steps { booking.add(step.moves, step.cue.gesture) }
   made = booking.finish()
-  if flaw_in(trick, made.tape) is some(flaw) { panic("the rehearsal failed: {flaw}") }
-  Show { trick, tape: made.tape, timings: made.timings, explored: steps.map(step => step.explored) }
+  bookmarks = Rehearsal.new(trick.setup).finish(trick, made.tape) catch flaw {
+    panic("the rehearsal failed: {flaw.reason}")
+  }
+
+  Show {
+    trick,
+    tape: made.tape,
+    timings: made.timings,
+    explored: steps.map(step => step.explored),
+    bookmarks,
+  }
 }
 
 // A gesture that begins, and for how many ticks it waited only for hidden moves.
@@ -45,31 +54,8 @@ pub fn Show.each_tick<E>(self, visit: fn(Int, Stage, Entrance?) fails E) {
   }
 }
 
-// Performs the beats, and says what went wrong, if anything did.
-fn flaw_in(trick: Script, beats: Tape) -> Str? {
-  scripted = trick.gestures.map(next => next.reveals()).filter(lifts => not lifts.is_empty())
-  var now = Stage.new(trick.setup), seen = 0
-  for tick in 0..beats.size() {
-    now = now.after(beats.beat(tick)) catch hazard { return hazard.message }
-    shown = reveals_on(now)
-    if shown.is_empty() { continue }
-    expected = scripted.get(seen) else return "a cup is lifted that shouldn't be"
-    if shown.size != expected.size or not expected.all(one => shown.has(one)) {
-      return "a reveal doesn't match the script"
-    }
-
-    seen += 1
-  }
-
-  if seen < scripted.size { return "a reveal is missing" }
-  _ = now.after(Beat {}) catch _ { return "the machine doesn't come to rest" }
+// Performs a tape from its start, and says what went wrong, if anything did.
+fn flaw_in(trick: Script, orders: Tape) -> Text? {
+  _ = Rehearsal.new(trick.setup).finish(trick, orders) catch flaw { return flaw.reason }
   none
-}
-
-// Returns what's under each cup that's raised in this tick.
-fn reveals_on(now: Stage) -> List<Reveal> {
-  [now.arms.near, now.arms.far].filter(arm => arm.motion == :raise).map(arm => Reveal {
-    spot: u8(arm.column),
-    balls: Balls.of(now.colors_at(:on_spot(arm.column))),
-  })
 }

@@ -1,0 +1,252 @@
+// The simulated machine in a few words, with a byte for each spot, so that a tick is tried on all
+// of them at once. It accepts just the ticks that a Stage does, and like that, it knows nothing of
+// the search or the scheduler.
+import ./machine { Setup }
+import ./motion { Door, Grip, Motion }
+import ./packed { Balls }
+import ./tape { Orders }
+
+// Multiplying a byte by this puts it at every spot.
+const everywhere: u64 = 0x0101_0101_0101_0101
+
+// What an arm does at the spot that it's level with.
+const is_there: u8 = 0x01
+const is_over: u8 = 0x02
+const needs_cup: u8 = 0x04
+const pushes: u8 = 0x08
+const pulls: u8 = 0x10
+const raises: u8 = 0x20
+const holds_aloft: u8 = 0x40
+const uncovers: u8 = 0x80
+
+// What a trapdoor does. `sinks` has the bits of a ball of any color.
+const sinks: u8 = 0x55
+const rises: u8 = 0x02
+const starts_open: u8 = 0x08
+const ends_open: u8 = 0x20
+const is_working: u8 = 0x80
+
+inline fn at_all(flags: u8) -> u64 { u64(flags) * everywhere }
+
+// The parts of the machine that don't move. Its masks have all of a spot's byte, or none of it.
+pub type Frame { spots: u64, trapdoors: u64, pockets: u64, turns: [Rotation; 3] }
+
+// The shifts that turn the pockets' bytes.
+data Rotation { up: u8, down: u8 }
+
+pub fn Frame.new(setup: Setup) -> Frame {
+  var trapdoors: u64 = 0
+  for spot, station in setup.stations {
+    if station.has_trapdoor { trapdoors |= packed.cup_mask(spot) }
+  }
+
+  last = u8(8 * (setup.pockets.size - 1))
+  Frame {
+    spots: u64.max_value() >> (64 - 8 * setup.stations.size),
+    trapdoors,
+    pockets: u64.max_value() >> (64 - 8 * setup.pockets.size),
+    turns: [
+      Rotation { up: 0, down: 0 },
+      Rotation { up: last, down: 8 },
+      Rotation { up: 8, down: last },
+    ],
+  }
+}
+
+// The machine in one tick. Each byte of `cups` and `pockets` is a Balls, and `has_cup` is a mask.
+// An arm's place is the first bit of its spot's byte.
+pub type Rig {
+  pub readonly cups: u64,
+  pub readonly pockets: u64,
+  pub readonly has_cup: u64,
+  pub readonly near_tows: Balls = Balls {},
+  pub readonly far_tows: Balls = Balls {},
+  pub readonly near_place: Place = 0,
+  pub readonly far_place: Place,
+  pub readonly orders: Orders = Orders {},
+}
+
+type Place = Int where 0 <= it < 64
+
+// Returns the machine as it waits to begin, with an arm at each end of the row.
+pub fn Rig.new(setup: Setup) -> Rig {
+  var cups: u64 = 0, has_cup: u64 = 0, pockets: u64 = 0
+  for spot, station in setup.stations {
+    hidden = station.cup else continue
+    cups |= packed.cup_bits(spot, Balls.of(hidden))
+    has_cup |= packed.cup_mask(spot)
+  }
+
+  for pocket, ball in setup.pockets {
+    if ball is some(color) { pockets |= u64(Balls.of([color]).counts) << (8 * pocket) }
+  }
+
+  Rig { cups, pockets, has_cup, far_place: 8 * (setup.stations.size - 1) }
+}
+
+// Whether these orders would break no rule.
+pub inline fn Rig.allows(self, frame: Frame, next: Orders) -> Bool {
+  arms = arm_moves[next.arms]
+  near = u64(arms.near_flags).rotate_left(moved(@near_place, arms.near_travel))
+  far = u64(arms.far_flags).rotate_left(moved(@far_place, arms.far_travel))
+  arm_jerks = u64(arms.grips_before ^ arm_moves[@orders.arms].grips_after)
+  collisions = near & far & at_all(is_over)
+  forbidden = ~frame.spots | (~@has_cup & at_all(needs_cup)) | (@has_cup & at_all(pushes))
+
+  doors = door_flags(next.hidden)
+  door_jerks = (doors ^ (door_flags(@orders.hidden) >> 2)) & at_all(starts_open)
+  in_view = doors & at_all(is_working) & (~(frame.trapdoors & @has_cup) | near | far)
+  jams = doors * u64(next.hidden >> 15)
+
+  // These three have the top bit of a spot's byte, which is `is_working`.
+  (sinking, rising) = (nonzero_bytes(doors & at_all(sinks)), (doors & at_all(rises)) << 6)
+  occupied = nonzero_bytes(@pockets)
+  missing = (doors & at_all(sinks) & ~(@cups | (@cups >> 1))) | (rising & ~occupied)
+  overfilled = (sinking & occupied) | (rising & full_cups(@cups))
+
+  arm_hazards = arm_jerks | collisions | ((near | far) & forbidden)
+  arm_hazards | door_jerks | in_view | jams | missing | overfilled == 0
+}
+
+// Returns the next tick, for orders that it allows.
+pub inline fn Rig.after(self, frame: Frame, next: Orders) -> Rig {
+  arms = arm_moves[next.arms]
+  doors = door_flags(next.hidden)
+  sunk = doors & at_all(sinks)
+  risen = @pockets & byte_masks(doors, rises)
+  pockets = (@pockets ^ risen) | sunk
+  turn = frame.turns[max(Int(next.hidden >> 14) - 1, 0)]
+  var result = Rig {
+    ..self,
+    cups: @cups +% risen -% sunk,
+    pockets: ((pockets <<% Int(turn.up & 63)) | (pockets >> Int(turn.down & 63))) & frame.pockets,
+    near_place: moved(@near_place, arms.near_travel),
+    far_place: moved(@far_place, arms.far_travel),
+    orders: next,
+  }
+
+  if (arms.near_flags | arms.far_flags) & (pulls | pushes) != 0 {
+    result.near_tows = result.trade(arms.near_flags, result.near_place, @near_tows)
+    result.far_tows = result.trade(arms.far_flags, result.far_place, @far_tows)
+  }
+
+  result
+}
+
+// If an arm pulls or pushes, it trades what it tows for what's on its spot. Returns what it tows
+// then.
+inline fn Rig.trade(edit self, flags: u8, place: Place, towed: Balls) -> Balls {
+  mask = u64(0xff * Int(flags & (pulls | pushes) != 0))
+  difference = ((@cups >> place) ^ u64(towed.counts)) & mask
+  @cups ^= difference <<% place
+  @has_cup ^= mask <<% place
+  Balls { counts: towed.counts ^ u8(difference) }
+}
+
+// Whether an arm raises a cup in this tick.
+pub inline fn Rig.is_raising(self) -> Bool {
+  arms = arm_moves[@orders.arms]
+  (arms.near_flags | arms.far_flags) & raises != 0
+}
+
+// Returns a mask of the cups that are raised in this tick.
+pub inline fn Rig.raised(self) -> u64 { byte_masks(@arm_flags(), raises) }
+
+// Returns a mask of the cups that the audience can see under when the tick ends.
+pub inline fn Rig.lifted(self) -> u64 { byte_masks(@arm_flags(), holds_aloft) }
+
+inline fn Rig.arm_flags(self) -> u64 {
+  arms = arm_moves[@orders.arms]
+  u64(arms.near_flags).rotate_left(@near_place) | u64(arms.far_flags).rotate_left(@far_place)
+}
+
+// An arm that runs off the left of its rail comes round to the last byte, which is no spot's.
+inline fn moved(place: Place, travel: i8) -> Place { (place + travel) & 63 }
+
+// Returns the whole of each byte that has this flag.
+inline fn byte_masks(bytes: u64, flag: u8) -> u64 {
+  ((bytes >> flag.trailing_zeros()) & everywhere) * 0xff
+}
+
+// Returns the top bit of each byte that has a ball, where none has more than one.
+inline fn nonzero_bytes(balls: u64) -> u64 { (balls +% at_all(0x7f)) & at_all(0x80) }
+
+// Sets the top bit of each byte that has three balls. The other bits mean nothing.
+inline fn full_cups(cups: u64) -> u64 {
+  pairs = (cups & at_all(0x33)) +% ((cups >> 2) & at_all(0x33))
+  ((pairs +% (pairs >> 4)) & at_all(0x0f)) +% at_all(0x80 - machine.cup_capacity)
+}
+
+// What a byte of orders tells the arms to do. No grips match those of an unused code.
+data ArmMoves {
+  near_flags: u8 = 0,
+  far_flags: u8 = 0,
+  near_travel: i8 = 0,
+  far_travel: i8 = 0,
+  grips_before: u16 = 0xff,
+  grips_after: u16 = 0,
+}
+
+const arm_moves = list_arm_moves()
+
+fn list_arm_moves() -> [ArmMoves; 256] {
+  var moves = [ArmMoves {}; 256]
+  for near in Motion.all {
+    for far in Motion.all {
+      moves[Int(near) + 16 * Int(far)] = ArmMoves {
+        near_flags: flags_of_motion(near),
+        far_flags: flags_of_motion(far),
+        near_travel: i8(8 * near.travel),
+        far_travel: i8(8 * far.travel),
+        grips_before: both_grips(near.from, far.from),
+        grips_after: both_grips(near.to, far.to),
+      }
+    }
+  }
+
+  moves
+}
+
+fn both_grips(near: Grip, far: Grip) -> u16 { u16(Int(near) + 16 * Int(far)) }
+
+fn flag_if(is_set: Bool, flag: u8) -> u8 {
+  if is_set { flag } else { 0 }
+}
+
+fn flags_of_motion(next: Motion) -> u8 {
+  is_there
+    | flag_if(next.is_over_spot(), is_over)
+    | flag_if(next.is_over_spot() and next != :push, needs_cup)
+    | flag_if(next == :push, pushes)
+    | flag_if(next == :pull, pulls)
+    | flag_if(next == :raise, raises)
+    | flag_if(next.to == :aloft, holds_aloft)
+    | flag_if(next.is_over_spot() and next.moves_cup(), uncovers)
+}
+
+fn flags_of_door(door: Door) -> u8 {
+  ball = if door is :sinking(color) { Balls.of([color]).counts } else { 0 }
+  ball
+    | flag_if(door == :rising, rises)
+    | flag_if(door.starts_open(), starts_open)
+    | flag_if(door.ends_open(), ends_open)
+    | flag_if(door != :shut, is_working)
+}
+
+// Returns a byte of flags for each trapdoor.
+inline fn door_flags(hidden: u16) -> u64 { first_doors[hidden & 511] | last_doors[hidden >> 9] }
+
+const first_doors = list_door_flags<512>(0)
+const last_doors = list_door_flags<128>(9)
+
+fn list_door_flags<n>(first_bit: Int) -> [u64; n] {
+  var flags = [u64(0); n]
+  for code in 0..n {
+    for spot in 0..machine.max_spots {
+      flags[code] |= u64(flags_of_door(Orders { hidden: u16(code << first_bit) }.door(spot)))
+        << (8 * spot)
+    }
+  }
+
+  flags
+}

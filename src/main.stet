@@ -7,7 +7,7 @@ import io
 import system
 import tasks
 import ./input
-import ./score
+import ./score { Page, Score }
 import ./script { Mistake }
 import ./show { Show }
 import ./storyboard
@@ -29,7 +29,14 @@ fn print_show(performance: Show, options: Options) {
     if options.pictures {
       storyboard.each_frame(performance, in_color, frame => add("{frame}\n"))
     } else {
-      score.write(performance, add)
+      layout = Score.of(performance)
+      add(layout.headings())
+      var page: Page? = Page {}
+      while page is some(current) {
+        add(layout.page_text(performance, current))
+        page = current.next(performance)
+      }
+
       add("\n")
     }
 

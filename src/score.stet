@@ -1,37 +1,228 @@
 // Writes a show as a score: a row for each tick, with what the audience sees on the left and the
 // workings on the right.
-import ./machine { Color, Spot }
-import ./motion { Side }
+//
+// It's written a page at a time. A page starts at one of the rehearsal's bookmarks, so it needs
+// nothing from the page before. Its text is put together from pieces that are made at build time.
+import ./gesture { Gesture, Kind, Reveal }
+import ./machine
+import ./motion { Motion, Side }
+import ./packed { Balls }
+import ./piece { Piece }
+import ./rehearsal
+import ./rig { Frame, Rig }
+import ./scene { Scene }
 import ./show { Entrance, Show }
-import ./stage { Arm, Stage }
+import ./tape { Orders }
 
 const arm_width = 10
 
-pub fn write<E>(performance: Show, add: fn([u8]) fails E) {
-  opening = Stage.new(performance.trick.setup)
-  layout = Layout {
+// The ticks of a page differ only in their last three digits.
+const page_size = rehearsal.bookmark_gap
+
+// A row and its caption fit in this many bytes, with all that their pieces overwrite.
+const max_row_bytes = 512
+
+pub type Score { frame: Frame, scene: Scene, tick_width: Size }
+
+pub fn Score.of(performance: Show) -> Score {
+  Score {
+    frame: Frame.new(performance.trick.setup),
+    scene: Scene.new(performance.trick.setup),
     tick_width: max("tick".size, "{performance.tape.size()}".size),
-    table_width: max("under cups".size, 4 * opening.spot_count - 1),
-    turntable_width: max("turntable".size, turntable_text(opening).size),
+  }
+}
+
+pub fn Score.headings(self) -> Text {
+  arms = "{"near arm".pad_end(arm_width)}{"far arm".pad_end(arm_width)}"
+  above = "{"tick".pad_start(@tick_width)}  {arms}{"audience".pad_end(@scene.table_width)}"
+  turntable = "turntable".pad_end(@scene.turntable_width)
+  "{above} | {"under cups".pad_end(@scene.table_width)}  {turntable}  hidden moves\n"
+}
+
+// Where a page starts. `cue` is the first gesture that begins there or later, and `last_tick` is
+// where the one before it began.
+pub data Page { number: Size = 0, cue: Size = 0, last_tick: Int = 1 }
+
+pub fn Page.next(self, performance: Show) -> Page? {
+  var next = Page { ..self, number: @number + 1 }
+  if next.number == performance.bookmarks.size { return none }
+  for timing in performance.timings[@cue..] {
+    if next.last_tick + timing.gap >= next.number * page_size { break }
+    next.last_tick += timing.gap
+    next.cue += 1
   }
 
-  add(layout.line(headings))
-  add(layout.line(row_for(0, opening)))
-  performance.each_tick((tick, now, begun) => {
-    if begun is some(timing) { add("-- {caption(timing)}\n") }
-    add(layout.line(row_for(tick, now)))
+  next
+}
+
+pub simd fn Score.page_text(self, performance: Show, page: Page) -> List<u8> {
+  first_tick = page.number * page_size
+  rows = min(page_size, performance.tape.size() + 1 - first_tick)
+  thousands = if page.number > 0 { "{page.number}" } else { "" }
+  prefix = piece.of<16>(thousands.pad_start(@tick_width - 3))
+  endings = if page.number > 0 { zero_padded[..] } else { space_padded[..] }
+  var now = performance.bookmarks[page.number], numeral = Numeral {}
+  var cue = page.cue, cue_tick = tick_of(performance, cue, page.last_tick)
+  var text = List<u8>(), size = 0
+  text.reserve_exact(120 * rows + 8 * max_row_bytes)
+  for row in 0..rows {
+    tick = first_tick + row
+    if row > 0 { now = now.after(@frame, performance.tape.at(tick - 1)) }
+    if text.size < size + max_row_bytes { text.grow_to(size + 4 * max_row_bytes, 0) }
+    edit out = text[size..size + max_row_bytes]
+    var at = 0
+    if tick == cue_tick {
+      at = numeral.put(edit out, caption_start.put(edit out, 0), performance.trick.line_of(cue))
+      at = put_wording(edit out, at, performance.trick.gestures[cue])
+      at = caption_ends[performance.timings[cue].wait].put(edit out, at)
+      cue += 1
+      cue_tick = tick_of(performance, cue, tick)
+    }
+
+    at = prefix.put(edit out, at)
+    out.store_le32(at, endings[row])
+    size += @put_row(edit out, at + 4, now)
+  }
+
+  text.truncate(size)
+  text
+}
+
+// Returns the tick in which a gesture begins, or -1 if the script is over.
+inline fn tick_of(performance: Show, cue: Size, last_tick: Int) -> Int {
+  if performance.timings.get(cue) is some(timing) { last_tick + timing.gap } else { -1 }
+}
+
+// Writes all of a row after its tick, and returns where it ends.
+inline fn Score.put_row(self, edit out: [u8], start: Int, now: Rig) -> Int {
+  _ = arm_texts[now.orders.arms & 15][now.near_place / 8].put(edit out, start)
+  _ = arm_texts[now.orders.arms >> 4][now.far_place / 8].put(edit out, start + arm_width)
+  middle = start + 1 + 2 * arm_width
+  out[middle..middle + scene.max_width].copy_from(@scene.text(now))
+
+  notes = middle + @scene.padded_width()
+  hidden = now.orders.hidden
+  var at = first_notes[hidden & 63].put(edit out, notes)
+  at = middle_notes[(hidden >> 6) & 63].put(edit out, at)
+  at = last_notes[hidden >> 12].put(edit out, at)
+  if now.near_tows.counts | now.far_tows.counts != 0 {
+    at = put_towed(edit out, at, :near, now.near_tows)
+    at = put_towed(edit out, at, :far, now.far_tows)
+  }
+
+  // The first note has no comma, and a row with none has no padding.
+  out[notes] = ' '
+  end = at - (@scene.padded_width() - @scene.width) * Int(at == notes)
+  out[end] = '\n'
+  end + 1
+}
+
+inline fn put_towed(edit out: [u8], at: Int, side: Side, balls: Balls) -> Int {
+  end = ball_letters[balls.counts].put(edit out, tow_notes[Int(side)].put(edit out, at))
+  at + (end - at) * Int(balls.counts != 0)
+}
+
+inline fn put_wording(edit out: [u8], start: Int, next: Gesture) -> Int {
+  is_lift = Int(next.kind.lifts > 0)
+  (opening, joint) = wording_parts[Int(next.kind)]
+  middle = put_reveal(edit out, opening.put(edit out, start), next.first, is_lift)
+  end = put_reveal(edit out, joint.put(edit out, middle), next.second, is_lift)
+  middle + (end - middle) * Int(joint.size > 0)
+}
+
+inline fn put_reveal(edit out: [u8], at: Int, shown: Reveal, is_lift: Int) -> Int {
+  out[at] = '1' + shown.spot
+  at + 1 + (ball_names[shown.balls.counts].put(edit out, at + 1) - at - 1) * is_lift
+}
+
+// Writes numbers that change slowly, by keeping the digits of their thousands.
+type Numeral { thousands: Int = 0, digits: Piece<24> = piece.of<24>("") }
+
+inline fn Numeral.put(edit self, edit out: [u8], start: Int, number: Size) -> Int {
+  if number < 1000 { return piece.of<4>("{number}").put(edit out, start) }
+  if number / 1000 != @thousands {
+    @thousands = number / 1000
+    @digits = piece.of<24>("{@thousands}")
+  }
+
+  at = @digits.put(edit out, start)
+  out.store_le32(at, zero_padded[number % 1000])
+  at + 3
+}
+
+// Three digits and a space.
+const zero_padded = List.filled_by(1000, number => "{number.zero_pad(3)} ".bytes.load_le32(0))
+const space_padded = List.filled_by(1000, number => "{number} ".pad_start(4).bytes.load_le32(0))
+
+const caption_start = piece.of<8>("-- line ")
+const caption_ends = List.filled_by(256, wait => piece.of<32>("{wait_text(wait)}\n"))
+
+// What comes before a gesture's first spot, and before its second.
+const wording_parts = Kind.all.map(
+  kind => (
+    piece.of<8>(": {kind.keyword} "),
+    piece.of<8>(if kind == :lift_two { " and " } else if kind.is_exchange { " " } else { "" }),
+  )
+)
+
+const ball_names = each_handful<32>(balls => " {balls.wording()}")
+
+const ball_letters =
+  each_handful<4>(balls => balls.colors().map(color => "{color.letter}").join(""))
+
+fn each_handful<n>(text_for: fn(Balls) -> Text) -> List<Piece<n>> {
+  List.filled_by(256, counts => {
+    balls = Balls { counts: u8(counts) }
+    piece.of<n>(if balls.colors().size <= machine.cup_capacity { text_for(balls) } else { "" })
   })
 }
 
-// Says which line of the script a gesture comes from, and whether it kept the audience waiting.
-pub fn caption(timing: Entrance) -> Text {
-  wait = if timing.wait > 0 {
-    " (after a wait of {timing.wait.with_noun("tick", "ticks")})"
-  } else {
-    ""
+// These are by motion and column, and each has the space that comes before it.
+const arm_texts = list_arm_texts()
+
+fn list_arm_texts() -> [[Piece<16>; 8]; 16] {
+  var texts = [[piece.of<16>(""); 8]; 16]
+  for next in Motion.all {
+    for column in 0..machine.max_spots {
+      if next != :idle {
+        texts[Int(next)][column] = piece.of<16>(" {next.label} {column + 1}")
+      }
+    }
   }
 
-  "line {timing.cue.line}: {timing.cue.gesture.wording()}{wait}"
+  texts
+}
+
+// These are for the bits of two trapdoors, two more, and the last trapdoor or a turn.
+const first_notes = List.filled_by(64, code => hidden_notes(u16(code)))
+const middle_notes = List.filled_by(64, code => hidden_notes(u16(code) << 6))
+const last_notes = List.filled_by(16, code => hidden_notes(u16(code) << 12))
+const tow_notes = Side.all.map(side => piece.of<16>(", {side.name} tows "))
+
+fn hidden_notes(hidden: u16) -> Piece<32> {
+  orders = Orders { hidden }
+  var notes = ""
+  if orders.turn() is some(direction) { notes.add(", turn {direction.name}") }
+  for spot in 0..machine.max_spots {
+    match orders.door(spot) {
+      :shut => {}
+      :opening => notes.add(", {spot + 1} opens")
+      :sinking(color) => notes.add(", {spot + 1} sinks {color.letter}")
+      :rising => notes.add(", {spot + 1} raises")
+      :closing => notes.add(", {spot + 1} shuts")
+    }
+  }
+
+  piece.of<32>(notes)
+}
+
+// Says which line of the script a gesture comes from, and whether it kept the audience waiting.
+pub fn caption(begun: Entrance) -> Text {
+  "line {begun.cue.line}: {begun.cue.gesture.wording()}{wait_text(begun.wait)}"
+}
+
+fn wait_text(wait: Int) -> Text {
+  if wait > 0 { " (after a wait of {wait.with_noun("tick", "ticks")})" } else { "" }
 }
 
 pub fn summary(performance: Show) -> Text {
@@ -47,99 +238,4 @@ pub fn summary(performance: Show) -> Text {
     The search explored {explored}, and at most {most.with_commas()} for one gesture.
 
     """
-}
-
-data Row {
-  tick: Text,
-  near: Text,
-  far: Text,
-  seen: Text,
-  under_cups: Text,
-  turntable: Text,
-  hidden: Text,
-}
-
-const headings = Row {
-  tick: "tick",
-  near: "near arm",
-  far: "far arm",
-  seen: "audience",
-  under_cups: "under cups",
-  turntable: "turntable",
-  hidden: "hidden moves",
-}
-
-data Layout { tick_width: Int, table_width: Int, turntable_width: Int }
-
-fn Layout.line(self, row: Row) -> Text {
-  arms = "{row.near.pad_end(arm_width)}{row.far.pad_end(arm_width)}"
-  above = "{row.tick.pad_start(@tick_width)}  {arms}{row.seen.pad_end(@table_width)}"
-  below = "{row.under_cups.pad_end(@table_width)}  {row.turntable.pad_end(@turntable_width)}  {row.hidden}"
-  "{above} | {below.trim_end()}\n"
-}
-
-fn row_for(tick: Int, now: Stage) -> Row {
-  Row {
-    tick: "{tick}",
-    near: arm_text(now.arms.near),
-    far: arm_text(now.arms.far),
-    seen: List.filled_by(now.spot_count, spot => seen_text(now, spot)).join(" "),
-    under_cups: List.filled_by(now.spot_count, spot => contents_text(now, spot)).join(" "),
-    turntable: turntable_text(now),
-    hidden: hidden_text(now),
-  }
-}
-
-fn arm_text(arm: Arm) -> Text {
-  if arm.motion == :idle { "" } else { "{arm.motion.label} {arm.column + 1}" }
-}
-
-fn seen_text(now: Stage, spot: Spot) -> Text {
-  if now.has_cup[spot] and not now.is_lifted(spot) { "/#\\" } else { contents_text(now, spot) }
-}
-
-fn contents_text(now: Stage, spot: Spot) -> Text {
-  if not now.has_cup[spot] { return " _ " }
-  letters(now.colors_at(:on_spot(spot))).pad_end(machine.cup_capacity, '.')
-}
-
-// The pockets that are round the back come after those below the spots, in parentheses.
-fn turntable_text(now: Stage) -> Text {
-  pockets = List.filled_by(
-    now.pocket_count,
-    pocket => letters(now.colors_at(:in_pocket(pocket))).pad_end(1, '.'),
-  )
-  front = pockets[..now.spot_count].join(" ")
-  if now.pocket_count == now.spot_count {
-    front
-  } else {
-    "{front} ({pockets[now.spot_count..].join(" ")})"
-  }
-}
-
-fn hidden_text(now: Stage) -> Text {
-  var notes = List<Text>()
-  if now.turn is some(direction) { notes.push("turn {direction.name}") }
-  for spot, door in now.doors {
-    match door {
-      :shut => {}
-      :opening => notes.push("{spot + 1} opens")
-      :sinking(color) => notes.push("{spot + 1} sinks {color.letter}")
-      :rising => notes.push("{spot + 1} raises")
-      :closing => notes.push("{spot + 1} shuts")
-    }
-  }
-
-  for side in Side.all {
-    towed = now.colors_at(:towed(side))
-    if not towed.is_empty() { notes.push("{side.name} tows {letters(towed)}") }
-  }
-
-  notes.join(", ")
-}
-
-fn letters(colors: [Color]) -> Text {
-  var text = ""
-  for color in colors { text.push_char(color.letter) }
-  text
 }

@@ -1,0 +1,42 @@
+import random
+import ./plain
+import ./plain_score
+import ./script
+
+fn expect_plain_score(performance: Show) {
+  layout = Score.of(performance)
+  var text = layout.headings(), page: Page? = Page {}, expected = ""
+  while page is some(current) {
+    text.add(layout.page_text(performance, current).utf8_lossy())
+    page = current.next(performance)
+  }
+
+  plain_score.write(performance, line => expected.add(line.utf8_lossy()))
+  expect text == expected
+}
+
+test "it writes the plain version's score for any machine" {
+  for seed in 0..400 {
+    var rng = random.new(seed)
+    setup = plain.random_setup(edit rng, 8)
+    expect_plain_score(Show.of(script.parse(plain.random_script(edit rng, setup, 12))) catch _ {
+      continue
+    })
+  }
+}
+
+const small_machine = "table trap trap\nturntable red empty\ncup 1 blue\ncup 2 empty\n"
+
+test "a page may start at any point of a gesture, or have only the last row" {
+  lifts = "lift 1 blue\n".repeat(each(0..3))
+  expect_plain_score(
+    Show.of(script.parse(small_machine + lifts + "tap 1\n".repeat(each(329..335))))
+  )
+}
+
+test "the numbers of ticks and lines may grow by a digit" {
+  routine = "lift 1 red\n\nswap 1 2\nlift 2 red blue and 1 empty\n".repeat(500)
+  performance = Show.of(script.parse("{small_machine}{routine}{"\n".repeat(7000)}{routine}"))
+  expect performance.tape.size() > 10_000
+  expect_plain_score(performance)
+}

@@ -1,5 +1,6 @@
 // What one or two of the cups have to hold before a gesture.
-import ./machine { Color, Spot }
+import ./gesture { Gesture }
+import ./machine { Spot }
 import ./packed { Balls, State }
 
 // `cups` is made of cup masks, and `wanted` has those cups' balls and no others.
@@ -7,16 +8,23 @@ pub type Goal { pub readonly cups: u64, pub readonly wanted: State }
 
 pub fn Goal.new() -> Goal { Goal { cups: 0, wanted: State { bits: 0 } } }
 
-pub inline fn Goal.add(edit self, spot: Spot, balls: Balls) {
-  require not @mentions(spot), @cups.count_ones() <= 8
-
-  @cups |= packed.cup_mask(spot)
-  @wanted.bits |= packed.cup_bits(spot, balls)
+pub inline fn Goal.of(spot: Spot, balls: Balls) -> Goal {
+  Goal { cups: packed.cup_mask(spot), wanted: State { bits: packed.cup_bits(spot, balls) } }
 }
 
-pub fn Goal.is_met(self, state: State) -> Bool { state.bits & @cups == @wanted.bits }
+// Returns what a gesture shows, which is nothing unless it's a lift.
+pub inline fn Goal.of_lifts(next: Gesture) -> Goal {
+  (a, b) =
+    (Goal.of(next.first.spot, next.first.balls), Goal.of(next.second.spot, next.second.balls))
+  Goal {
+    cups: (a.cups | b.cups) * u64(Int(next.kind.lifts > 0)),
+    wanted: State { bits: a.wanted.bits | b.wanted.bits },
+  }
+}
 
-// Counts the balls of one color that the goal asks for.
-pub fn Goal.total(self, color: Color) -> Int { @wanted.in_cups(@cups, color) }
+// Returns the part of the goal that's about these cups.
+pub inline fn Goal.within(self, cups: u64) -> Goal {
+  Goal { cups: @cups & cups, wanted: State { bits: @wanted.bits & cups } }
+}
 
-pub fn Goal.mentions(self, spot: Spot) -> Bool { @cups & packed.cup_mask(spot) != 0 }
+pub inline fn Goal.is_met(self, state: State) -> Bool { state.bits & @cups == @wanted.bits }

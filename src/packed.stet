@@ -53,6 +53,16 @@ pub inline fn cup_bits(spot: Spot, balls: Balls) -> u64 { u64(balls.counts) << (
 // Returns the bits of a state that describe the cup on this spot.
 pub inline fn cup_mask(spot: Spot) -> u64 { u64(0xff) << (8 * spot) }
 
+// Returns the cup masks of the spots that have trapdoors.
+pub fn trapdoor_masks(setup: Setup) -> u64 {
+  var masks: u64 = 0
+  for spot, station in setup.stations {
+    if station.has_trapdoor { masks |= cup_mask(spot) }
+  }
+
+  masks
+}
+
 pub inline fn State.in_cup(self, spot: Spot, color: Color) -> Int {
   Int((@bits >> (8 * spot + 2 * Int(color))) & 3)
 }
@@ -88,6 +98,10 @@ pub fn State.total(self, color: Color) -> Int {
   var total = @in_cups(cups_mask, color)
   for pocket in 0..machine.max_pockets { total += Int(@in_pocket(pocket) == color) }
   total
+}
+
+pub fn State.totals(self) -> Tally {
+  [@total(:red), @total(:blue), @total(:green), @total(:yellow)]
 }
 
 // Counts the balls of each color under all of the cups in `cups`, which is made of cup masks.
@@ -159,7 +173,7 @@ pub inline fn State.turned(self, direction: Direction, pockets: PocketCount) -> 
 }
 
 // Trades the cups on two spots, with their balls. A bare spot counts as an empty cup.
-pub fn State.swapped(self, a: Spot, b: Spot) -> State {
+pub inline fn State.swapped(self, a: Spot, b: Spot) -> State {
   claim every spot: Spot, color: Color {
     source = if spot == a { b } else if spot == b { a } else { spot }
     result.in_cup(spot, color) == @in_cup(source, color)
@@ -173,7 +187,7 @@ pub fn State.swapped(self, a: Spot, b: Spot) -> State {
 
 inline fn ball_in_cup(spot: Spot, color: Color) -> u64 { u64(1) << (8 * spot + 2 * Int(color)) }
 
-inline fn ball_in_pocket(pocket: Pocket, color: Color) -> u64 {
+pub inline fn ball_in_pocket(pocket: Pocket, color: Color) -> u64 {
   (occupied | u64(Int(color))) << (ring_start + 3 * pocket)
 }
 

@@ -2,7 +2,7 @@
 import ./gesture { Gesture }
 import ./machine { Direction, HiddenMove, Setup, Spot }
 import ./motion { Beat, Door, Motion, Side }
-import ./planner { Step }
+import ./plain_planner { Step }
 import ./script { Cue }
 
 // When a gesture begins, and for how many ticks before that it waited only for hidden moves.

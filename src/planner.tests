@@ -1,6 +1,47 @@
 import random
 import ./gesture { Gesture }
+import ./outline { Outline }
 import ./plain { Plain }
+import ./plain_planner
+import ./script { Mistake }
+
+// Plans each act from its guess, and then corrects it.
+fn plan_in_acts(trick: Script, act_size: Size) -> List<plain_planner.Step> {
+  var acts = Outline.new(trick), searcher = Searcher.new(trick.setup), state = State.of(trick.setup)
+  var steps = List<plain_planner.Step>()
+  while acts.next_act(trick, act_size) is some(act) {
+    var made = plan(trick, act, act.guess, edit searcher)
+    made.correct(trick, act, state, edit searcher)
+    state = made.end
+    for step in made.steps {
+      later = made.moves.split_off(step.move_count)
+      steps.push(plain_planner.Step {
+        moves: replace(edit made.moves, later),
+        cue: trick.cue(steps.size),
+        explored: step.explored,
+      })
+    }
+  }
+
+  steps
+}
+
+fn described(make_plan: fn() -> List<plain_planner.Step> fails Mistake) -> Text {
+  steps = make_plan() catch mistake { return "{mistake.line}: {mistake.reason}" }
+  "{steps.map(step => (step.moves, step.explored))}"
+}
+
+test "however the script is cut into acts, the plan or the refusal is the plain planner's" {
+  for seed in 0..600 {
+    var rng = random.new(seed)
+    setup = plain.random_setup(edit rng, 4 + seed % 5)
+    trick = script.parse(plain.random_script(edit rng, setup, 1 + seed % 40))
+    expected = described(() => plain_planner.plan(trick))
+    for act_size in [1, 3, 20] {
+      expect described(() => plan_in_acts(trick, act_size)) == expected
+    }
+  }
+}
 
 // Returns none if the gesture would show something other than it says.
 fn after_gesture(state: Plain, gesture: Gesture) -> Plain? {
@@ -32,7 +73,7 @@ fn check_against_full_search(seed: Int) -> Bool {
   var rng = random.new(seed)
   setup = plain.random_setup(edit rng, 4)
   trick = script.parse(plain.random_script(edit rng, setup, 1 + seed % 7))
-  steps = plan(trick) catch _ {
+  steps = plan_in_acts(trick, 3) catch _ {
     expect not is_possible(trick)
     return false
   }
@@ -58,7 +99,7 @@ test "a plan works, and there is one whenever a full search finds one" {
 
 fn outcome(lines: [Str]) -> Text {
   head = "table trap trap solid solid\nturntable red blue empty empty\ncup 1 empty\ncup 2 empty\n"
-  steps = plan(script.parse(head + lines.join("\n"))) catch mistake {
+  steps = plan_in_acts(script.parse(head + lines.join("\n")), 2) catch mistake {
     return "{mistake.line}: {mistake.reason}"
   }
 

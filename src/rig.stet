@@ -35,15 +35,10 @@ pub type Frame { spots: u64, trapdoors: u64, pockets: u64, turns: [Rotation; 3] 
 data Rotation { up: u8, down: u8 }
 
 pub fn Frame.new(setup: Setup) -> Frame {
-  var trapdoors: u64 = 0
-  for spot, station in setup.stations {
-    if station.has_trapdoor { trapdoors |= packed.cup_mask(spot) }
-  }
-
   last = u8(8 * (setup.pockets.size - 1))
   Frame {
     spots: u64.max_value() >> (64 - 8 * setup.stations.size),
-    trapdoors,
+    trapdoors: packed.trapdoor_masks(setup),
     pockets: u64.max_value() >> (64 - 8 * setup.pockets.size),
     turns: [
       Rotation { up: 0, down: 0 },

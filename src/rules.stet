@@ -63,13 +63,12 @@ pub type Rules {
 
 // Returns the rules of this machine, with no goal yet.
 pub fn Rules.new(setup: Setup) -> Rules {
-  var trapdoors: u64 = 0, totals = [0; 4]
-  for spot, station in setup.stations {
-    if station.has_trapdoor { trapdoors |= packed.cup_mask(spot) }
+  var rules = Rules {
+    pockets: setup.pockets.size,
+    trapdoors: packed.trapdoor_masks(setup),
+    totals: State.of(setup).totals(),
   }
 
-  for color in Color.all { totals[Int(color)] = State.of(setup).total(color) }
-  var rules = Rules { pockets: setup.pockets.size, trapdoors, totals }
   last = 3 * (setup.pockets.size - 1)
   rules.add_turn(left_lane, last, came_left, came_right)
   rules.add_turn(right_lane, 3, came_right, came_left)

@@ -54,6 +54,12 @@ pub inline fn Booking.add(edit self, moves: [HiddenMove], next: Gesture) {
   @add_gesture(next)
 }
 
+// Returns how many ticks are final. An arm's last withdrawal may still be taken back, and hidden
+// moves may go anywhere after the last turn.
+pub fn Booking.settled(self) -> Size {
+  max(min(@turntable_still_at, min(@arms[0].free_at, @arms[1].free_at) - 1), 0)
+}
+
 pub fn Booking.finish(take self) -> Schedule {
   @tape.resize(@end())
   Schedule { tape: take @tape, timings: take @timings }

@@ -1,12 +1,12 @@
 import random
 import ./plain
+import ./plain_planner
 import ./plain_schedule
-import ./planner
 import ./script { Script }
 
 // Returns the plain scheduler's answer, once the real one has given the same.
 fn checked_schedule(trick: Script) -> plain_schedule.Schedule {
-  steps = planner.plan(trick)
+  steps = plain_planner.plan(trick)
   var booking = Booking.new(trick.setup)
   for step in steps { booking.add(step.moves, step.cue.gesture) }
   made = booking.finish()

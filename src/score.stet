@@ -230,8 +230,8 @@ pub fn summary(performance: Show) -> Text {
   gestures = performance.timings.size.with_noun("gesture", "gestures")
   busy = performance.tape.hidden.count(code => code != 0)
   wait = performance.timings.sum(timing => Int(timing.wait))
-  explored = performance.explored.sum(states => Int(states)).with_noun("state", "states")
-  most = performance.explored.max() else panic("a script has at least one gesture")
+  explored = performance.explored.total.with_noun("state", "states")
+  most = performance.explored.most
   """
     {gestures} in {ticks.with_commas()} ticks.
     Hidden moves run in {busy.with_commas()} of them, and hold up the arms for {wait.with_commas()}.

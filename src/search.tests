@@ -1,4 +1,5 @@
 import random
+import ./gesture { Gesture, Reveal }
 import ./machine { Color, Handful, Spot, Station }
 import ./packed { Balls }
 import ./plain { Plain }
@@ -18,8 +19,14 @@ fn route_for(setup: Setup, wanted: Wanted, beam_width: Size = max_beam_width) ->
   start = State.of(setup)
   expected = plain_search.find_route(start, plain_goal, doors, setup.pockets.size, beam_width)
   if wanted.size <= 2 and wanted.all(((spot, _)) => doors.has(spot)) and beam_width <= 128 {
-    var searcher = Searcher.new(setup), target = Goal.new(), moves = List<HiddenMove>()
-    for (spot, balls) in wanted { target.add(spot, Balls.of(balls)) }
+    var searcher = Searcher.new(setup), moves = List<HiddenMove>()
+    reveals = wanted.map(((spot, balls)) => Reveal { spot: u8(spot), balls: Balls.of(balls) })
+    target = match reveals[..] {
+      [only] => Goal.of(only.spot, only.balls)
+      [first, second] => Goal.of_lifts(Gesture.lift_two(first, second))
+      else => Goal.new()
+    }
+
     found = searcher.find_route(start, target, edit moves, beam_width)
     expect found.map(route => PlainRoute { moves, end: route.end, explored: route.explored })
       == expected

@@ -58,6 +58,22 @@ test "the audience sees every gesture of a random script, in order, and no rule 
   expect performed > 600
 }
 
+test "the show is the same however it's cut into acts, and passes a rehearsal from its start" {
+  for seed in 0..300 {
+    var rng = random.new(seed)
+    setup = plain.random_setup(edit rng, 8)
+    trick = script.parse(plain.random_script(edit rng, setup, 40))
+    whole = Show.of(trick) catch _ {
+      expect Show.of(trick, 3) fails script.Mistake { .. }
+      continue
+    }
+
+    in_acts = Show.of(trick, 1 + seed % 9)
+    expect in_acts == whole
+    expect flaw_in(trick, in_acts.tape) is none
+  }
+}
+
 fn flaw(gestures: Str, motions: [Motion]) -> Text {
   trick = script.parse("table trap trap\nturntable empty empty\ncup 1 red\ncup 2 empty\n{gestures}")
   flaw_in(trick, Tape {

@@ -1,0 +1,114 @@
+// The plain version of the outline and the planner, which takes the whole script in one pass each
+// way, and uses the plain search. The real ones have to agree.
+import ./machine { Color, HiddenMove, Setup, Spot }
+import ./packed { Balls, State }
+import ./script { Cue, Mistake, Script }
+import ./plain_search { Goal }
+
+// A gesture, and the hidden moves that have to be made before it.
+pub data Step { moves: List<HiddenMove>, cue: Cue, explored: Size }
+
+// What the cup on a spot has to hold, and the line of the script that says so.
+data Demand { spot: Spot, balls: Balls, line: Int }
+
+// Returns a step for each cue. It fails with a Mistake if the machine can't perform the script.
+pub fn plan(trick: Script) -> List<Step> {
+  setup = trick.setup
+  var state = State.of(setup), steps = List<Step>()
+  var has_cup = setup.stations.map(station => station.cup is not none)
+  for index, demands in demands_by_cue(trick) {
+    cue = trick.cue(index)
+    target = goal_for(demands, cue, state, setup)
+    route = plain_search.find_route(
+      state,
+      target,
+      covered_doors(setup, has_cup),
+      setup.pockets.size,
+    ) else panic("a goal can be reached whenever there are enough balls for it")
+    state = route.end
+    if cue.gesture.exchange() is some((a, b)) {
+      state = state.swapped(a, b)
+      has_cup.swap(a, b)
+    }
+
+    steps.push(Step { moves: route.moves, cue, explored: route.explored })
+  }
+
+  steps
+}
+
+fn covered_doors(setup: Setup, has_cup: [Bool]) -> List<Spot> {
+  var doors = List<Spot>()
+  for spot, station in setup.stations {
+    if station.has_trapdoor and has_cup[spot] { doors.push(spot) }
+  }
+
+  doors
+}
+
+// Returns what the cups have to hold just before each cue. It reads the script backward, and
+// carries each reveal on a solid spot back to where that cup last left a trapdoor.
+fn demands_by_cue(trick: Script) -> List<List<Demand>> {
+  stations = trick.setup.stations
+  var by_cue = List<List<Demand>>(), next_reveal: List<Demand?> = List.filled(stations.size, none)
+  for index in reverse 0..trick.gestures.size {
+    cue = trick.cue(index)
+    var demands = List<Demand>()
+    for shown in cue.gesture.reveals() {
+      demand = Demand { spot: shown.spot, balls: shown.balls, line: cue.line }
+      if not stations[shown.spot].has_trapdoor { next_reveal[shown.spot] = demand }
+      demands.push(demand)
+    }
+
+    if cue.gesture.exchange() is some((a, b)) {
+      // A slide is a swap with a bare spot, which counts as an empty cup that's never lifted.
+      next_reveal.swap(a, b)
+      for (from, to) in [(a, b), (b, a)] {
+        if stations[from].has_trapdoor and not stations[to].has_trapdoor {
+          load = next_reveal[from].take()
+            else Demand { spot: from, balls: Balls {}, line: cue.line }
+          demands.push(Demand { ..load, spot: from })
+        }
+      }
+    }
+
+    by_cue.push(demands)
+  }
+
+  by_cue.reverse()
+  by_cue
+}
+
+// Fails if no hidden moves could meet these demands.
+fn goal_for(demands: [Demand], cue: Cue, state: State, setup: Setup) -> Goal {
+  var goal = Goal.new()
+  for demand in demands {
+    if setup.stations[demand.spot].has_trapdoor {
+      goal.add(demand.spot, demand.balls.colors())
+      for color in Color.all {
+        check_supply(goal.total(color), color, demand, cue, state, setup)
+      }
+    } else if state.under(demand.spot) != demand.balls {
+      held = state.under(demand.spot).wording()
+      reason = "spot {demand.spot + 1} is solid, so its cup can't change from `{held}`"
+      fail Mistake { line: demand.line, reason }
+    }
+  }
+
+  goal
+}
+
+fn check_supply(wanted: Int, color: Color, demand: Demand, cue: Cue, state: State, setup: Setup) {
+  var stranded = 0
+  for spot, station in setup.stations {
+    if not station.has_trapdoor { stranded += state.in_cup(spot, color) }
+  }
+
+  total = state.total(color)
+  if wanted <= total - stranded { return }
+  var reason = "this needs {wanted.with_noun("{color.name} ball", "{color.name} balls")}"
+  if demand.line != cue.line { reason += " loaded before line {cue.line}" }
+  reason += ", but the machine has {total}"
+  if stranded > 0 { reason += ", with {stranded} stuck on solid spots" }
+  fail Mistake { line: demand.line, reason }
+}

@@ -3,6 +3,7 @@
 // Reads the script of a cups-and-balls trick, works out how the machine performs it, and prints
 // what the audience sees beside what happens below the table.
 import cli
+import cores
 import io
 import system
 import tasks
@@ -29,19 +30,28 @@ fn print_show(performance: Show, options: Options) {
     if options.pictures {
       storyboard.each_frame(performance, in_color, frame => add("{frame}\n"))
     } else {
-      layout = Score.of(performance)
-      add(layout.headings())
-      var page: Page? = Page {}
-      while page is some(current) {
-        add(layout.page_text(performance, current))
-        page = current.next(performance)
-      }
-
+      print_score(performance)
       add("\n")
     }
 
     add(score.summary(performance))
   })
+}
+
+// The pages are written on all cores, and printed in order.
+fn print_score(performance: Show) {
+  layout = Score.of(performance)
+  Stdout.write(layout.headings())
+  if performance.bookmarks.size == 1 { return Stdout.write(layout.page_text(performance, Page {})) }
+  first: Page? = Page {}
+  _ = cores.fold_stream(
+    first,
+    (edit page) => replace(edit page, page?.next(performance)),
+    :in_order,
+    (),
+    page => layout.page_text(performance, page),
+    (edit _, take text) => Stdout.write(text),
+  )
 }
 
 // On a terminal, each picture replaces the last. Elsewhere they follow one another.

@@ -22,6 +22,7 @@ const remaining_start = 50
 const ring_mask: u64 = (1 << counters_start) - 1
 const state_mask: u64 = (1 << state_bits) - 1
 const remaining_mask: u64 = state_mask & ~((1 << remaining_start) - 1)
+const parent_mask: u64 = ~((1 << parent_start) - 1)
 const came_left: u64 = 1 << 55
 const came_right: u64 = 1 << 56
 
@@ -38,6 +39,12 @@ pub type Row = [u64; 8]
 // Any pocket can reach any spot in this many turns.
 pub const max_gap = machine.max_pockets / 2
 
+pub const ranked_together = 32
+
+// What a transfer needs, in a form for ranking: some of the counters' flags, and a pocket like
+// those of `pattern`, which has to be brought to its spot.
+data Need { flags: u32 = 0, pattern: u32 = 0, pocket_start: u32 = 0 }
+
 // A lane allows a node if `node & tested == expected`, and its child is then
 // `(node & kept | node << up & from_below | node >> down & from_above) + change`.
 pub type Rules {
@@ -50,10 +57,9 @@ pub type Rules {
   change: Lanes = [0; 16],
   cups_change: Lanes = [0; 16],  // what's added to the cups of a State
   fields: [u8; 16] = [0; 16],    // 4 * spot + color
-  flags: Lanes = [0; 16],        // the counters' bits in `tested`
-  pocket_start: Lanes = [0; 16],
-  patterns: Lanes = [0; 16],  // a turntable with the expected ball, or none, in every pocket
-  within: [u64; max_gap + 1] = [0; max_gap + 1],  // the pockets that so many turns bring to spot 0
+  needs: [Need; 16] = [Need {}; 16],
+  pocket_bits: u32 = 0,                           // the lowest bit of each pocket
+  within: [u32; max_gap + 1] = [0; max_gap + 1],  // the offsets that so many turns can make up
   kept: Row = [state_mask; 8],
   up: Row = [0; 8],
   from_below: Row = [0; 8],
@@ -73,8 +79,12 @@ pub fn Rules.new(setup: Setup) -> Rules {
   rules.add_turn(left_lane, last, came_left, came_right)
   rules.add_turn(right_lane, 3, came_right, came_left)
   for pocket in 0..setup.pockets.size {
-    for turns in min(pocket, setup.pockets.size - pocket)..=max_gap {
-      rules.within[turns] |= u64(1) << (3 * pocket)
+    rules.pocket_bits |= u32(1) << (3 * pocket)
+    for spot in 0..setup.stations.size {
+      distance = (pocket - spot).abs()
+      for turns in min(distance, setup.pockets.size - distance)..=max_gap {
+        rules.within[turns] |= (u32(1) << (3 * pocket)).rotate_right(3 * spot)
+      }
     }
   }
 
@@ -165,9 +175,12 @@ pub inline fn Rules.aim(edit self, start: State, target: Goal) -> u64 {
     @change[lane] = negated_if(rises, to_pocket) -% spent
     @cups_change[lane] = negated_if(~rises, u64(1) << (2 * field))
     @fields[lane] = u8(field)
-    @flags[lane] = flags
-    @pocket_start[lane] = u64(3 * spot)
-    @patterns[lane] = (u64(4 + color) & rises) * 0x24_9249
+    @needs[lane] = Need {
+      flags: u32(flags >> counters_start),
+      pattern: u32((u64(4 + color) & rises) * 0x24_9249),
+      pocket_start: u32(3 * spot),
+    }
+
     transfers += surplus.abs() * Int(is_mentioned & 1)
   }
 
@@ -187,7 +200,7 @@ pub inline fn Rules.allowed(self, half: Int, node: u64) -> u8 {
 }
 
 // Returns the node that each lane of one half leads to, whether or not it's allowed.
-pub inline fn Rules.children(self, half: Int, node: u64, position: u64) -> Row {
+pub inline fn Rules.children(self, half: Int, node: u64, positions: Row) -> Row {
   var row = [u64(0); 8]
   for k in 0..8 {
     moved = if half == 0 {
@@ -198,7 +211,7 @@ pub inline fn Rules.children(self, half: Int, node: u64, position: u64) -> Row {
         | ((node >> Int(@down[k] & 63)) & @from_above[k])
     }
 
-    row[k] = moved +% @change[8 * half + k] +% (position <<% parent_start)
+    row[k] = moved +% @change[8 * half + k] +% positions[k]
   }
 
   row
@@ -206,41 +219,43 @@ pub inline fn Rules.children(self, half: Int, node: u64, position: u64) -> Row {
 
 // Whether one of these lanes is the last transfer that the node needs. Any other node has a far
 // larger number in `remaining_mask`.
-pub inline fn finishes(node: u64, lanes: u64) -> Bool {
-  lanes & ((1 << left_lane) - 1) > node & remaining_mask
+pub inline fn finishes(node: u64, early: u8, late: u8) -> Bool {
+  u64(early | (late & ((1 << (left_lane - 8)) - 1))) > node & remaining_mask
 }
 
 // The lowest rank goes to the node with the fewest transfers left, and then the fewest turns before
 // its next. The best node of a level always has a child with a lower rank still, which is why
 // dropping the others can't lose the way to the goal. A node of rank 0 is one move from it.
-pub inline fn Rules.ranks(self, nodes: Row) -> [u8; 8] {
-  var doubled = [u64(0); 8], misses = [u64.max_value(); 8]
-  for k in 0..8 {
-    doubled[k] = (nodes[k] & ring_mask) | ((nodes[k] & ring_mask) << (3 * @pockets))
-  }
+pub inline fn Rules.ranks(self, nodes: [u64]) -> [u8; ranked_together] {
+  require nodes.size == ranked_together
 
-  // Bit 3 * n of `misses` is cleared if a transfer is possible after n turns to the left.
-  for lane in @first_lane..left_lane {
-    (flags, shift, pattern) = (@flags[lane], Int(@pocket_start[lane] & 63), @patterns[lane])
-    for k in 0..8 {
-      differences = (doubled[k] >> shift) ^ pattern
-      mismatches = differences | (differences >> 1) | (differences >> 2)
-      misses[k] = if nodes[k] & flags == flags { misses[k] & mismatches } else { misses[k] }
+  var rings = [u32(0); ranked_together], counters = [u32(0); ranked_together]
+  for k in 0..ranked_together { rings[k] = u32.wrap(nodes[k]) }
+  for k in 0..ranked_together { counters[k] = u32.wrap(nodes[k] >> counters_start) }
+
+  // `offsets` gets a bit for the distance from each spot to each pocket that it could use.
+  var offsets = [u32(0); ranked_together]
+  for need in @needs[@first_lane..left_lane] {
+    for k in 0..ranked_together {
+      differences = rings[k] ^ need.pattern
+      matches = ~(differences | (differences >> 1) | (differences >> 2)) & @pocket_bits
+      found = offsets[k] | matches.rotate_right(need.pocket_start)
+      offsets[k] = if counters[k] & need.flags == need.flags { found } else { offsets[k] }
     }
   }
 
-  var wide = [u64(0); 8], ranks = [u8(0); 8]
-  for k in 0..8 {
-    wide[k] = (nodes[k] & remaining_mask) >> (remaining_start - 3)
+  var wide = [u32(0); ranked_together], ranks = [u8(0); ranked_together]
+  for k in 0..ranked_together {
+    wide[k] = ((counters[k] >> (remaining_start - counters_start)) & 31) << 3
   }
 
   for turns in 0..max_gap + 1 {
-    for k in 0..8 {
-      wide[k] = if ~misses[k] & @within[turns] == 0 { wide[k] +% 1 } else { wide[k] }
+    for k in 0..ranked_together {
+      wide[k] = if offsets[k] & @within[turns] == 0 { wide[k] +% 1 } else { wide[k] }
     }
   }
 
-  for k in 0..8 { ranks[k] = u8.wrap(wide[k]) }
+  for k in 0..ranked_together { ranks[k] = u8.wrap(wide[k]) }
   ranks
 }
 
@@ -248,7 +263,7 @@ pub inline fn Rules.ranks(self, nodes: Row) -> [u8; 8] {
 pub inline fn Rules.lane_between(self, node: u64, child: u64) -> Lane {
   var lanes: u64 = 0
   for half in 0..2 {
-    row = @children(half, node, child >> parent_start)
+    row = @children(half, node, [child & parent_mask; 8])
     var matches: u8 = 0
     for k in 0..8 {
       matches |= if row[k] == child { u8(1) << k } else { 0 }

@@ -11,6 +11,7 @@
 //
 // It goes breadth first, one move to a level, and keeps only the most promising states of a level
 // that's too wide. That may cost a turn or two, but never the route.
+import masks
 import ./goal { Goal }
 import ./machine { HiddenMove, Setup }
 import ./packed { State }
@@ -40,7 +41,7 @@ pub type Searcher {
   nodes: List<u64> = [],
   level_starts: [Size; max_route_size] = [0; max_route_size],
   ranks: [u8; max_level_size + slack] = [0; max_level_size + slack],
-  best: [u64; max_beam_width + 8] = [0; max_beam_width + 8],
+  best: [u64; max_beam_width + slack] = [0; max_beam_width + slack],
 }
 
 pub fn Searcher.new(setup: Setup) -> Searcher {
@@ -60,7 +61,12 @@ pub inline fn Searcher.find_route(
   tested claim if result is some(route) { route.explored <= 80 * beam_width }
 
   if target.is_met(start) { return Route { end: start, explored: 0 } }
-  @search(start, target, edit moves, beam_width)
+  found = try @search(start, target, edit moves, beam_width)
+  if not target.is_met(found.end) {
+    panic("a route has all of the transfers that its goal needs")
+  }
+
+  found
 }
 
 simd fn Searcher.search(
@@ -104,17 +110,20 @@ type Expansion = children(count: Size) | finished(node: u64, lane: Lane)
 
 // Writes the children of each node in order, but stops at a node that has a move to the goal.
 inline fn expand(allowing: Rules, first_half: Int, level: [u64], edit out: [u64]) -> Expansion {
-  var count: Size = 0
-  for position, node in level {
+  var count: Size = 0, positions = [u64(0); 8]
+  for node in level {
     early = if first_half == 0 { allowing.allowed(0, node) } else { 0 }
     late = allowing.allowed(1, node)
-    lanes = u64(early) | (u64(late) << 8)
-    if rules.finishes(node, lanes) { return :finished(node, lanes.trailing_zeros()) }
-    if first_half == 0 {
-      count = pack(allowing.children(0, node, u64(position)), early, edit out, count)
+    if rules.finishes(node, early, late) {
+      return :finished(node, (u64(early) | (u64(late) << 8)).trailing_zeros())
     }
 
-    count = pack(allowing.children(1, node, u64(position)), late, edit out, count)
+    if first_half == 0 {
+      count = pack(allowing.children(0, node, positions), early, edit out, count)
+    }
+
+    count = pack(allowing.children(1, node, positions), late, edit out, count)
+    for k in 0..8 { positions[k] +%= 1 << rules.parent_start }
   }
 
   :children(count)
@@ -122,24 +131,28 @@ inline fn expand(allowing: Rules, first_half: Int, level: [u64], edit out: [u64]
 
 // Moves the best nodes of a level to its front, in order of rank. Equals keep their order.
 inline fn Searcher.keep_best(edit self, first: Size, size: Size, beam_width: BeamWidth) {
-  rows = size.ceil_div(8)
-  edit level = @nodes[first..first + 8 * rows]
-  for row in 0..rows {
-    ranks = @rules.ranks(row_at(level, 8 * row))
-    for k in 0..8 { @ranks[8 * row + k] = ranks[k] }
+  blocks = size.ceil_div(64)
+  edit level = @nodes[first..first + 64 * blocks]
+  for at in 0..size by rules.ranked_together {
+    ranks = @rules.ranks(level[at..at + rules.ranked_together])
+    @ranks[at..at + rules.ranked_together].copy_from(ranks)
   }
 
   for k in 0..slack { @ranks[size + k] = 255 }
   var count: Size = 0, floor: u8 = 0
   while count < beam_width {
-    rank = lowest_from(@ranks[..size.round_up(64)], floor)
-    for row in 0..rows {
-      var lanes: u8 = 0
-      for k in 0..8 {
-        lanes |= if @ranks[8 * row + k] == rank { u8(1) << k } else { 0 }
+    rank = lowest_from(@ranks[..64 * blocks], floor)
+    for block in 0..blocks {
+      ranks = @ranks[64 * block..64 * block + 64]
+      chosen = masks.bitmask_x64(k => ranks[k] == rank)
+      nodes = level[64 * block..64 * block + 64]
+      edit out = @best[count..count + 64]
+      var at: Size = 0
+      for row in 0..8 {
+        at = pack(row_at(nodes, 8 * row), u8.wrap(chosen >> (8 * row)), edit out, at)
       }
 
-      count = pack(row_at(level, 8 * row), lanes, edit @best, count)
+      count += at
       if count >= beam_width { break }
     }
 
@@ -201,16 +214,18 @@ inline fn pack(row: Row, lanes: u8, edit out: [u64], at: Size) -> Size {
   require at + 8 <= out.size
 
   var packed_row = [u64(0); 8]
-  for k in 0..8 { packed_row[k] = row[set_bits[lanes][k] & 7] }
+  for k in 0..8 { packed_row[k] = row[set_bits[lanes][k]] }
   for k in 0..8 { out[at + k] = packed_row[k] }
   at + lanes.count_ones()
 }
 
+type RowIndex = u8 where it < 8
+
 // The positions of the bits that are set in each byte.
 const set_bits = list_set_bits()
 
-fn list_set_bits() -> [[u8; 8]; 256] {
-  var positions = [[u8(0); 8]; 256]
+fn list_set_bits() -> [[RowIndex; 8]; 256] {
+  var positions: [[RowIndex; 8]; 256] = [[0; 8]; 256]
   for byte in 0..256 {
     for bit in 0..8 {
       if (byte >> bit) & 1 == 1 {

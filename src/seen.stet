@@ -10,7 +10,7 @@ const round_bits = 64 - rules.state_bits
 const last_round: u64 = (1 << round_bits) - 1
 const factor = u64(0x9e37_79b9_7f4a_7c15) <<% round_bits
 
-const first_slots = 1 << 9
+const first_slots = 1 << 15
 
 // The number of slots is a power of two.
 pub type Seen { slots: List<u64>, round: u64 = 1, size: Size = 0 }
@@ -29,7 +29,7 @@ pub inline fn Seen.clear(edit self) {
 
 // Adds the nodes' states. It moves the nodes that were new to the front, and returns their number.
 pub inline fn Seen.keep_new(edit self, edit nodes: [u64]) -> Size {
-  while 8 * (@size + nodes.size) > @slots.size { @grow() }
+  while 2 * (@size + nodes.size) > @slots.size { @grow() }
   var kept: Size = 0
   shift = shift_for(@slots)
   round = @round

@@ -11,6 +11,7 @@ import ./input
 import ./score { Page, Score }
 import ./script { Mistake }
 import ./show { Show }
+import ./spool { Spool }
 import ./storyboard
 
 const tick_time = 250ms
@@ -41,17 +42,23 @@ fn print_show(performance: Show, options: Options) {
 // The pages are written on all cores, and printed in order.
 fn print_score(performance: Show) {
   layout = Score.of(performance)
-  Stdout.write(layout.headings())
-  if performance.bookmarks.size == 1 { return Stdout.write(layout.page_text(performance, Page {})) }
-  first: Page? = Page {}
-  _ = cores.fold_stream(
-    first,
-    (edit page) => replace(edit page, page?.next(performance)),
-    :in_order,
-    (),
-    page => layout.page_text(performance, page),
-    (edit _, take text) => Stdout.write(text),
-  )
+  var output = Spool.new()
+  output.add(layout.headings())
+  if performance.bookmarks.size == 1 {
+    output.add(layout.page_text(performance, Page {}))
+  } else {
+    first: Page? = Page {}
+    (output, _) = cores.fold_stream(
+      first,
+      (edit page) => replace(edit page, page?.next(performance)),
+      :in_order,
+      output,
+      page => layout.page_text(performance, page),
+      (edit printing, take text) => printing.add(text),
+    )
+  }
+
+  output.flush()
 }
 
 // On a terminal, each picture replaces the last. Elsewhere they follow one another.

@@ -1,6 +1,7 @@
 // These tests run the real main on a simulated machine.
 import tasks
 import server/scenarios { CommandResult, run_command, start_command }
+import ./plain_score
 
 const vanish_bytes: [u8] = embed "../tricks/vanish.cups"
 const fair_bytes: [u8] = embed "../tricks/fair.cups"
@@ -77,6 +78,18 @@ test "a long input is read in batches, whatever the length of its lines" with sc
 
     expect run_command("", input: "{padded}lift 2 blue").stderr
       .starts_with("cups: line 18012: this needs")
+  })
+}
+
+test "a score of many pages and blocks is printed whole and in order" with scenarios {
+  with_tool(() => {
+    input = vanish_bytes.utf8_lossy() + "lift 1 red\nswap 1 2\nlift 2 empty\n".repeat(700)
+    performance = Show.of(script.parse(input))
+    var expected = ""
+    plain_score.write(performance, line => expected.add(line.utf8_lossy()))
+    expect expected.size > 1 << 19
+    expect run_command("", input)
+      == CommandResult { stdout: "{expected}\n{score.summary(performance)}" }
   })
 }
 

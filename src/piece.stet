@@ -1,6 +1,6 @@
 // A short text in an array of a fixed size, so that it's copied with one store.
 
-pub data Piece<n> { bytes: [u8; n], size: u8 }
+pub data Piece<n> { bytes: [u8; n], size: u8 } where size <= n
 
 pub fn of<n>(text: Str) -> Piece<n> {
   var bytes = [u8(' '); n]

@@ -4,6 +4,7 @@ import ./machine { Color, Setup }
 import ./rig { Rig }
 
 pub const max_width = 64
+type Width = Int where 0 <= it <= max_width
 
 // No Balls is either of these, since they would be over three balls.
 const bare: u8 = 0xff
@@ -19,9 +20,10 @@ const no_source = 24
 // For each column, `ball` says which of its source's balls it shows, and `blank` what it shows if
 // there's no such ball. `width` is that of the text, and `padded_width` that of its headings too.
 pub type Scene {
-  pub readonly table_width: Size,
-  pub readonly turntable_width: Size = 0,
-  pub readonly width: Size = 0,
+  pub readonly table_width: Width,
+  pub readonly turntable_width: Width = 0,
+  pub readonly width: Width = 0,
+  pub readonly padded_width: Width = 0,
   source: [u8; max_width] = [no_source; max_width],
   ball: [u8; max_width] = [0; max_width],
   blank: [u8; max_width] = [' '; max_width],
@@ -49,11 +51,9 @@ pub fn Scene.new(setup: Setup) -> Scene {
 
   if pockets > spots { scene.add_text(")") }
   scene.turntable_width = max("turntable".size, scene.width - start)
+  scene.padded_width = start + scene.turntable_width
   scene
 }
-
-// The width with the padding of the turntable's column.
-pub inline fn Scene.padded_width(self) -> Int { 2 * @table_width + 5 + @turntable_width }
 
 fn Scene.add_table(edit self, first_source: Int, spots: Int) {
   start = @width

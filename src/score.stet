@@ -3,6 +3,7 @@
 //
 // It's written a page at a time. A page starts at one of the rehearsal's bookmarks, so it needs
 // nothing from the page before. Its text is put together from pieces that are made at build time.
+import cpu/simd512
 import ./gesture { Gesture, Kind, Reveal }
 import ./machine
 import ./motion { Motion, Side }
@@ -16,11 +17,11 @@ import ./tape { Orders }
 
 const arm_width = 10
 
-// The ticks of a page differ only in their last three digits.
+// This divides 1,000, so the ticks of a page differ only in their last three digits.
 const page_size = rehearsal.bookmark_gap
 
-// A row and its caption fit in this many bytes, with all that their pieces overwrite.
-const max_row_bytes = 512
+// A row or a caption fits in this many bytes, with all that its pieces overwrite.
+const max_row_bytes = 256
 
 pub type Score { frame: Frame, scene: Scene, tick_width: Size }
 
@@ -56,41 +57,55 @@ pub fn Page.next(self, performance: Show) -> Page? {
 }
 
 pub simd fn Score.page_text(self, performance: Show, page: Page) -> List<u8> {
+  simd512.enable()
   first_tick = page.number * page_size
-  rows = min(page_size, performance.tape.size() + 1 - first_tick)
-  thousands = if page.number > 0 { "{page.number}" } else { "" }
+  end_tick = min(first_tick + page_size, performance.tape.size() + 1)
+  thousands = if first_tick >= 1000 { "{first_tick / 1000}" } else { "" }
   prefix = piece.of<16>(thousands.pad_start(@tick_width - 3))
-  endings = if page.number > 0 { zero_padded[..] } else { space_padded[..] }
+  endings = if first_tick >= 1000 { zero_padded[..] } else { space_padded[..] }
   var now = performance.bookmarks[page.number], numeral = Numeral {}
-  var cue = page.cue, cue_tick = tick_of(performance, cue, page.last_tick)
+  var tick = first_tick, cue = page.cue, cue_tick = tick_of(performance, cue, page.last_tick)
   var text = List<u8>(), size = 0
-  text.reserve_exact(120 * rows + 8 * max_row_bytes)
-  for row in 0..rows {
-    tick = first_tick + row
-    if row > 0 { now = now.after(@frame, performance.tape.at(tick - 1)) }
-    if text.size < size + max_row_bytes { text.grow_to(size + 4 * max_row_bytes, 0) }
-    edit out = text[size..size + max_row_bytes]
-    var at = 0
+  text.reserve_exact(112 * (end_tick - first_tick) + 32 * max_row_bytes)
+  while tick < end_tick {
     if tick == cue_tick {
-      at = numeral.put(edit out, caption_start.put(edit out, 0), performance.trick.line_of(cue))
-      at = put_wording(edit out, at, performance.trick.gestures[cue])
-      at = caption_ends[performance.timings[cue].wait].put(edit out, at)
+      text.grow_to(size + max_row_bytes, 0)
+      size += put_caption(edit text[size..size + max_row_bytes], performance, cue, edit numeral)
       cue += 1
       cue_tick = tick_of(performance, cue, tick)
     }
 
-    at = prefix.put(edit out, at)
-    out.store_le32(at, endings[row])
-    size += @put_row(edit out, at + 4, now)
+    // Nothing is called in the loop over a gesture's rows, so its constants stay in registers.
+    stop = min(cue_tick, end_tick)
+    needed = size + (stop - tick + 1) * max_row_bytes
+    if text.size < needed { text.grow_to(needed + 8 * max_row_bytes, 0) }
+    for ending in endings[tick % 1000..][..stop - tick] {
+      if tick > first_tick { now = now.after(@frame, performance.tape.at(tick - 1)) }
+      edit out = text[size..size + max_row_bytes]
+      at = prefix.put(edit out, 0)
+      out.store_le32(at, ending)
+      size += @put_row(edit out, at + 4, now)
+      tick += 1
+    }
   }
 
   text.truncate(size)
   text
 }
 
-// Returns the tick in which a gesture begins, or -1 if the script is over.
+inline fn put_caption(edit out: [u8], performance: Show, cue: Size, edit numeral: Numeral) -> Int {
+  var at = numeral.put(edit out, caption_start.put(edit out, 0), performance.trick.line_of(cue))
+  at = put_wording(edit out, at, performance.trick.gestures[cue])
+  caption_ends[performance.timings[cue].wait].put(edit out, at)
+}
+
+// Returns the tick in which a gesture begins, or one that never comes if the script is over.
 inline fn tick_of(performance: Show, cue: Size, last_tick: Int) -> Int {
-  if performance.timings.get(cue) is some(timing) { last_tick + timing.gap } else { -1 }
+  if performance.timings.get(cue) is some(timing) {
+    last_tick + timing.gap
+  } else {
+    Int.max_value()
+  }
 }
 
 // Writes all of a row after its tick, and returns where it ends.
@@ -100,7 +115,7 @@ inline fn Score.put_row(self, edit out: [u8], start: Int, now: Rig) -> Int {
   middle = start + 1 + 2 * arm_width
   out[middle..middle + scene.max_width].copy_from(@scene.text(now))
 
-  notes = middle + @scene.padded_width()
+  notes = middle + @scene.padded_width
   hidden = now.orders.hidden
   var at = first_notes[hidden & 63].put(edit out, notes)
   at = middle_notes[(hidden >> 6) & 63].put(edit out, at)
@@ -112,7 +127,7 @@ inline fn Score.put_row(self, edit out: [u8], start: Int, now: Rig) -> Int {
 
   // The first note has no comma, and a row with none has no padding.
   out[notes] = ' '
-  end = at - (@scene.padded_width() - @scene.width) * Int(at == notes)
+  end = at - (@scene.padded_width - @scene.width) * Int(at == notes)
   out[end] = '\n'
   end + 1
 }

@@ -10,7 +10,7 @@ const batch_size = 1 << 15
 // Fails with an io.Error if the input can't be read to its end, and otherwise with its first
 // Mistake.
 pub fn read_script(take reader: io.Reader) -> Script {
-  var batches = Batches { reader }, progress = Progress { parser: Parser.new() }
+  var progress = Progress { parser: Parser.new(reader.size() else 0) }, batches = Batches { reader }
 
   // A short script is over before another core could start.
   if batches.next() is some(text) { progress.add(skim.lines(text)) }

@@ -10,6 +10,9 @@ import ./packed { State }
 import ./script { Script }
 import ./search { Searcher }
 
+// Few scripts take more hidden moves than this for each gesture.
+const usual_moves = 4
+
 // One gesture's search. `start` is the state before its hidden moves.
 pub data Step { start: State, move_count: u8, explored: u16 }
 
@@ -38,7 +41,11 @@ fn plan_until_met(
   edit searcher: Searcher,
 ) -> Plan {
   var made = Plan { end: start }
-  made.steps.reserve_exact(act.goals.size - earlier.size)
+  if earlier.is_empty() {
+    made.steps.reserve_exact(act.goals.size)
+    made.moves.reserve_exact(usual_moves * act.goals.size)
+  }
+
   for index, target in act.goals {
     state = made.end
     if earlier.get(index)?.start == state { break }

@@ -6,9 +6,13 @@
 //
 // Most choices here can't be predicted, so they're made by arithmetic and not by branches.
 import ./gesture { Gesture, Kind }
-import ./machine { HiddenMove, Setup, Spot }
+import ./machine { HiddenMove, Spot }
 import ./motion { Motion }
+import ./script { Script }
 import ./tape { Tape }
+
+// Few scripts take more ticks than this for each gesture.
+const usual_ticks = 10
 
 // How long after the one before a gesture begins, and for how many of those ticks it waited only
 // for hidden moves. Both fit, since a route takes under 120 ticks, and is over when its gesture
@@ -35,8 +39,13 @@ pub type Booking {
   pub readonly timings: List<Timing> = [],
 }
 
-pub fn Booking.new(setup: Setup) -> Booking {
-  Booking { arms: [Arm { column: 0 }, Arm { column: setup.stations.size - 1 }] }
+// A list that grows leaves its smaller selves in the heap, while room that's never used costs
+// nothing.
+pub fn Booking.new(trick: Script) -> Booking {
+  var booking = Booking { arms: [Arm { column: 0 }, Arm { column: trick.setup.stations.size - 1 }] }
+  booking.tape.reserve(usual_ticks * trick.gestures.size)
+  booking.timings.reserve_exact(trick.gestures.size)
+  booking
 }
 
 // Books a gesture, and the hidden moves that have to be made before it.

@@ -7,7 +7,7 @@ import ./script { Script }
 // Returns the plain scheduler's answer, once the real one has given the same.
 fn checked_schedule(trick: Script) -> plain_schedule.Schedule {
   steps = plain_planner.plan(trick)
-  var booking = Booking.new(trick.setup)
+  var booking = Booking.new(trick)
   for step in steps { booking.add(step.moves, step.cue.gesture) }
   made = booking.finish()
   expected = plain_schedule.Schedule.of(trick.setup, steps)

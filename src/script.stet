@@ -76,7 +76,12 @@ pub type Parser {
   jumps: List<Jump> = [],
 }
 
-pub fn Parser.new() -> Parser { Parser {} }
+// `text_size` is that of the script, if it's known.
+pub fn Parser.new(text_size: Size = 0) -> Parser {
+  var parser = Parser {}
+  parser.gestures.reserve_exact(text_size / skim.usual_line_size)
+  parser
+}
 
 pub fn Parser.add_lines(edit self, skimmed: Skimmed) {
   var done: Size = 0

@@ -44,8 +44,10 @@ pub type Searcher {
   best: [u64; max_beam_width + slack] = [0; max_beam_width + slack],
 }
 
-pub fn Searcher.new(setup: Setup) -> Searcher {
-  Searcher { rules: Rules.new(setup), seen: Seen.new() }
+pub fn Searcher.new(setup: Setup, table_slots: Size = 2048) -> Searcher {
+  var searcher = Searcher { rules: Rules.new(setup), seen: Seen.new(table_slots) }
+  searcher.nodes.reserve_exact(table_slots / 8)
+  searcher
 }
 
 // Adds a route with the fewest transfers to `moves`, or returns none if the goal is out of reach.

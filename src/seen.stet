@@ -10,12 +10,17 @@ const round_bits = 64 - rules.state_bits
 const last_round: u64 = (1 << round_bits) - 1
 const factor = u64(0x9e37_79b9_7f4a_7c15) <<% round_bits
 
-const first_slots = 1 << 15
+// A table that starts this large is seldom a tenth full, so few states collide.
+pub const roomy_slots = 1 << 15
 
 // The number of slots is a power of two.
 pub type Seen { slots: List<u64>, round: u64 = 1, size: Size = 0 }
 
-pub fn Seen.new() -> Seen { Seen { slots: List.filled(first_slots, 0) } }
+pub fn Seen.new(slots: Size) -> Seen {
+  require slots > 1, slots.is_power_of_two()
+
+  Seen { slots: List.filled(slots, 0) }
+}
 
 pub inline fn Seen.clear(edit self) {
   if @round == last_round {
@@ -75,7 +80,7 @@ inline fn is_collision(difference: u64) -> Bool {
 }
 
 test "it agrees with the built-in Set as it grows, and after it's cleared" (shift: u8) {
-  var seen = Seen.new()
+  var seen = Seen.new(64)
   for round in 0..520 {
     var model = Set<u64>()
     for batch in 0..if round % 260 == 0 { 30 } else { 1 } {

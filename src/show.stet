@@ -9,6 +9,7 @@ import ./rig { Rig }
 import ./schedule { Booking, Schedule, Timing }
 import ./script { Cue, Script }
 import ./search { Searcher }
+import ./seen
 import ./stage { Stage }
 import ./tape { Tape }
 
@@ -42,7 +43,7 @@ pub fn Show.of(take trick: Script, act_size: Size = default_act_size) -> Show {
       :in_order,
       staging,
       act => {
-        var searcher = Searcher.new(trick.setup)
+        var searcher = Searcher.new(trick.setup, seen.roomy_slots)
         draft = planner.plan(trick, act, act.guess, edit searcher)
         (act, draft)
       },
@@ -70,7 +71,7 @@ fn Staging.new(trick: Script) -> Staging {
   Staging {
     state: State.of(trick.setup),
     searcher: Searcher.new(trick.setup),
-    booking: Booking.new(trick.setup),
+    booking: Booking.new(trick),
     practice: Rehearsal.new(trick.setup),
   }
 }

@@ -13,12 +13,15 @@ pub data Skimmed { gestures: List<Gesture>, other_lines: List<OtherLine>, text: 
 // A gesture is read eight bytes at a time, so this many zeros are put after the text.
 pub const padding = 16
 
+// Few scripts have shorter lines than this, on average.
+pub const usual_line_size = 12
+
 // `text` is made of whole lines.
 pub fn lines(take text: List<u8>) -> Skimmed {
   size = text.size
   text.grow_by(padding, 0)
   var gestures = List<Gesture>(), other_lines = List<OtherLine>(), at: Size = 0
-  gestures.reserve(size / 12)
+  gestures.reserve(size / usual_line_size)
   while at < size {
     if gesture_at(text, at) is some((found, end)) and next_line(text, end) is some(next) {
       gestures.push(found)

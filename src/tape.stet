@@ -81,6 +81,11 @@ pub fn Tape.beat(self, tick: Int) -> Beat {
   @at(tick).beat() else panic("a tape has only real motions")
 }
 
+pub fn Tape.reserve(edit self, ticks: Size) {
+  @arms.reserve_exact(ticks)
+  @hidden.reserve_exact(ticks)
+}
+
 // Cuts the tape to this many ticks, or adds idle ones.
 pub fn Tape.resize(edit self, size: Size) {
   @arms.grow_to(size, 0)

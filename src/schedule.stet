@@ -35,6 +35,7 @@ pub type Booking {
   all_shut_at: Size = 0,
   gesture_start: Size = 0,
   gesture_over_at: Size = 0,
+  sealed: Size = 0,
   pub readonly tape: Tape = Tape {},
   pub readonly timings: List<Timing> = [],
 }
@@ -63,10 +64,16 @@ pub inline fn Booking.add(edit self, moves: [HiddenMove], next: Gesture) {
   @add_gesture(next)
 }
 
-// Returns how many ticks are final. An arm's last withdrawal may still be taken back, and hidden
-// moves may go anywhere after the last turn.
-pub fn Booking.settled(self) -> Size {
-  max(min(@turntable_still_at, min(@arms[0].free_at, @arms[1].free_at) - 1), 0)
+// Returns how many ticks are final, and from now on refuses to change them. An arm's last
+// withdrawal may still be taken back, and hidden moves may go anywhere after the last turn.
+pub fn Booking.seal(edit self) -> Size {
+  @sealed = max(min(@turntable_still_at, min(@arms[0].free_at, @arms[1].free_at) - 1), 0)
+  @sealed
+}
+
+// The rehearsal would miss a change to a tick that it has already performed.
+inline fn Booking.check_unsealed(self, tick: Int) {
+  if tick < @sealed { panic("a sealed tick can't change") }
 }
 
 pub fn Booking.finish(take self) -> Schedule {
@@ -86,6 +93,7 @@ inline fn Booking.add_transfer(edit self, spot: Spot, transfer: u16) {
   // A trapdoor that would shut only to open again stays open.
   stays_open = Int((start > 0) & (start == times.shut_at))
   at = start + 1 - 2 * stays_open
+  @check_unsealed(at - 1)
   @tape.hidden[at - 1] |= (tape.opening * u16(1 - stays_open)) << (3 * spot)
   @tape.hidden[at] ^= (transfer ^ (tape.closing * u16(stays_open))) << (3 * spot)
   @tape.hidden[at + 1] |= tape.closing << (3 * spot)
@@ -95,6 +103,7 @@ inline fn Booking.add_transfer(edit self, spot: Spot, transfer: u16) {
 
 inline fn Booking.add_turn(edit self, turn: u16) {
   start = max(@turntable_still_at, @all_shut_at)
+  @check_unsealed(start)
   @tape.hidden[start] |= turn
   @turntable_still_at = start + 1
 }
@@ -193,6 +202,7 @@ inline fn Booking.add_job(
 
 // Sets one arm's motions for eight ticks.
 inline fn Booking.set_motions(edit self, side: Int, tick: Int, motions: Motions) {
+  @check_unsealed(tick)
   other_arm = @tape.arms.load_le64(tick) & (0xf0f0_f0f0_f0f0_f0f0 >> (4 * side))
   @tape.arms.store_le64(tick, other_arm | (motions << (4 * side)))
 }

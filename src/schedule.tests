@@ -8,7 +8,11 @@ import ./script { Script }
 fn checked_schedule(trick: Script) -> plain_schedule.Schedule {
   steps = plain_planner.plan(trick)
   var booking = Booking.new(trick)
-  for step in steps { booking.add(step.moves, step.cue.gesture) }
+  for step in steps {
+    booking.add(step.moves, step.cue.gesture)
+    _ = booking.seal()
+  }
+
   made = booking.finish()
   expected = plain_schedule.Schedule.of(trick.setup, steps)
   expect List.filled_by(made.tape.size(), tick => made.tape.beat(tick)) == expected.beats

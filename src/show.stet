@@ -92,7 +92,8 @@ simd fn Staging.add(edit self, trick: Script, act: Act, take made: Plan) {
     }
   }
 
-  @practice.go_on(trick, @booking.tape, @booking.settled()) catch flaw { give_up(flaw) }
+  sealed = @booking.seal()
+  @practice.go_on(trick, @booking.tape, sealed) catch flaw { give_up(flaw) }
 }
 
 fn give_up(flaw: Flaw) -> never { panic("the rehearsal failed: {flaw.reason}") }

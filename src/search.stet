@@ -59,8 +59,8 @@ pub inline fn Searcher.find_route(
   edit moves: List<HiddenMove>,
   beam_width: BeamWidth = max_beam_width,
 ) -> Route? {
-  tested claim if result is some(route) { target.is_met(route.end) }
-  tested claim if result is some(route) { route.explored <= 80 * beam_width }
+  claim if result is some(route) { target.is_met(route.end) }
+  claim if result is some(route) { route.explored <= 80 * beam_width }
 
   if target.is_met(start) { return Route { end: start, explored: 0 } }
   found = try @search(start, target, edit moves, beam_width)
@@ -78,11 +78,15 @@ simd fn Searcher.search(
   edit moves: List<HiddenMove>,
   beam_width: BeamWidth,
 ) -> Route? {
+  claim if result is some(route) { route.explored <= 80 * beam_width }
+
   @nodes.grow_to(1, 0)
   @nodes[0] = @rules.aim(start, target)
   @seen.clear()
   var first: Size = 0, size = @seen.keep_new(edit @nodes[..1])
   for depth in 0..max_route_size {
+    invariant first <= depth * beam_width
+
     @level_starts[depth] = first
     if size > beam_width {
       @keep_best(first, size, beam_width)

@@ -84,36 +84,72 @@ pub inline fn Rig.allows(self, frame: Frame, next: Orders) -> Bool {
   arms = arm_moves[next.arms]
   near = u64(arms.near_flags).rotate_left(moved(@near_place, arms.near_travel))
   far = u64(arms.far_flags).rotate_left(moved(@far_place, arms.far_travel))
-  arm_jerks = u64(arms.grips_before ^ arm_moves[@orders.arms].grips_after)
-  collisions = near & far & at_all(is_over)
-  forbidden = ~frame.spots | (~@has_cup & at_all(needs_cup)) | (@has_cup & at_all(pushes))
-
   doors = door_flags(next.hidden)
+  arm_jerks = u64(arms.grips_before ^ arm_moves[@orders.arms].grips_after)
   door_jerks = (doors ^ (door_flags(@orders.hidden) >> 2)) & at_all(starts_open)
-  in_view = doors & at_all(is_working) & (~(frame.trapdoors & @has_cup) | near | far)
-  jams = doors * u64(next.hidden >> 15)
+  hazards = arm_hazards(near, far, frame.spots, @has_cup)
+    | door_hazards(doors, frame.trapdoors & @has_cup, near | far, next.hidden >= tape.turn_left)
+    | ball_hazards(doors, @cups, @pockets)
 
-  // These three have the top bit of a spot's byte, which is `is_working`.
+  arm_jerks | door_jerks | hazards == 0
+}
+
+// Each of these three returns 0 if it finds nothing wrong.
+inline fn arm_hazards(near: u64, far: u64, spots: u64, has_cup: u64) -> u64 {
+  // The arms are never over the same spot.
+  claim every spot in 0..8 {
+    if result == 0 { not (has(near, spot, is_over) and has(far, spot, is_over)) }
+  } by bits
+
+  forbidden = ~spots | (~has_cup & at_all(needs_cup)) | (has_cup & at_all(pushes))
+  (near & far & at_all(is_over)) | ((near | far) & forbidden)
+}
+
+// `covered` is a mask of the trapdoors that have a cup, and `arms` has the flags of both arms.
+inline fn door_hazards(doors: u64, covered: u64, arms: u64, is_turning: Bool) -> u64 {
+  // A trapdoor works only while a cup hides it, and the turntable is still.
+  claim every spot in 0..8 {
+    if result == 0 and has(doors, spot, is_working) {
+      has(covered, spot, 0xff) and not has(arms, spot, uncovers) and not is_turning
+    }
+  } by bits
+
+  doors & at_all(is_working) & (~covered | arms | (0 -% u64(Int(is_turning))))
+}
+
+inline fn ball_hazards(doors: u64, cups: u64, pockets: u64) -> u64 {
+  // These three have the top bit of a spot's byte.
   (sinking, rising) = (nonzero_bytes(doors & at_all(sinks)), (doors & at_all(rises)) << 6)
-  occupied = nonzero_bytes(@pockets)
-  missing = (doors & at_all(sinks) & ~(@cups | (@cups >> 1))) | (rising & ~occupied)
-  overfilled = (sinking & occupied) | (rising & full_cups(@cups))
+  occupied = nonzero_bytes(pockets)
+  missing = (doors & at_all(sinks) & ~(cups | (cups >> 1))) | (rising & ~occupied)
+  missing | (sinking & occupied) | (rising & full_cups(cups))
+}
 
-  arm_hazards = arm_jerks | collisions | ((near | far) & forbidden)
-  arm_hazards | door_jerks | in_view | jams | missing | overfilled == 0
+// Returns the cups and the pockets once the balls have passed through the trapdoors.
+inline fn transferred(doors: u64, cups: u64, pockets: u64) -> (u64, u64) {
+  // No ball appears, disappears or changes color, and nothing is overfilled.
+  claim every spot in 0..5 {
+    if is_sound(doors, cups, pockets) and ball_hazards(doors, cups, pockets) == 0 {
+      size(result.0, spot) <= 3 and size(result.1, spot) <= 1 and every color in 0..4 {
+        count(result.0, spot, color) + count(result.1, spot, color)
+          == count(cups, spot, color) + count(pockets, spot, color)
+      }
+    }
+  } by bits
+
+  sunk = doors & at_all(sinks)
+  risen = pockets & byte_masks(doors, rises)
+  (cups +% risen -% sunk, (pockets ^ risen) | sunk)
 }
 
 // Returns the next tick, for orders that it allows.
 pub inline fn Rig.after(self, frame: Frame, next: Orders) -> Rig {
   arms = arm_moves[next.arms]
-  doors = door_flags(next.hidden)
-  sunk = doors & at_all(sinks)
-  risen = @pockets & byte_masks(doors, rises)
-  pockets = (@pockets ^ risen) | sunk
+  (cups, pockets) = transferred(door_flags(next.hidden), @cups, @pockets)
   turn = frame.turns[max(Int(next.hidden >> 14) - 1, 0)]
   var result = Rig {
     ..self,
-    cups: @cups +% risen -% sunk,
+    cups,
     pockets: ((pockets <<% Int(turn.up & 63)) | (pockets >> Int(turn.down & 63))) & frame.pockets,
     near_place: moved(@near_place, arms.near_travel),
     far_place: moved(@far_place, arms.far_travel),
@@ -244,4 +280,22 @@ fn list_door_flags<n>(first_bit: Int) -> [u64; n] {
   }
 
   flags
+}
+
+// The claims' own words for what's in a spot's byte.
+spec fn has(bytes: u64, spot: Int, flags: u8) -> Bool { (bytes >> (8 * spot)) & u64(flags) != 0 }
+
+spec fn count(balls: u64, spot: Int, color: Int) -> u64 { (balls >> (8 * spot + 2 * color)) & 3 }
+
+spec fn size(balls: u64, spot: Int) -> Int {
+  count(balls, spot, 0) + count(balls, spot, 1) + count(balls, spot, 2) + count(balls, spot, 3)
+}
+
+// Nothing is overfilled yet, and no trapdoor is told to move two balls.
+spec fn is_sound(doors: u64, cups: u64, pockets: u64) -> Bool {
+  every spot in 0..5 {
+    size(cups, spot) <= 3
+      and size(pockets, spot) <= 1
+      and (doors >> (8 * spot)) & u64(sinks | rises) is 0 | 1 | 2 | 4 | 16 | 64
+  }
 }

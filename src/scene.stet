@@ -87,8 +87,12 @@ pub inline fn Scene.text(self, now: Rig) -> [u8; max_width] {
   words = [seen, under, now.pockets, 0]
   var sources = [u8(0); 32], text = [u8(0); max_width]
   for k in 0..32 { sources[k] = u8.wrap(words[k / 8] >> (8 * (k % 8))) }
+
+  // As a loop of its own, this earns the caller a version for AVX-512.
+  var shown = [u8(0); max_width]
+  for k in 0..max_width { shown[k] = sources[@source[k] & 31] }
   for k in 0..max_width {
-    counts = sources[@source[k] & 31]
+    counts = shown[k]
 
     // The balls are in the order of Color's cases, and these are where each color's end.
     red = counts & 3

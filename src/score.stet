@@ -3,7 +3,6 @@
 //
 // It's written a page at a time. A page starts at one of the rehearsal's bookmarks, so it needs
 // nothing from the page before. Its text is put together from pieces that are made at build time.
-import cpu/simd512
 import ./gesture { Gesture, Kind, Reveal }
 import ./machine
 import ./motion { Motion, Side }
@@ -57,7 +56,6 @@ pub fn Page.next(self, performance: Show) -> Page? {
 }
 
 pub simd fn Score.page_text(self, performance: Show, page: Page) -> List<u8> {
-  simd512.enable()
   first_tick = page.number * page_size
   end_tick = min(first_tick + page_size, performance.tape.size() + 1)
   thousands = if first_tick >= 1000 { "{first_tick / 1000}" } else { "" }

@@ -1,6 +1,5 @@
 // The states that one search has reached: a hash set with open addressing, which is emptied by
 // changing a number, so that one table serves for many searches.
-import hint
 import ./rules
 
 // A slot has a state's hash in its top bits, and the number of its search in the rest. The factor
@@ -65,7 +64,6 @@ inline fn shift_for(slots: [u64]) -> Int { (64 - slots.size.trailing_zeros()) & 
 inline fn insert(edit slots: [u64], shift: Int, entry: u64) -> Bool {
   var slot = Int.wrap(entry >> shift), difference = slots[slot] ^ entry
   while is_collision(difference) {
-    hint.cold_path()
     slot = (slot + 1) & (slots.size - 1)
     difference = slots[slot] ^ entry
   }

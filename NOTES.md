@@ -25,5 +25,6 @@ SPEC.md is a brief, so the machine had to be invented. The owner may want to che
 - A trapdoor may work under a cup that's being tapped or held, but not in any tick when the cup is being raised, lowered, pulled or pushed.
 - A cup that goes to a solid spot, and isn't lifted before it's back on a trapdoor, is emptied first.
 - The order of the colors in a `lift` doesn't matter, and balls of one color are interchangeable.
+- The output is the same on any number of cores. The summary counts only the searches whose routes are used, and not those from a guess that was corrected.
 - Balls are drawn in color only when the output is a terminal.
 - A closed output pipe ends the tool quietly with 141, except under `--play`, which reports it and exits with 3.

@@ -112,6 +112,9 @@ pub inline fn State.tally(self, cups: u64) -> Tally {
   [Int(even & 15), Int(odd & 15), Int((even >> 4) & 15), Int((odd >> 4) & 15)]
 }
 
+// The next three say what a hidden move does. The real search has its own form of them, in
+// rules.stet, and is tested against a plain one that uses these.
+
 // Lowers a ball from a cup into the empty pocket below it.
 pub inline fn State.sunk(self, spot: Spot, color: Color) -> State {
   require @in_cup(spot, color) > 0, @in_pocket(spot) is none

@@ -33,6 +33,27 @@ pub data Station { has_trapdoor: Bool, cup: Handful? = none }
 pub data Setup { stations: List<Station>, pockets: List<Color?> }
   where 2 <= stations.size <= max_spots and stations.size <= pockets.size <= max_pockets
 
+// The claims' own words for a setup. Past its last spot or pocket, there's nothing.
+pub spec fn Setup.has_trapdoor(self, spot: Int) -> Bool {
+  @stations.get(spot) is some(station) and station.has_trapdoor
+}
+
+pub spec fn Setup.has_cup(self, spot: Int) -> Bool {
+  @stations.get(spot) is some(station) and station.cup is not none
+}
+
+pub spec fn Setup.in_cup(self, spot: Int, color: Color) -> Int {
+  if @stations.get(spot) is some(station) and station.cup is some(balls) {
+    balls.count_of(color)
+  } else {
+    0
+  }
+}
+
+pub spec fn Setup.in_pocket(self, pocket: Int) -> Color? {
+  if 0 <= pocket < @pockets.size { @pockets[pocket] } else { none }
+}
+
 // A move that the audience doesn't see.
 pub type HiddenMove =
   | sink(spot: SpotByte, color: Color)  // a ball goes from a cup into the pocket below it

@@ -16,13 +16,40 @@ pub data State { bits: u64 }
 // The balls under one cup, as one byte of a state.
 pub data Balls { counts: u8 = 0 }
 
+pub spec fn Balls.count(self, color: Color) -> Int {
+  match color {
+    :red => @counts & 3
+    :blue => (@counts >> 2) & 3
+    :green => (@counts >> 4) & 3
+    :yellow => @counts >> 6
+  }
+}
+
+pub spec fn Balls.size(self) -> Int {
+  @count(:red) + @count(:blue) + @count(:green) + @count(:yellow)
+}
+
 pub fn Balls.of(colors: Handful) -> Balls {
+  claim every color: Color { result.count(color) == colors.count_of(color) }
+  claim result.size() == colors.size
+
   var counts: u8 = 0
-  for color in colors { counts += u8(1) << (2 * Int(color)) }
+  for done, color in colors {
+    invariant every kind: Color {
+      Balls { counts }.count(kind) == colors[..done].count_of(kind)
+    }
+
+    invariant Balls { counts }.size() == done
+
+    counts += u8(1) << (2 * Int(color))
+  }
+
   Balls { counts }
 }
 
 pub fn Balls.colors(self) -> List<Color> {
+  claim every color: Color { result.count_of(color) == @count(color) }
+
   Color.all.flat_map(color => List.filled(Int((@counts >> (2 * Int(color))) & 3), color))
 }
 
@@ -35,16 +62,53 @@ pub fn Balls.wording(self) -> Text {
 pub type Tally = [Int; 4]
 
 pub fn State.of(setup: Setup) -> State {
-  var bits: u64 = 0
+  claim every spot: Spot, color: Color { result.in_cup(spot, color) == setup.in_cup(spot, color) }
+  claim every pocket: Pocket { result.in_pocket(pocket) == setup.in_pocket(pocket) }
+
+  var state = State { bits: 0 }
   for spot, station in setup.stations {
-    if station.cup is some(balls) { bits |= cup_bits(spot, Balls.of(balls)) }
+    invariant every other: Spot, color: Color {
+      state.in_cup(other, color) == if other < spot { setup.in_cup(other, color) } else { 0 }
+    }
+
+    invariant every pocket: Pocket { state.in_pocket(pocket) is none }
+
+    if station.cup is some(balls) { state = state.with_cup(spot, Balls.of(balls)) }
   }
 
   for pocket, ball in setup.pockets {
-    if ball is some(color) { bits |= ball_in_pocket(pocket, color) }
+    invariant every spot: Spot, color: Color {
+      state.in_cup(spot, color) == setup.in_cup(spot, color)
+    }
+
+    invariant every other: Pocket {
+      state.in_pocket(other) == if other < pocket { setup.in_pocket(other) } else { none }
+    }
+
+    if ball is some(color) { state = state.with_ball(pocket, color) }
   }
 
-  State { bits }
+  state
+}
+
+fn State.with_cup(self, spot: Spot, balls: Balls) -> State {
+  claim every other: Spot, color: Color {
+    result.in_cup(other, color)
+      == if other == spot { balls.count(color) } else { @in_cup(other, color) }
+  } by bits
+
+  claim every pocket: Pocket { result.in_pocket(pocket) == @in_pocket(pocket) } by bits
+
+  State { bits: (@bits & ~cup_mask(spot)) | cup_bits(spot, balls) }
+}
+
+fn State.with_ball(self, pocket: Pocket, color: Color) -> State {
+  claim every spot: Spot, kind: Color { result.in_cup(spot, kind) == @in_cup(spot, kind) } by bits
+  claim every other: Pocket {
+    result.in_pocket(other) == if other == pocket { some(color) } else { @in_pocket(other) }
+  } by bits
+
+  State { bits: (@bits & ~pocket_mask(pocket)) | ball_in_pocket(pocket, color) }
 }
 
 // Returns the bits of a state that has just these balls, under the cup on this spot.

@@ -1,7 +1,7 @@
 // The simulated machine in a few words, with a byte for each spot, so that a tick is tried on all
 // of them at once. It accepts just the ticks that a Stage does, and like that, it knows nothing of
 // the search or the scheduler.
-import ./machine { Setup }
+import ./machine { Color, Pocket, Setup }
 import ./motion { Door, Grip, Motion }
 import ./packed { Balls }
 import ./tape { Orders }
@@ -65,18 +65,54 @@ type Place = Int where 0 <= it < 64
 
 // Returns the machine as it waits to begin, with an arm at each end of the row.
 pub fn Rig.new(setup: Setup) -> Rig {
+  // It has the setup's cups and balls, each where the setup says, and no others.
+  claim every spot in 0..8 { result.is_covered(spot) == setup.has_cup(spot) }
+  claim every spot in 0..8, color: Color {
+    result.under(spot).count(color) == setup.in_cup(spot, color)
+  }
+
+  claim every pocket in 0..8, color: Color {
+    result.in_pocket(pocket).count(color) == Int(setup.in_pocket(pocket) == color)
+  }
+
+  claim result.near_tows.size() == 0 and result.far_tows.size() == 0
+
   var cups: u64 = 0, has_cup: u64 = 0, pockets: u64 = 0
   for spot, station in setup.stations {
+    invariant every other in 0..8 {
+      byte(has_cup, other) == if other < spot and setup.has_cup(other) { 0xff } else { 0 }
+    }
+
+    invariant every other in 0..8, color: Color {
+      balls_at(cups, other).count(color)
+        == if other < spot { setup.in_cup(other, color) } else { 0 }
+    }
+
     hidden = station.cup else continue
-    cups |= packed.cup_bits(spot, Balls.of(hidden))
-    has_cup |= packed.cup_mask(spot)
+    cups = with_byte(cups, spot, Balls.of(hidden).counts)
+    has_cup = with_byte(has_cup, spot, 0xff)
   }
 
   for pocket, ball in setup.pockets {
-    if ball is some(color) { pockets |= u64(Balls.of([color]).counts) << (8 * pocket) }
+    invariant every other in 0..8, color: Color {
+      balls_at(pockets, other).count(color)
+        == Int(other < pocket and setup.in_pocket(other) == color)
+    }
+
+    if ball is some(color) {
+      pockets = with_byte(pockets, pocket, Balls.of([color]).counts)
+    }
   }
 
   Rig { cups, pockets, has_cup, far_place: 8 * (setup.stations.size - 1) }
+}
+
+fn with_byte(bytes: u64, index: Pocket, value: u8) -> u64 {
+  claim every k in 0..8 {
+    byte(result, k) == if k == index { value } else { byte(bytes, k) }
+  } by bits
+
+  (bytes & ~(u64(0xff) << (8 * index))) | (u64(value) << (8 * index))
 }
 
 // Whether these orders would break no rule.
@@ -283,6 +319,22 @@ fn list_door_flags<n>(first_bit: Int) -> [u64; n] {
 }
 
 // The claims' own words for what's in a spot's byte.
+spec fn byte(bytes: u64, index: Int) -> u8 {
+  require 0 <= index < 8
+
+  u8.wrap(bytes >> (8 * index))
+}
+
+spec fn balls_at(bytes: u64, index: Int) -> Balls {
+  require 0 <= index < 8
+
+  Balls { counts: byte(bytes, index) }
+}
+
+pub spec fn Rig.is_covered(self, spot: Pocket) -> Bool { byte(@has_cup, spot) == 0xff }
+pub spec fn Rig.under(self, spot: Pocket) -> Balls { balls_at(@cups, spot) }
+pub spec fn Rig.in_pocket(self, pocket: Pocket) -> Balls { balls_at(@pockets, pocket) }
+
 spec fn has(bytes: u64, spot: Int, flags: u8) -> Bool { (bytes >> (8 * spot)) & u64(flags) != 0 }
 
 spec fn count(balls: u64, spot: Int, color: Int) -> u64 { (balls >> (8 * spot + 2 * color)) & 3 }

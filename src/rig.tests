@@ -1,5 +1,5 @@
 import random { Rng }
-import ./machine { Color, Direction }
+import ./machine { Direction }
 import ./motion { Beat }
 import ./plain
 import ./stage { Stage }

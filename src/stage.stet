@@ -64,16 +64,57 @@ pub table Hazard | message: Str {
 
 // Returns the machine as it waits to begin, with an arm at each end of the row.
 pub fn Stage.new(setup: Setup) -> Stage {
+  // It has the setup's cups and balls, each where the setup says, and no others.
+  claim every spot: Spot {
+    result.has_cup[spot] == setup.has_cup(spot)
+      and result.has_trapdoor[spot] == setup.has_trapdoor(spot)
+  }
+
+  claim every spot: Spot, color: Color {
+    result.balls.count_of(Ball { color, place: :on_spot(spot) }) == setup.in_cup(spot, color)
+  }
+
+  claim every pocket: Pocket, color: Color {
+    result.balls.count_of(Ball { color, place: :in_pocket(pocket) })
+      == Int(setup.in_pocket(pocket) == color)
+  }
+
   var has_trapdoor = [false; machine.max_spots], has_cup = [false; machine.max_spots]
   var balls = List<Ball>()
   for spot, station in setup.stations {
+    invariant every other: Spot, color: Color {
+      balls.count_of(Ball { color, place: :on_spot(other) })
+        == if other < spot { setup.in_cup(other, color) } else { 0 }
+    }
+
+    invariant every pocket: Pocket, color: Color {
+      balls.count_of(Ball { color, place: :in_pocket(pocket) }) == 0
+    }
+
     has_trapdoor[spot] = station.has_trapdoor
     hidden = station.cup else continue
     has_cup[spot] = true
-    for color in hidden { balls.push(Ball { color, place: :on_spot(spot) }) }
+    spec earlier = balls
+    for done, color in hidden {
+      invariant every ball: Ball {
+        added = if ball.place == :on_spot(spot) { hidden[..done].count_of(ball.color) } else { 0 }
+        balls.count_of(ball) == earlier.count_of(ball) + added
+      }
+
+      balls.push(Ball { color, place: :on_spot(spot) })
+    }
   }
 
   for pocket, ball in setup.pockets {
+    invariant every spot: Spot, color: Color {
+      balls.count_of(Ball { color, place: :on_spot(spot) }) == setup.in_cup(spot, color)
+    }
+
+    invariant every other: Pocket, color: Color {
+      balls.count_of(Ball { color, place: :in_pocket(other) })
+        == Int(other < pocket and setup.in_pocket(other) == color)
+    }
+
     if ball is some(color) { balls.push(Ball { color, place: :in_pocket(pocket) }) }
   }
 

@@ -11,6 +11,7 @@ pub const cup_capacity = 3
 
 pub type Spot = Int where 0 <= it < max_spots
 pub type SpotByte = u8 where it < max_spots  // a Spot, where many are stored
+pub type SpotCount = Int where 2 <= it <= max_spots
 pub type Pocket = Int where 0 <= it < max_pockets
 pub type PocketCount = Int where 2 <= it <= max_pockets
 

@@ -17,6 +17,10 @@ pub data State { bits: u64 }
 pub data Balls { counts: u8 = 0 }
 
 pub spec fn Balls.count(self, color: Color) -> Int {
+  opaque
+
+  claim 0 <= result <= 3
+
   match color {
     :red => @counts & 3
     :blue => (@counts >> 2) & 3
@@ -26,6 +30,8 @@ pub spec fn Balls.count(self, color: Color) -> Int {
 }
 
 pub spec fn Balls.size(self) -> Int {
+  claim (result == 0) == (@counts == 0) by bits
+
   @count(:red) + @count(:blue) + @count(:green) + @count(:yellow)
 }
 
@@ -119,12 +125,34 @@ pub inline fn cup_mask(spot: Spot) -> u64 { u64(0xff) << (8 * spot) }
 
 // Returns the cup masks of the spots that have trapdoors.
 pub fn trapdoor_masks(setup: Setup) -> u64 {
+  claim every spot in 0..8 {
+    byte(result, spot) == if setup.has_trapdoor(spot) { 0xff } else { 0 }
+  }
+
   var masks: u64 = 0
   for spot, station in setup.stations {
-    if station.has_trapdoor { masks |= cup_mask(spot) }
+    invariant every other in 0..8 {
+      byte(masks, other) == if other < spot and setup.has_trapdoor(other) { 0xff } else { 0 }
+    }
+
+    if station.has_trapdoor { masks = with_byte(masks, spot, 0xff) }
   }
 
   masks
+}
+
+pub spec fn byte(bytes: u64, index: Int) -> u8 {
+  require 0 <= index < 8
+
+  u8.wrap(bytes >> (8 * index))
+}
+
+pub fn with_byte(bytes: u64, index: Pocket, value: u8) -> u64 {
+  claim every k in 0..8 {
+    byte(result, k) == if k == index { value } else { byte(bytes, k) }
+  } by bits
+
+  (bytes & ~(u64(0xff) << (8 * index))) | (u64(value) << (8 * index))
 }
 
 pub inline fn State.in_cup(self, spot: Spot, color: Color) -> Int {

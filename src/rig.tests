@@ -1,5 +1,4 @@
 import random { Rng }
-import ./machine { Direction }
 import ./motion { Beat }
 import ./plain
 import ./stage { Stage }

@@ -1,6 +1,6 @@
 // The simulated machine. It moves real balls, one tick at a time, and refuses any orders that would
 // break a rule. It knows nothing of the search or the scheduler, so that it can judge them.
-import ./machine { Color, Direction, Pocket, PocketCount, Setup, Spot }
+import ./machine { Color, Direction, Pocket, PocketCount, Setup, Spot, SpotCount }
 import ./motion { Beat, Door, Motion, Side }
 
 pub type Place = on_spot(Spot) | towed(Side) | in_pocket(Pocket)
@@ -46,8 +46,6 @@ pub type Stage {
       :in_pocket(pocket) => pocket < @pocket_count
     }
   }
-
-type SpotCount = Int where 2 <= it <= machine.max_spots
 
 pub table Hazard | message: Str {
   jerk           | "a motion doesn't start where the last one ended"

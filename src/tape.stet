@@ -1,6 +1,6 @@
 // The orders for every tick of a show, in three bytes a tick.
 import ./machine { Color, Direction, Spot }
-import ./motion { Beat, Door, Motion }
+import ./motion { Beat, Door, Motion, Side }
 
 // A Beat, packed. `arms` has the near arm's motion in its low four bits, and the far arm's in the
 // rest. `hidden` has three bits for each trapdoor, or else it's a turn.
@@ -39,6 +39,14 @@ pub fn Orders.of(beat: Beat) -> Orders {
 
 // Returns none if a motion's code is unused.
 pub fn Orders.beat(self) -> Beat? {
+  claim (result is not none) == @has_motions()
+  claim if result is some(beat) {
+    beat.near == @motion(:near)
+      and beat.far == @motion(:far)
+      and beat.turn == @turn()
+      and every spot: Spot { beat.doors[spot] == @door(spot) }
+  }
+
   var beat = Beat {
     near: try motion_for(@arms & 15),
     far: try motion_for(@arms >> 4),
@@ -50,6 +58,28 @@ pub fn Orders.beat(self) -> Beat? {
 }
 
 pub fn motion_for(code: u8) -> Motion? { Motion.all.get(code) }
+
+// Whether both arms' codes are those of motions.
+pub spec fn Orders.has_motions(self) -> Bool { @arms & 15 < 14 and @arms >> 4 < 14 }
+
+pub spec fn Orders.motion(self, side: Side) -> Motion {
+  match if side == :near { @arms & 15 } else { @arms >> 4 } {
+    1 => :go_left
+    2 => :go_right
+    3 => :reach
+    4 => :rest
+    5 => :tap
+    6 => :raise
+    7 => :show
+    8 => :lower
+    9 => :pull
+    10 => :tow_left
+    11 => :tow_right
+    12 => :push
+    13 => :withdraw
+    else => :idle
+  }
+}
 
 pub fn Orders.turn(self) -> Direction? {
   if @hidden >= turn_right { :right } else if @hidden >= turn_left { :left } else { none }

@@ -1,12 +1,12 @@
-// Performs a show's tape on the simulated machine, and holds each reveal against the script. It can
-// keep up with a tape that's still being written.
+// Performs a show's tape on the simulated machine, and holds each gesture against the script. It
+// can keep up with a tape that's still being written.
+import ./audience
 import ./gesture { Gesture }
 import ./machine { Setup }
 import ./rig { Frame, Rig }
 import ./script { Script }
 import ./stage { Stage }
 import ./tape { Orders, Tape }
-import ./packed
 
 // The machine is noted at every tick that's a multiple of this, so that the parts of the score can
 // be written side by side.
@@ -15,12 +15,12 @@ pub const bookmark_gap = 1000
 // Something that's wrong with a tape. It's a bug in the search or the scheduler.
 pub data Flaw { reason: Text }
 
-// `next_cue` is the first gesture after the last lift that's been seen.
+// `progress` is how much of the script has been seen, in `audience.parts` of a gesture.
 pub type Rehearsal {
   frame: Frame,
   now: Rig,
   tick: Size = 0,
-  next_cue: Size = 0,
+  progress: Size = 0,
   bookmarks: List<Rig>,
 }
 
@@ -40,8 +40,10 @@ pub fn Rehearsal.go_on(edit self, trick: Script, orders: Tape, end: Size) {
 // Performs the rest of the tape, and returns the bookmarks.
 pub fn Rehearsal.finish(take self, trick: Script, orders: Tape) -> List<Rig> {
   @go_on(trick, orders, orders.size())
-  if next_lift(trick.gestures, @next_cue) is not none {
-    fail Flaw { reason: "a reveal is missing" }
+  if trick.gestures.get(@progress / audience.parts) is some(next) {
+    fail Flaw {
+      reason: if next.kind.lifts > 0 { "a reveal is missing" } else { "a gesture is missing" },
+    }
   }
 
   if not @now.allows(@frame, Orders {}) { fail Flaw { reason: "the machine doesn't come to rest" } }
@@ -49,40 +51,38 @@ pub fn Rehearsal.finish(take self, trick: Script, orders: Tape) -> List<Rig> {
 }
 
 simd fn Rehearsal.perform(edit self, trick: Script, orders: Tape, stop: Size) {
-  var now = @now, next_cue = @next_cue
+  var now = @now, progress = @progress
   hidden = orders.hidden[@tick..stop]
   for index, arms in orders.arms[@tick..stop] {
     next = Orders { arms, hidden: hidden[index] }
     if not now.allows(@frame, next) { fail hazard_in(trick.setup, orders) }
     now = now.after(@frame, next)
-    if now.is_raising() {
-      lift = next_lift(trick.gestures, next_cue)
-        else fail Flaw { reason: "a cup is lifted that shouldn't be" }
-      if not shows(now, trick.gestures[lift]) {
-        fail Flaw { reason: "a reveal doesn't match the script" }
+    parts = audience.progress_in(now)
+    if parts > 0 {
+      cue = progress / audience.parts
+      if cue >= trick.gestures.size or not audience.shows(now, trick.gestures[cue]) {
+        fail mismatch(next, trick.gestures.get(cue))
       }
 
-      next_cue = lift + 1
+      progress += parts
     }
   }
 
-  (@now, @next_cue, @tick) = (now, next_cue, stop)
+  (@now, @progress, @tick) = (now, progress, stop)
 }
 
-inline fn next_lift(gestures: [Gesture], from: Size) -> Size? {
-  for index in from..gestures.size {
-    if gestures[index].kind.lifts > 0 { return index }
+// Says how a sight differs from the gesture that's due.
+fn mismatch(seen: Orders, due: Gesture?) -> Flaw {
+  is_lift = seen.beat() is some(beat) and (beat.near == :raise or beat.far == :raise)
+  reason = if not is_lift {
+    "a slide, a swap or a tap doesn't match the script"
+  } else if due is some(next) and next.kind.lifts > 0 {
+    "a reveal doesn't match the script"
+  } else {
+    "a cup is lifted that shouldn't be"
   }
 
-  none
-}
-
-// Whether the cups that are raised are just those of this lift, and have its balls.
-inline fn shows(now: Rig, lift: Gesture) -> Bool {
-  (a, b) = (lift.first, lift.second)
-  scripted = packed.cup_bits(a.spot, a.balls) | packed.cup_bits(b.spot, b.balls)
-  now.raised() == packed.cup_mask(a.spot) | packed.cup_mask(b.spot)
-    and now.cups & now.raised() == scripted
+  Flaw { reason }
 }
 
 // A Rig only says that a tick is wrong. A Stage says why.

@@ -17,7 +17,6 @@ const is_over: u8 = 0x02
 const needs_cup: u8 = 0x04
 const pushes: u8 = 0x08
 const pulls: u8 = 0x10
-const raises: u8 = 0x20
 const holds_aloft: u8 = 0x40
 const uncovers: u8 = 0x80
 
@@ -71,7 +70,7 @@ pub fn Frame.new(setup: Setup) -> Frame {
 }
 
 // The machine in one tick. Each byte of `cups` and `pockets` is a Balls, and `has_cup` is a mask.
-// An arm's place is the first bit of its spot's byte.
+// An arm's place is the first bit of its spot's byte, and its origin is where it last pulled a cup.
 pub type Rig {
   pub readonly cups: u64,
   pub readonly pockets: u64,
@@ -80,6 +79,8 @@ pub type Rig {
   pub readonly far_tows: Balls = Balls {},
   pub readonly near_place: Place = 0,
   pub readonly far_place: Place,
+  pub readonly near_origin: Place = 0,
+  pub readonly far_origin: Place = 0,
   pub readonly orders: Orders = Orders {},
 }
   // A trapdoor is open only while a cup hides it, and the turntable is still.
@@ -101,7 +102,7 @@ pub type Rig {
   // The words are in the form that the code expects.
   claim is_mask(@has_cup) and @near_place % 8 == 0 and @far_place % 8 == 0 and @orders.has_motions()
 
-type Place = Int where 0 <= it < 64
+pub type Place = Int where 0 <= it < 64
 
 // Returns the machine as it waits to begin, with an arm at each end of the row.
 pub fn Rig.new(setup: Setup) -> Rig {
@@ -180,6 +181,10 @@ pub inline fn Rig.after(self, frame: Frame, next: Orders) -> Rig {
   claim never panics
   claim result.fits(frame) and result.orders == next
   claim every side: Side { result.column(side) == @next_column(next, side) }
+  claim every side: Side {
+    result.pulled_from(side)
+      == if next.motion(side) == :pull { @column(side) } else { @pulled_from(side) }
+  }
 
   // No ball appears, disappears or changes color.
   claim every color: Color { result.total(color) == @total(color) }
@@ -269,18 +274,11 @@ pub inline fn Rig.after(self, frame: Frame, next: Orders) -> Rig {
     far_tows: above.far_tows,
     near_place,
     far_place,
+    near_origin: if arms.near_flags & pulls != 0 { near_place } else { @near_origin },
+    far_origin: if arms.far_flags & pulls != 0 { far_place } else { @far_origin },
     orders: next,
   }
 }
-
-// Whether an arm raises a cup in this tick.
-pub inline fn Rig.is_raising(self) -> Bool {
-  arms = arm_moves[@orders.arms]
-  (arms.near_flags | arms.far_flags) & raises != 0
-}
-
-// Returns a mask of the cups that are raised in this tick.
-pub inline fn Rig.raised(self) -> u64 { byte_masks(@arm_flags(), raises) }
 
 // Returns a mask of the cups that the audience can see under when the tick ends.
 pub inline fn Rig.lifted(self) -> u64 { byte_masks(@arm_flags(), holds_aloft) }

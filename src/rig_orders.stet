@@ -72,7 +72,6 @@ fn flags_of_motion(next: Motion) -> u8 {
     | flag_if(next.is_over_spot() and next != :push, needs_cup)
     | flag_if(next == :push, pushes)
     | flag_if(next == :pull, pulls)
-    | flag_if(next == :raise, raises)
     | flag_if(next.to == :aloft, holds_aloft)
     | flag_if(next.is_over_spot() and next.moves_cup(), uncovers)
 }

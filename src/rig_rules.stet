@@ -23,6 +23,10 @@ pub spec fn Rig.column(self, side: Side) -> Int {
   if side == :near { @near_place / 8 } else { @far_place / 8 }
 }
 
+pub spec fn Rig.pulled_from(self, side: Side) -> Int {
+  if side == :near { @near_origin / 8 } else { @far_origin / 8 }
+}
+
 pub spec fn Rig.towed(self, side: Side) -> Balls {
   if side == :near { @near_tows } else { @far_tows }
 }

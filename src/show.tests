@@ -74,23 +74,67 @@ test "the show is the same however it's cut into acts, and passes a rehearsal fr
   }
 }
 
-fn flaw(gestures: Str, motions: [Motion]) -> Text {
-  trick = script.parse("table trap trap\nturntable empty empty\ncup 1 red\ncup 2 empty\n{gestures}")
-  flaw_in(trick, Tape {
-    arms: motions.map(near => u8(Int(near))),
-    hidden: List.filled(motions.size, 0),
-  }) else "none"
+// The near arm starts at the first cup, and the far arm at the second. Two bare spots are between.
+fn flaw(gestures: Str, near: [Motion], far: [Motion] = []) -> Text {
+  head = "table trap trap trap trap\nturntable empty empty empty empty\ncup 1 red\ncup 4 empty\n"
+  arms = List.filled_by(
+    max(near.size, far.size),
+    tick => u8(Int(near.get(tick) else Motion.idle) + 16 * Int(far.get(tick) else Motion.idle)),
+  )
+
+  flaw_in(script.parse(head + gestures), Tape { arms, hidden: List.filled(arms.size, 0) })
+    else "none"
 }
 
 test "the rehearsal rejects a performance that's wrong" {
   lift: List<Motion> = [:reach, :raise, :lower, :withdraw]
   expect flaw("lift 1 red", lift) == "none"
   expect flaw(
-    each("lift 1 blue", "lift 1 empty", "lift 1 red red", "lift 2 red", "lift 1 red and 2 empty"),
+    each("lift 1 blue", "lift 1 empty", "lift 1 red red", "lift 4 red", "lift 1 red and 4 empty"),
     lift,
   ) == "a reveal doesn't match the script"
   expect flaw("lift 1 red\nlift 1 red", lift) == "a reveal is missing"
   expect flaw("tap 1", lift) == "a cup is lifted that shouldn't be"
   expect flaw("lift 1 red", lift[..2]) == "the machine doesn't come to rest"
   expect flaw("lift 1 red", [:go_left]) == "an arm runs off its rail"
+}
+
+const mismatch = "a slide, a swap or a tap doesn't match the script"
+
+fn towing(tows: [Motion]) -> List<Motion> {
+  [Motion.reach, :pull] + tows + [Motion.push, :withdraw]
+}
+
+test "the rehearsal holds a slide against the script" {
+  expect flaw("slide 1 2", towing([:tow_right])) == "none"
+  expect flaw("slide 4 2", [], towing([:tow_left, :tow_left])) == "none"
+  expect flaw(
+    each("slide 1 3", "slide 4 2", "swap 1 4", "tap 1", "lift 1 red"),
+    towing([:tow_right]),
+  ) == mismatch
+  expect flaw("slide 1 2", towing([:tow_right]), towing([:tow_left])) == mismatch
+  expect flaw("slide 1 2", []) == "a gesture is missing"
+}
+
+test "the rehearsal holds a swap against the script" {
+  (there, back) = (towing([:tow_right; 3]), towing([:tow_left; 3]))
+  expect flaw(each("swap 1 4", "swap 4 1"), there, back) == "none"
+  expect flaw("slide 1 2", there, back) == mismatch
+
+  // Both cups are pulled and pushed, but each goes back where it was.
+  expect flaw("swap 1 4", towing([]), towing([])) == mismatch
+}
+
+fn tapping(count: Int) -> List<Motion> {
+  [Motion.reach] + List.filled(count, Motion.tap) + [Motion.withdraw]
+}
+
+test "the rehearsal holds a tap against the script" {
+  expect flaw("tap 1", tapping(3)) == "none" and flaw("tap 1\ntap 1", tapping(6)) == "none"
+  expect flaw("tap 1", tapping(each(0..3))) == "a gesture is missing"
+  expect flaw("tap 1", tapping(4)) == mismatch
+  expect flaw("tap 4", tapping(3)) == mismatch
+  expect flaw("tap 1", tapping(3), tapping(3)) == mismatch
+  expect flaw("tap 1\nlift 1 red", [:reach, :tap, :tap, :raise, :lower, :withdraw])
+    == "a cup is lifted that shouldn't be"
 }

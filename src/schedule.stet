@@ -35,10 +35,15 @@ pub type Booking {
   all_shut_at: Size = 0,
   gesture_start: Size = 0,
   gesture_over_at: Size = 0,
-  sealed: Size = 0,
+  pub readonly sealed: Size = 0,
   pub readonly tape: Tape = Tape {},
   pub readonly timings: List<Timing> = [],
 }
+  // A tick that's sealed stays sealed, and never changes.
+  claim every method {
+    @sealed >= old @sealed and @tape.starts_like(old @tape, old @sealed)
+  }
+  claim @sealed <= @turntable_still_at <= @tape.size() and @tape.hidden.size == @tape.size()
 
 // A list that grows leaves its smaller selves in the heap, while room that's never used costs
 // nothing.
@@ -67,7 +72,9 @@ pub inline fn Booking.add(edit self, moves: [HiddenMove], next: Gesture) {
 // Returns how many ticks are final, and from now on refuses to change them. An arm's last
 // withdrawal may still be taken back, and hidden moves may go anywhere after the last turn.
 pub fn Booking.seal(edit self) -> Size {
-  @sealed = max(min(@turntable_still_at, min(@arms[0].free_at, @arms[1].free_at) - 1), 0)
+  claim result == @sealed
+
+  @sealed = max(min(@turntable_still_at, min(@arms[0].free_at, @arms[1].free_at) - 1), @sealed)
   @sealed
 }
 
@@ -77,6 +84,8 @@ inline fn Booking.check_unsealed(self, tick: Int) {
 }
 
 pub fn Booking.finish(take self) -> Schedule {
+  claim result.tape.starts_like(@tape, @sealed) and result.tape.hidden.size == result.tape.size()
+
   @tape.resize(@end())
   Schedule { tape: take @tape, timings: take @timings }
 }

@@ -107,6 +107,15 @@ pub inline fn Tape.at(self, tick: Int) -> Orders {
   Orders { arms: @arms[tick], hidden: @hidden[tick] }
 }
 
+// Whether both tapes have this many ticks at least, with the same orders in those.
+pub spec fn Tape.starts_like(self, other: Tape, size: Int) -> Bool {
+  size <= min(@arms.size, @hidden.size)
+    and size <= min(other.arms.size, other.hidden.size)
+    and every tick in 0..size {
+      @arms[tick] == other.arms[tick] and @hidden[tick] == other.hidden[tick]
+    }
+}
+
 pub fn Tape.beat(self, tick: Int) -> Beat {
   @at(tick).beat() else panic("a tape has only real motions")
 }

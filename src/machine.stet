@@ -55,6 +55,12 @@ pub spec fn Setup.in_pocket(self, pocket: Int) -> Color? {
   if 0 <= pocket < @pockets.size { @pockets[pocket] } else { none }
 }
 
+// Counts the balls of one color, wherever they are.
+pub spec fn Setup.total(self, color: Color) -> Int {
+  range_list(0, 8).sum(spot => @in_cup(spot, color))
+    + range_list(0, 8).sum(pocket => Int(@in_pocket(pocket) == color))
+}
+
 // A move that the audience doesn't see.
 pub type HiddenMove =
   | sink(spot: SpotByte, color: Color)  // a ball goes from a cup into the pocket below it

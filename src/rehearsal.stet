@@ -3,6 +3,7 @@
 import ./audience
 import ./gesture { Gesture }
 import ./machine { Setup }
+import ./performance { is_faithful, is_right_until, progress_at, rig_at }
 import ./rig { Frame, Rig }
 import ./script { Script }
 import ./stage { Stage }
@@ -19,18 +20,50 @@ pub data Flaw { reason: Text }
 pub type Rehearsal {
   frame: Frame,
   now: Rig,
-  tick: Size = 0,
+  pub readonly tick: Size = 0,
   progress: Size = 0,
   bookmarks: List<Rig>,
 }
 
+// Whether it has performed this tape from the start as far as `tick`, and found nothing wrong.
+pub spec fn Rehearsal.has_performed(self, trick: Script, orders: Tape) -> Bool {
+  @is_in_step(trick, orders) and are_bookmarks(@bookmarks, trick.setup, orders, @tick)
+}
+
+spec fn Rehearsal.is_in_step(self, trick: Script, orders: Tape) -> Bool {
+  @frame == Frame.new(trick.setup)
+    and @tick <= orders.size()
+    and @now == rig_at(trick.setup, orders, @tick)
+    and @progress == progress_at(trick.setup, orders, @tick)
+    and is_right_until(trick, orders, @tick)
+}
+
+// Whether these are the machine at each multiple of `bookmark_gap`, as far as `end`.
+pub spec fn are_bookmarks(rigs: [Rig], setup: Setup, orders: Tape, end: Int) -> Bool {
+  rigs.size == end / bookmark_gap + 1
+    and every index in 0..rigs.size { rigs[index] == rig_at(setup, orders, index * bookmark_gap) }
+}
+
 pub fn Rehearsal.new(setup: Setup) -> Rehearsal {
+  claim result.tick == 0
+  claim every trick: Script, orders: Tape {
+    if trick.setup == setup { result.has_performed(trick, orders) }
+  }
+
   Rehearsal { frame: Frame.new(setup), now: Rig.new(setup), bookmarks: [Rig.new(setup)] }
 }
 
 // Performs the tape as far as `end`, or fails with a Flaw.
 pub fn Rehearsal.go_on(edit self, trick: Script, orders: Tape, end: Size) {
+  proved require @has_performed(trick, orders)
+  claim succeeds == is_right_until(trick, orders, end)
+  claim if succeeds {
+    @has_performed(trick, orders) and @tick == max(old @tick, end)
+  }
+
   while @tick < end {
+    invariant @has_performed(trick, orders) and old @tick <= @tick <= max(old @tick, end)
+
     stop = min(end, (@tick / bookmark_gap + 1) * bookmark_gap)
     @perform(trick, orders, stop)
     if stop % bookmark_gap == 0 { @bookmarks.push(@now) }
@@ -39,6 +72,12 @@ pub fn Rehearsal.go_on(edit self, trick: Script, orders: Tape, end: Size) {
 
 // Performs the rest of the tape, and returns the bookmarks.
 pub fn Rehearsal.finish(take self, trick: Script, orders: Tape) -> List<Rig> {
+  proved require @has_performed(trick, orders)
+
+  // It passes every faithful tape, and no other.
+  claim succeeds == is_faithful(trick, orders)
+  claim if succeeds { are_bookmarks(result, trick.setup, orders, orders.size()) }
+
   @go_on(trick, orders, orders.size())
   if trick.gestures.get(@progress / audience.parts) is some(next) {
     fail Flaw {
@@ -51,21 +90,36 @@ pub fn Rehearsal.finish(take self, trick: Script, orders: Tape) -> List<Rig> {
 }
 
 simd fn Rehearsal.perform(edit self, trick: Script, orders: Tape, stop: Size) {
+  proved require @is_in_step(trick, orders)
+  claim succeeds == is_right_until(trick, orders, stop)
+  claim if succeeds { @is_in_step(trick, orders) and @tick == stop }
+
   var now = @now, progress = @progress
   hidden = orders.hidden[@tick..stop]
   for index, arms in orders.arms[@tick..stop] {
+    invariant now == rig_at(trick.setup, orders, @tick + index)
+    invariant progress == progress_at(trick.setup, orders, @tick + index)
+    invariant is_right_until(trick, orders, @tick + index)
+
+    spec tick = @tick + index + 1
     next = Orders { arms, hidden: hidden[index] }
+    prove next == performance.orders_for(orders, tick)
+    prove if not now.is_safe(@frame, next) { not performance.is_right(trick, orders, tick) }
     if not now.allows(@frame, next) { fail hazard_in(trick.setup, orders) }
     now = now.after(@frame, next)
+    prove now == rig_at(trick.setup, orders, tick)
     parts = audience.progress_in(now)
     if parts > 0 {
       cue = progress / audience.parts
       if cue >= trick.gestures.size or not audience.shows(now, trick.gestures[cue]) {
+        prove not performance.is_right(trick, orders, tick)
         fail mismatch(next, trick.gestures.get(cue))
       }
 
       progress += parts
     }
+
+    prove performance.is_right(trick, orders, tick)
   }
 
   (@now, @progress, @tick) = (now, progress, stop)
@@ -93,4 +147,12 @@ fn hazard_in(setup: Setup, orders: Tape) -> Flaw {
   }
 
   Flaw { reason: "the two simulators disagree" }
+}
+
+// A rehearsal can go on with any tape that has the ticks which it has performed.
+pub proof fn goes_on_with(practice: Rehearsal, trick: Script, earlier: Tape, later: Tape) {
+  require practice.has_performed(trick, earlier), later.starts_like(earlier, practice.tick)
+  claim practice.has_performed(trick, later)
+
+  performance.later_ticks_are_ignored(trick, later, earlier, practice.tick)
 }

@@ -117,7 +117,8 @@ pub fn Rig.new(setup: Setup) -> Rig {
   }
 
   claim result.near_tows.size() == 0 and result.far_tows.size() == 0
-  claim result.fits(Frame.new(setup))
+  claim every color: Color { result.total(color) == setup.total(color) }
+  claim result.fits(Frame.new(setup)) and result.orders == Orders {}
   claim never panics
 
   var cups: u64 = 0, has_cup: u64 = 0, pockets: u64 = 0
@@ -145,6 +146,16 @@ pub fn Rig.new(setup: Setup) -> Rig {
     if ball is some(color) {
       pockets = with_byte(pockets, pocket, Balls.of([color]).counts)
     }
+  }
+
+  prove every color: Color {
+    in_bytes(cups, color) + in_bytes(pockets, color) == setup.total(color)
+  } by {
+    in_bytes_adds_up(cups, color)
+    in_bytes_adds_up(pockets, color)
+    prove in_bytes(cups, color) == range_list(0, 8).sum(spot => setup.in_cup(spot, color))
+    prove in_bytes(pockets, color)
+      == range_list(0, 8).sum(pocket => Int(setup.in_pocket(pocket) == color))
   }
 
   Rig { cups, pockets, has_cup, far_place: 8 * (setup.stations.size - 1) }

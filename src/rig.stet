@@ -292,11 +292,26 @@ pub inline fn Rig.after(self, frame: Frame, next: Orders) -> Rig {
 }
 
 // Returns a mask of the cups that the audience can see under when the tick ends.
-pub inline fn Rig.lifted(self) -> u64 { byte_masks(@arm_flags(), holds_aloft) }
+pub inline fn Rig.lifted(self) -> u64 {
+  claim every spot in 0..8 {
+    byte(result, spot) == if @does(:raise, spot) or @does(:show, spot) { 0xff } else { 0 }
+  }
 
-inline fn Rig.arm_flags(self) -> u64 {
-  arms = arm_moves[@orders.arms]
-  u64(arms.near_flags).rotate_left(@near_place) | u64(arms.far_flags).rotate_left(@far_place)
+  arms = moves_for(@orders)
+  (near, far) = (arm_word(arms.near_flags, @near_place), arm_word(arms.far_flags, @far_place))
+  proof bytes_combine(near, far)
+  prove every k in 0..8 {
+    (byte(near | far, k) & holds_aloft != 0) == (@does(:raise, k) or @does(:show, k))
+  } by {
+    one_spot_aloft(@motion(:near), @column(:near) == k, @motion(:far), @column(:far) == k)
+  }
+
+  prove every k in 0..8 {
+    byte(byte_masks(near | far, holds_aloft), k)
+      == if byte(near | far, k) & holds_aloft != 0 { 0xff } else { 0 }
+  } by bits
+
+  byte_masks(near | far, holds_aloft)
 }
 
 // An arm that runs off the left of its rail comes round to the last byte, which is no spot's.

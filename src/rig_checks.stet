@@ -235,3 +235,8 @@ proof fn balls_are_judged(now: Rig, next: Orders, doors: u64) {
     door_moves_one_ball(next.door(k), now.under(k), now.in_pocket(k))
   }
 }
+
+proof fn one_spot_aloft(near: Motion, has_near: Bool, far: Motion, has_far: Bool) {
+  claim ((flags_at(near, has_near) | flags_at(far, has_far)) & holds_aloft != 0)
+    == ((has_near and near is :raise | :show) or (has_far and far is :raise | :show)) by bits
+}

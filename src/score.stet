@@ -7,6 +7,7 @@ import ./gesture { Gesture, Kind, Reveal }
 import ./machine
 import ./motion { Motion, Side }
 import ./packed { Balls }
+import ./performance { is_right, rig_at }
 import ./piece { Piece }
 import ./rehearsal
 import ./rig { Frame, Rig }
@@ -22,11 +23,10 @@ const page_size = rehearsal.bookmark_gap
 // A row or a caption fits in this many bytes, with all that its pieces overwrite.
 const max_row_bytes = 256
 
-pub type Score { frame: Frame, scene: Scene, tick_width: Size }
+pub type Score { scene: Scene, tick_width: Size }
 
 pub fn Score.of(performance: Show) -> Score {
   Score {
-    frame: Frame.new(performance.trick.setup),
     scene: Scene.new(performance.trick.setup),
     tick_width: max("tick".size, "{performance.tape.size()}".size),
   }
@@ -44,6 +44,12 @@ pub fn Score.headings(self) -> Text {
 pub data Page { number: Size = 0, cue: Size = 0, last_tick: Int = 1 }
 
 pub fn Page.next(self, performance: Show) -> Page? {
+  // The pages follow one another, until one has had the last tick.
+  claim if result is some(next) { next.number == @number + 1 }
+  claim if @number * page_size <= performance.tape.size() {
+    (result is none) == ((@number + 1) * page_size > performance.tape.size())
+  }
+
   var next = Page { ..self, number: @number + 1 }
   if next.number == performance.bookmarks.size { return none }
   for timing in performance.timings[@cue..] {
@@ -56,6 +62,16 @@ pub fn Page.next(self, performance: Show) -> Page? {
 }
 
 pub simd fn Score.page_text(self, performance: Show, page: Page) -> List<u8> {
+  spec setup = performance.trick.setup
+  spec orders = performance.tape
+
+  // It has a row for each of its ticks, in order, and each shows the machine as it was rehearsed.
+  claim Score.put_row.calls.size == min(page_size, orders.size() + 1 - page.number * page_size)
+  claim before Score.put_row(_, _, _, shown) {
+    shown == rig_at(setup, orders, page.number * page_size + Score.put_row.calls.size)
+  }
+
+  frame = Frame.new(performance.trick.setup)
   first_tick = page.number * page_size
   end_tick = min(first_tick + page_size, performance.tape.size() + 1)
   thousands = if first_tick >= 1000 { "{first_tick / 1000}" } else { "" }
@@ -66,6 +82,9 @@ pub simd fn Score.page_text(self, performance: Show, page: Page) -> List<u8> {
   var text = List<u8>(), size = 0
   text.reserve_exact(112 * (end_tick - first_tick) + 32 * max_row_bytes)
   while tick < end_tick {
+    invariant first_tick <= tick <= end_tick and Score.put_row.calls.size == tick - first_tick
+    invariant now == rig_at(setup, orders, max(tick - 1, first_tick))
+
     if tick == cue_tick {
       text.grow_to(size + max_row_bytes, 0)
       size += put_caption(edit text[size..size + max_row_bytes], performance, cue, edit numeral)
@@ -77,8 +96,14 @@ pub simd fn Score.page_text(self, performance: Show, page: Page) -> List<u8> {
     stop = min(cue_tick, end_tick)
     needed = size + (stop - tick + 1) * max_row_bytes
     if text.size < needed { text.grow_to(needed + 8 * max_row_bytes, 0) }
-    for ending in endings[tick % 1000..][..stop - tick] {
-      if tick > first_tick { now = now.after(@frame, performance.tape.at(tick - 1)) }
+    spec start = tick
+    for row, ending in endings[tick % 1000..][..stop - tick] {
+      invariant tick == start + row and Score.put_row.calls.size == tick - first_tick
+      invariant now == rig_at(setup, orders, max(tick - 1, first_tick))
+
+      prove tick == first_tick or is_right(performance.trick, orders, tick)
+      if tick > first_tick { now = now.after(frame, performance.tape.at(tick - 1)) }
+      prove now == rig_at(setup, orders, tick)
       edit out = text[size..size + max_row_bytes]
       at = prefix.put(edit out, 0)
       out.store_le32(at, ending)

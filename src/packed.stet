@@ -35,6 +35,11 @@ pub spec fn Balls.size(self) -> Int {
   @count(:red) + @count(:blue) + @count(:green) + @count(:yellow)
 }
 
+pub proof fn same_counts_are_equal(a: Balls, b: Balls) {
+  require every color: Color { a.count(color) == b.count(color) }
+  claim a == b by bits
+}
+
 pub fn Balls.of(colors: Handful) -> Balls {
   claim every color: Color { result.count(color) == colors.count_of(color) }
   claim result.size() == colors.size

@@ -2,7 +2,9 @@
 //
 // Ticks count from 1, as in the score. Tick 0 is the machine as it waits to begin.
 import ./audience
-import ./machine { Color, Setup }
+import ./gesture { Gesture }
+import ./machine { Color, Setup, Spot }
+import ./packed { Balls }
 import ./rig { Frame, Rig }
 import ./script { Script }
 import ./tape { Orders, Tape }
@@ -11,7 +13,7 @@ import ./tape { Orders, Tape }
 pub spec fn is_faithful(trick: Script, orders: Tape) -> Bool {
   end = orders.size()
   is_right_until(trick, orders, end)
-    and progress_at(trick.setup, orders, end) / audience.parts >= trick.gestures.size
+    and cue_at(trick.setup, orders, end + 1) >= trick.gestures.size
     and rig_at(trick.setup, orders, end).is_safe(Frame.new(trick.setup), Orders {})
 }
 
@@ -22,7 +24,7 @@ pub spec fn is_right_until(trick: Script, orders: Tape, end: Int) -> Bool {
 // The tick's orders are safe, and if it's a sight, it's one of the gesture that's due.
 pub spec fn is_right(trick: Script, orders: Tape, tick: Int) -> Bool {
   (before, now) = (rig_at(trick.setup, orders, tick - 1), rig_at(trick.setup, orders, tick))
-  cue = progress_at(trick.setup, orders, tick - 1) / audience.parts
+  cue = cue_at(trick.setup, orders, tick)
   before.is_safe(Frame.new(trick.setup), orders_for(orders, tick))
     and (not audience.is_sight(now)
       or (cue < trick.gestures.size and audience.is_sight_of(now, trick.gestures[cue])))
@@ -40,6 +42,11 @@ pub spec fn rig_at(setup: Setup, orders: Tape, tick: Int) -> Rig {
   if before.is_safe(Frame.new(setup), next) { before.after(Frame.new(setup), next) } else { before }
 }
 
+// The position in the script of the gesture that's due in a tick.
+pub spec fn cue_at(setup: Setup, orders: Tape, tick: Int) -> Int {
+  progress_at(setup, orders, tick - 1) / audience.parts
+}
+
 // How much of a script the audience has seen as a tick ends, in `audience.parts` of a gesture.
 pub spec fn progress_at(setup: Setup, orders: Tape, tick: Int) -> Int {
   claim result >= 0
@@ -50,6 +57,64 @@ pub spec fn progress_at(setup: Setup, orders: Tape, tick: Int) -> Int {
 
 pub spec fn orders_for(orders: Tape, tick: Int) -> Orders {
   Orders { arms: orders.arms.get(tick - 1) else 0, hidden: orders.hidden.get(tick - 1) else 0 }
+}
+
+// The harm that must never happen: the audience looks under a cup, at any time while it's off the
+// table, and sees balls that no lift in the script has there.
+pub proof fn nothing_unscripted_is_seen(trick: Script, orders: Tape, tick: Int, spot: Spot) {
+  spec now = rig_at(trick.setup, orders, tick)
+
+  require 0 <= tick, is_right_until(trick, orders, tick)
+  require now.does(:raise, spot) or now.does(:show, spot) or now.does(:lower, spot)
+
+  claim any next in trick.gestures { lifts(next, spot, now.under(spot)) }
+
+  if tick > 0 {
+    before = rig_at(trick.setup, orders, tick - 1)
+    prove is_right(trick, orders, tick)
+    if now.does(:raise, spot) {
+      prove lifts(trick.gestures[cue_at(trick.setup, orders, tick)], spot, now.under(spot))
+    } else {
+      rig.lifted_cup_keeps_its_balls(before, Frame.new(trick.setup), orders_for(orders, tick), spot)
+      nothing_unscripted_is_seen(trick, orders, tick - 1, spot)
+    }
+  }
+}
+
+spec fn lifts(next: Gesture, spot: Spot, balls: Balls) -> Bool {
+  next.kind is :lift | :lift_two
+    and [next.first, next.second].any(shown => shown.spot == spot and shown.balls == balls)
+}
+
+// The other harm: a gesture of the script is never seen.
+pub proof fn no_gesture_is_skipped(trick: Script, orders: Tape, cue: Int) {
+  require is_faithful(trick, orders), 0 <= cue < trick.gestures.size
+  claim any tick in 1..orders.size() + 1 { is_seen_at(trick, orders, cue, tick) }
+
+  is_seen_by(trick, orders, cue, orders.size())
+}
+
+// A later cue is due at a later tick, so the gestures are seen in the script's order.
+spec fn is_seen_at(trick: Script, orders: Tape, cue: Int, tick: Int) -> Bool {
+  cue_at(trick.setup, orders, tick) == cue
+    and trick.gestures.get(cue) is some(next)
+    and audience.is_sight_of(rig_at(trick.setup, orders, tick), next)
+}
+
+proof fn is_seen_by(trick: Script, orders: Tape, cue: Int, end: Int) {
+  require 0 <= end,
+    is_right_until(trick, orders, end),
+    0 <= cue < cue_at(trick.setup, orders, end + 1)
+  claim any tick in 1..end + 1 { is_seen_at(trick, orders, cue, tick) }
+
+  if end > 0 {
+    if cue < cue_at(trick.setup, orders, end) {
+      is_seen_by(trick, orders, cue, end - 1)
+    } else {
+      prove is_right(trick, orders, end)
+      prove is_seen_at(trick, orders, cue, end)
+    }
+  }
 }
 
 // What has happened by some tick doesn't depend on the rest of the tape.

@@ -291,6 +291,23 @@ pub inline fn Rig.after(self, frame: Frame, next: Orders) -> Rig {
   }
 }
 
+// While a cup is off the table, no ball comes or goes below it.
+pub proof fn lifted_cup_keeps_its_balls(before: Rig, frame: Frame, next: Orders, spot: Spot) {
+  spec now = before.after(frame, next)
+
+  require before.fits(frame), before.is_safe(frame, next)
+  require now.does(:show, spot) or now.does(:lower, spot)
+
+  claim before.does(:raise, spot) or before.does(:show, spot)
+  claim now.under(spot) == before.under(spot)
+
+  prove every color: Color {
+    now.under(spot).count(color) == before.under(spot).count(color)
+  }
+
+  packed.same_counts_are_equal(now.under(spot), before.under(spot))
+}
+
 // Returns a mask of the cups that the audience can see under when the tick ends.
 pub inline fn Rig.lifted(self) -> u64 {
   claim every spot in 0..8 {

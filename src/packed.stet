@@ -5,7 +5,7 @@
 //
 // Balls of one color aren't told apart, and the turntable's angle isn't stored, so arrangements
 // that differ only in those ways are one state.
-import ./machine { Color, Direction, Handful, Pocket, PocketCount, Setup, Spot }
+import ./machine { Color, Direction, Handful, HiddenMove, Pocket, PocketCount, Setup, Spot }
 
 pub const ring_start = 40
 pub const cups_mask: u64 = (1 << ring_start) - 1
@@ -176,6 +176,12 @@ pub inline fn State.in_cups(self, cups: u64, color: Color) -> Int {
 
 // Counts the balls of any color under one cup.
 pub inline fn State.cup_size(self, spot: Spot) -> Int {
+  claim result
+    == @in_cup(spot, :red)
+      + @in_cup(spot, :blue)
+      + @in_cup(spot, :green)
+      + @in_cup(spot, :yellow) by bits
+
   counts = @bits >> (8 * spot)
   (counts & 0x55).count_ones() + 2 * (counts & 0xaa).count_ones()
 }
@@ -209,8 +215,38 @@ pub inline fn State.tally(self, cups: u64) -> Tally {
   [Int(even & 15), Int(odd & 15), Int((even >> 4) & 15), Int((odd >> 4) & 15)]
 }
 
-// The next three say what a hidden move does. The real search has its own form of them, in
-// rules.stet, and is tested against a plain one that uses these.
+// Makes a hidden move, or returns none if the machine can't. `trapdoors` is made of cup masks.
+pub inline fn State.after(self, move: HiddenMove, trapdoors: u64, pockets: PocketCount) -> State? {
+  claim never panics
+
+  match move {
+    :sink(spot, color) => {
+      if trapdoors & cup_mask(spot) == 0 { return none }
+      if @in_cup(spot, color) == 0 or @in_pocket(spot) is not none { return none }
+      @sunk(spot, color)
+    }
+    :rise(spot) => {
+      if trapdoors & cup_mask(spot) == 0 or @cup_size(spot) >= machine.cup_capacity { return none }
+      @risen(spot, try @in_pocket(spot))
+    }
+    :turn(direction) => @turned(direction, pockets)
+  }
+}
+
+// Makes these moves in order, or returns none if the machine can't make one of them.
+pub spec fn State.after_all(
+  self,
+  moves: [HiddenMove],
+  trapdoors: u64,
+  pockets: PocketCount,
+) -> State? {
+  last = moves.last() else return self
+  before = try @after_all(moves[..moves.size - 1], trapdoors, pockets)
+  before.after(last, trapdoors, pockets)
+}
+
+// The next three say what each hidden move does. The search has its own form of them, in
+// rules.stet, and every route that it finds is replayed with these.
 
 // Lowers a ball from a cup into the empty pocket below it.
 pub inline fn State.sunk(self, spot: Spot, color: Color) -> State {

@@ -37,3 +37,14 @@ test "swapped cups keep their balls" {
   expect state_of([[:red], [:green], [:blue, :blue]], [:red, none, none]).swapped(0, 2)
     == state_of([[:blue, :blue], [:green], [:red]], [:red, none, none])
 }
+
+test "a move is refused without a trapdoor, a ball or room for it" {
+  state = state_of([[:red, :red, :blue], [:green], []], [:yellow, none, none])
+  expect state.after(:sink(1, :green), cups_mask, 3) == state.sunk(1, :green)
+  expect state.after(:sink(1, :green), cup_mask(0), 3) is none
+  expect state.after(each(:sink(0, :red), :sink(1, :red), :rise(0), :rise(2)), cups_mask, 3) is none
+
+  turned = state.after(:turn(:left), 0, 3) else panic("the turntable can always turn")
+  expect turned.after(:rise(2), cups_mask, 3) == turned.risen(2, :yellow)
+  expect turned.after(:rise(2), cup_mask(1), 3) is none
+}

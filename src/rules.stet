@@ -11,7 +11,7 @@
 // Two nodes are the same state if they agree in the first `state_bits`. A counter's top bit is set
 // until it runs out, so each move is allowed by comparing some bits, and a transfer is an addition.
 import ./goal { Goal }
-import ./machine { Color, HiddenMove, PocketCount, Setup, Spot }
+import ./machine { Color, Direction, HiddenMove, PocketCount, Setup, Spot }
 import ./packed { State, Tally }
 
 pub const state_bits = 55
@@ -48,15 +48,14 @@ data Need { flags: u32 = 0, pattern: u32 = 0, pocket_start: u32 = 0 }
 // A lane allows a node if `node & tested == expected`, and its child is then
 // `(node & kept | node << up & from_below | node >> down & from_above) + change`.
 pub type Rules {
-  pockets: PocketCount,
-  trapdoors: u64,  // as cup masks
+  pub readonly pockets: PocketCount,
+  pub readonly trapdoors: u64,  // as cup masks
   totals: Tally,
   pub readonly first_lane: Lane = left_lane,
   tested: Lanes = [0; 16],
   expected: Lanes = [0; 16],
   change: Lanes = [0; 16],
-  cups_change: Lanes = [0; 16],  // what's added to the cups of a State
-  fields: [u8; 16] = [0; 16],    // 4 * spot + color
+  moves: [HiddenMove; 16] = [:turn(:left); 16],
   needs: [Need; 16] = [Need {}; 16],
   pocket_bits: u32 = 0,                           // the lowest bit of each pocket
   within: [u32; max_gap + 1] = [0; max_gap + 1],  // the offsets that so many turns can make up
@@ -69,6 +68,8 @@ pub type Rules {
 
 // Returns the rules of this machine, with no goal yet.
 pub fn Rules.new(setup: Setup) -> Rules {
+  claim result.pockets == setup.pockets.size and result.trapdoors == packed.trapdoor_masks(setup)
+
   var rules = Rules {
     pockets: setup.pockets.size,
     trapdoors: packed.trapdoor_masks(setup),
@@ -76,8 +77,8 @@ pub fn Rules.new(setup: Setup) -> Rules {
   }
 
   last = 3 * (setup.pockets.size - 1)
-  rules.add_turn(left_lane, last, came_left, came_right)
-  rules.add_turn(right_lane, 3, came_right, came_left)
+  rules.add_turn(left_lane, :left, last, came_left, came_right)
+  rules.add_turn(right_lane, :right, 3, came_right, came_left)
   for pocket in 0..setup.pockets.size {
     rules.pocket_bits |= u32(1) << (3 * pocket)
     for spot in 0..setup.stations.size {
@@ -92,9 +93,10 @@ pub fn Rules.new(setup: Setup) -> Rules {
 }
 
 // A turn never follows its opposite, which would only lead back to the parent.
-fn Rules.add_turn(edit self, lane: Lane, up: Int, flag: u64, opposite: u64) {
+fn Rules.add_turn(edit self, lane: Lane, way: Direction, up: Int, flag: u64, opposite: u64) {
   whole_ring = (u64(1) << (3 * @pockets)) - 1
   wrapped = (u64(1) << up) - 1
+  @moves[lane] = :turn(way)
   @tested[lane] = opposite
   @change[lane] = flag
   @kept[lane - 8] = state_mask & ~ring_mask
@@ -173,8 +175,7 @@ pub inline fn Rules.aim(edit self, start: State, target: Goal) -> u64 {
     @tested[lane] = flags | (u64(7) << (3 * spot))
     @expected[lane] = flags | (ball & rises)
     @change[lane] = negated_if(rises, to_pocket) -% spent
-    @cups_change[lane] = negated_if(~rises, u64(1) << (2 * field))
-    @fields[lane] = u8(field)
+    @moves[lane] = transfer_moves[2 * field + Int(rises & 1)]
     @needs[lane] = Need {
       flags: u32(flags >> counters_start),
       pattern: u32((u64(4 + color) & rises) * 0x24_9249),
@@ -275,14 +276,6 @@ pub inline fn Rules.lane_between(self, node: u64, child: u64) -> Lane {
   lanes.trailing_zeros()
 }
 
-// Returns the cups of `state` after the move in this lane, with the pockets of `node`.
-pub inline fn Rules.cups_after(self, state: State, lane: Lane, node: u64) -> State {
-  cups = (state.bits +% @cups_change[lane]) & packed.cups_mask
-  State { bits: cups | (node <<% packed.ring_start) }
-}
-
-pub inline fn Rules.after_transfer(self, node: u64, lane: Lane) -> u64 { node +% @change[lane] }
-
 fn list_moves() -> List<HiddenMove> {
   var moves = List<HiddenMove>()
   for spot in 0..machine.max_spots {
@@ -294,8 +287,4 @@ fn list_moves() -> List<HiddenMove> {
 
 const transfer_moves = list_moves()
 
-pub inline fn Rules.move_in(self, lane: Lane) -> HiddenMove {
-  if lane == left_lane { return :turn(:left) }
-  if lane == right_lane { return :turn(:right) }
-  transfer_moves[2 * Int(@fields[lane]) + Int(@cups_change[lane] <= packed.cups_mask)]
-}
+pub inline fn Rules.move_in(self, lane: Lane) -> HiddenMove { @moves[lane] }

@@ -13,7 +13,7 @@
 // that's too wide. That may cost a turn or two, but never the route.
 import masks
 import ./goal { Goal }
-import ./machine { HiddenMove, Setup }
+import ./machine { HiddenMove, PocketCount, Setup }
 import ./packed { State }
 import ./rules { Lane, Row, Rules }
 import ./seen { Seen }
@@ -45,6 +45,9 @@ pub type Searcher {
 }
 
 pub fn Searcher.new(setup: Setup, table_slots: Size = 2048) -> Searcher {
+  claim result.rules.pockets == setup.pockets.size
+  claim result.rules.trapdoors == packed.trapdoor_masks(setup)
+
   var searcher = Searcher { rules: Rules.new(setup), seen: Seen.new(table_slots) }
   searcher.nodes.reserve_exact(table_slots / 8)
   searcher
@@ -59,26 +62,50 @@ pub inline fn Searcher.find_route(
   edit moves: List<HiddenMove>,
   beam_width: BeamWidth = max_beam_width,
 ) -> Route? {
-  claim if result is some(route) { target.is_met(route.end) }
+  // The moves that it adds can be made, one after another, and lead to a state that meets the goal.
+  claim if result is some(route) {
+    (old moves).is_prefix_of(moves)
+      and start.after_all(moves[old moves.size..], @rules.trapdoors, @rules.pockets) == route.end
+      and target.is_met(route.end)
+  }
+
   claim if result is some(route) { route.explored <= 80 * beam_width }
 
   if target.is_met(start) { return Route { end: start, explored: 0 } }
-  found = try @search(start, target, edit moves, beam_width)
-  if not target.is_met(found.end) {
+  first = moves.size
+  explored = try @search(start, target, edit moves, beam_width)
+  end = replay(start, moves[first..], @rules.trapdoors, @rules.pockets)
+  if not target.is_met(end) {
     panic("a route has all of the transfers that its goal needs")
   }
 
-  found
+  Route { end, explored }
 }
 
+// A node only has counters for the cups, so this is what finds the state that a route ends in.
+inline fn replay(start: State, moves: [HiddenMove], trapdoors: u64, pockets: PocketCount) -> State {
+  claim start.after_all(moves, trapdoors, pockets) == result
+
+  var state = start
+  for done, move in moves {
+    invariant start.after_all(moves[..done], trapdoors, pockets) == state
+
+    state = state.after(move, trapdoors, pockets) else panic("a route has only possible moves")
+  }
+
+  state
+}
+
+// Adds the route to `moves`, and returns how many states it explored.
 simd fn Searcher.search(
   edit self,
   start: State,
   target: Goal,
   edit moves: List<HiddenMove>,
   beam_width: BeamWidth,
-) -> Route? {
-  claim if result is some(route) { route.explored <= 80 * beam_width }
+) -> Size? {
+  claim (old moves).is_prefix_of(moves)
+  claim if result is some(explored) { explored <= 80 * beam_width }
 
   @nodes.grow_to(1, 0)
   @nodes[0] = @rules.aim(start, target)
@@ -103,7 +130,8 @@ simd fn Searcher.search(
 
     match outcome {
       :finished(node, lane) => {
-        return Route { end: @retrace(start, node, lane, depth, edit moves), explored: end }
+        @retrace(node, lane, depth, edit moves)
+        return end
       }
       :children(count) => (first, size) = (end, @seen.keep_new(edit @nodes[end..end + count]))
     }
@@ -182,28 +210,24 @@ inline fn lowest_from(ranks: [u8], floor: u8) -> u8 {
 }
 
 // Adds the moves that lead to `last`, which is in the level at `depth`, and then its move to the
-// goal. Returns the state that they end in.
+// goal.
 inline fn Searcher.retrace(
   self,
-  start: State,
   last: u64,
   last_lane: Lane,
-  depth: Int,
+  depth: Size,
   edit moves: List<HiddenMove>,
-) -> State {
+) {
+  claim (old moves).is_prefix_of(moves)
+
   first = moves.size
   moves.grow_by(depth + 1, @rules.move_in(last_lane))
-  end = @rules.after_transfer(last, last_lane)
-  var state = @rules.cups_after(start, last_lane, end), node = last
+  var node = last
   for level in reverse 0..depth {
     parent = @nodes[@level_starts[level] + Int(node >> rules.parent_start)]
-    lane = @rules.lane_between(parent, node)
-    moves[first + level] = @rules.move_in(lane)
-    state = @rules.cups_after(state, lane, end)
+    moves[first + level] = @rules.move_in(@rules.lane_between(parent, node))
     node = parent
   }
-
-  state
 }
 
 inline fn row_at(nodes: [u64], at: Size) -> Row {

@@ -10,6 +10,8 @@
 //
 // Two nodes are the same state if they agree in the first `state_bits`. A counter's top bit is set
 // until it runs out, so each move is allowed by comparing some bits, and a transfer is an addition.
+part rules_lanes
+
 import ./goal { Goal }
 import ./machine { Color, Direction, HiddenMove, PocketCount, Setup, Spot }
 import ./packed { State, Tally }
@@ -53,7 +55,7 @@ pub type Rules {
   totals: Tally,
   pub readonly first_lane: Lane = left_lane,
   tested: Lanes = [0; 16],
-  expected: Lanes = [0; 16],
+  expected: Lanes = [1; 16],
   change: Lanes = [0; 16],
   moves: [HiddenMove; 16] = [:turn(:left); 16],
   needs: [Need; 16] = [Need {}; 16],
@@ -69,6 +71,7 @@ pub type Rules {
 // Returns the rules of this machine, with no goal yet.
 pub fn Rules.new(setup: Setup) -> Rules {
   claim result.pockets == setup.pockets.size and result.trapdoors == packed.trapdoor_masks(setup)
+  claim result.has_turns()
 
   var rules = Rules {
     pockets: setup.pockets.size,
@@ -79,6 +82,7 @@ pub fn Rules.new(setup: Setup) -> Rules {
   last = 3 * (setup.pockets.size - 1)
   rules.add_turn(left_lane, :left, last, came_left, came_right)
   rules.add_turn(right_lane, :right, 3, came_right, came_left)
+  prove rules.is_turn(left_lane, :left) and rules.is_turn(right_lane, :right)
   for pocket in 0..setup.pockets.size {
     rules.pocket_bits |= u32(1) << (3 * pocket)
     for spot in 0..setup.stations.size {
@@ -97,7 +101,7 @@ fn Rules.add_turn(edit self, lane: Lane, way: Direction, up: Int, flag: u64, opp
   whole_ring = (u64(1) << (3 * @pockets)) - 1
   wrapped = (u64(1) << up) - 1
   @moves[lane] = :turn(way)
-  @tested[lane] = opposite
+  (@tested[lane], @expected[lane]) = (opposite, 0)
   @change[lane] = flag
   @kept[lane - 8] = state_mask & ~ring_mask
   @up[lane - 8] = u64(up)
@@ -107,14 +111,16 @@ fn Rules.add_turn(edit self, lane: Lane, way: Direction, up: Int, flag: u64, opp
 }
 
 // The lowest bit of a counter, and its top bit.
-data Counter { unit: u64 = 0, flag: u64 = 0 }
+type Counter { unit: u64 = 0, flag: u64 = 0 }
+  claim @unit & ring_mask == 0 and @flag & ring_mask == 0
 
 // The first node of a search, as it's put together.
 type Root { bits: u64, next_bit: Int = counters_start }
+  claim @next_bit >= counters_start
 
 // A counter takes as many bits as its count. Together they fit: 8 for the balls that may sink, 6
 // for those that rise, 6 for those in short supply, and 6 for the room in two cups.
-inline fn Root.add_counter(edit self, count: Int) -> Counter {
+inline fn Root.add_counter(edit self, count: Size) -> Counter {
   unit = u64(1) << @next_bit
   flag = ((u64(1) << count) >> 1) << @next_bit
   @bits += flag + unit * u64(max(count - 1, 0))
@@ -133,6 +139,8 @@ inline fn Root.add_room(edit self, room: Int) -> Counter {
 // Sets the transfers to those that this goal can't do without, and returns the node of `start`.
 pub inline fn Rules.aim(edit self, start: State, target: Goal) -> u64 {
   require not target.is_met(start), target.cups & ~@trapdoors == 0
+  proved require @has_turns()
+  claim @has_turns() and @has_transfers()
 
   var root = Root { bits: start.bits >> packed.ring_start }, transfers = 0
 
@@ -156,8 +164,15 @@ pub inline fn Rules.aim(edit self, start: State, target: Goal) -> u64 {
   differences = (start.bits ^ target.wanted.bits) & (target.cups | short_colors) & @trapdoors
   var movable = (differences | (differences >> 1)) & 0x55_5555_5555
   @first_lane = left_lane - movable.count_ones()
-  for lane in 0..left_lane { (@tested[lane], @expected[lane]) = (0, 1) }  // This allows nothing.
+  for lane in 0..left_lane {
+    invariant @has_turns() and every done in 0..lane { @is_closed(done) }
+
+    (@tested[lane], @expected[lane]) = (0, 1)  // This allows nothing.
+  }
+
   for lane in @first_lane..left_lane {
+    invariant @has_turns() and @has_transfers()
+
     field = movable.trailing_zeros() / 2
     movable &= movable - 1
     (spot, color) = (field / 4, field % 4)
@@ -176,6 +191,14 @@ pub inline fn Rules.aim(edit self, start: State, target: Goal) -> u64 {
     @expected[lane] = flags | (ball & rises)
     @change[lane] = negated_if(rises, to_pocket) -% spent
     @moves[lane] = transfer_moves[2 * field + Int(rises & 1)]
+    proof {
+      flags_are_past_ring(own, room, shortages[color], rises, is_mentioned)
+      transfer_tests_its_pocket(spot, color, rises, flags)
+      transfer_changes_its_pocket(spot, color, rises, room.unit & is_mentioned, spent)
+      transfer_has_its_move(spot, color, rises)
+    }
+
+    prove is_transfer(@moves[lane], @tested[lane], @expected[lane], @change[lane])
     @needs[lane] = Need {
       flags: u32(flags >> counters_start),
       pattern: u32((u64(4 + color) & rises) * 0x24_9249),
@@ -192,8 +215,15 @@ inline fn negated_if(mask: u64, number: u64) -> u64 { (number ^ mask) -% mask }
 
 // Returns a bit for each lane of one half that allows this node.
 pub inline fn Rules.allowed(self, half: Int, node: u64) -> u8 {
+  proved require half is 0 | 1
+  claim every k in 0..8 { ((result >> k) & 1 == 1) == @allows(8 * half + k, node) }
+
   var lanes: u8 = 0
   for k in 0..8 {
+    invariant every j in 0..8 {
+      ((lanes >> j) & 1 == 1) == (j < k and @allows(8 * half + j, node))
+    }
+
     lanes |= if node & @tested[8 * half + k] == @expected[8 * half + k] { u8(1) << k } else { 0 }
   }
 
@@ -202,8 +232,22 @@ pub inline fn Rules.allowed(self, half: Int, node: u64) -> u8 {
 
 // Returns the node that each lane of one half leads to, whether or not it's allowed.
 pub inline fn Rules.children(self, half: Int, node: u64, positions: Row) -> Row {
+  proved require half is 0 | 1, @has_turns(), @has_transfers()
+
+  // Where a lane allows the node, its move is one that the pockets allow, and the child has the
+  // pockets that the move leaves. A position mustn't reach into those.
+  claim every k in 0..8 {
+    if @allows(8 * half + k, node) and positions[k] & ring_mask == 0 {
+      is_move(@move_in(8 * half + k), pockets_of(node), pockets_of(result[k]), @pockets)
+    }
+  } by {
+    lane_makes_its_move(self, 8 * half + k, node, positions[k])
+  }
+
   var row = [u64(0); 8]
   for k in 0..8 {
+    invariant every j in 0..k { row[j] == @child(8 * half + j, node, positions[j]) }
+
     moved = if half == 0 {
       node & state_mask
     } else {
@@ -262,6 +306,8 @@ pub inline fn Rules.ranks(self, nodes: [u64]) -> [u8; ranked_together] {
 
 // Returns the lane that leads from a node to its child.
 pub inline fn Rules.lane_between(self, node: u64, child: u64) -> Lane {
+  proved require @has_turns(), @has_transfers()
+
   var lanes: u64 = 0
   for half in 0..2 {
     row = @children(half, node, [child & parent_mask; 8])

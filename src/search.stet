@@ -43,6 +43,7 @@ pub type Searcher {
   ranks: [u8; max_level_size + slack] = [0; max_level_size + slack],
   best: [u64; max_beam_width + slack] = [0; max_beam_width + slack],
 }
+  claim @rules.has_turns()
 
 pub fn Searcher.new(setup: Setup, table_slots: Size = 2048) -> Searcher {
   claim result.rules.pockets == setup.pockets.size
@@ -144,6 +145,8 @@ type Expansion = children(count: Size) | finished(node: u64, lane: Lane)
 
 // Writes the children of each node in order, but stops at a node that has a move to the goal.
 inline fn expand(allowing: Rules, first_half: Int, level: [u64], edit out: [u64]) -> Expansion {
+  proved require allowing.has_turns(), allowing.has_transfers()
+
   var count: Size = 0, positions = [u64(0); 8]
   for node in level {
     early = if first_half == 0 { allowing.allowed(0, node) } else { 0 }
@@ -218,6 +221,7 @@ inline fn Searcher.retrace(
   depth: Size,
   edit moves: List<HiddenMove>,
 ) {
+  proved require @rules.has_transfers()
   claim (old moves).is_prefix_of(moves)
 
   first = moves.size

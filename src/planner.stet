@@ -40,6 +40,8 @@ fn plan_until_met(
   earlier: [Step],
   edit searcher: Searcher,
 ) -> Plan {
+  claim Searcher.find_route.calls.size <= act.goals.size
+
   var made = Plan { end: start }
   if earlier.is_empty() {
     made.steps.reserve_exact(act.goals.size)

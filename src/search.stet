@@ -44,6 +44,8 @@ pub type Searcher {
   best: [u64; max_beam_width + slack] = [0; max_beam_width + slack],
 }
   claim @rules.has_turns()
+  // However many searches it has made, it has room for only one's states.
+  claim @nodes.size <= 12_500
 
 pub fn Searcher.new(setup: Setup, table_slots: Size = 2048) -> Searcher {
   claim result.rules.pockets == setup.pockets.size
@@ -70,6 +72,13 @@ pub inline fn Searcher.find_route(
       and target.is_met(route.end)
   }
 
+  claim @rules.trapdoors == old @rules.trapdoors and @rules.pockets == old @rules.pockets
+
+  // Whether or not it finds a route, it ends, and tries the moves of 80 levels of 128 states at
+  // most.
+  claim terminates
+  claim expand.calls.size <= 80
+  claim before expand(_, _, level, _) { level.size <= beam_width <= 128 }
   claim if result is some(route) { route.explored <= 80 * beam_width }
 
   if target.is_met(start) { return Route { end: start, explored: 0 } }
@@ -106,6 +115,7 @@ simd fn Searcher.search(
   beam_width: BeamWidth,
 ) -> Size? {
   claim (old moves).is_prefix_of(moves)
+  claim expand.calls.size <= 80
   claim if result is some(explored) { explored <= 80 * beam_width }
 
   @nodes.grow_to(1, 0)
@@ -113,7 +123,7 @@ simd fn Searcher.search(
   @seen.clear()
   var first: Size = 0, size = @seen.keep_new(edit @nodes[..1])
   for depth in 0..max_route_size {
-    invariant first <= depth * beam_width
+    invariant first <= depth * beam_width and expand.calls.size == depth
 
     @level_starts[depth] = first
     if size > beam_width {
@@ -178,6 +188,8 @@ inline fn Searcher.keep_best(edit self, first: Size, size: Size, beam_width: Bea
   for k in 0..slack { @ranks[size + k] = 255 }
   var count: Size = 0, floor: u8 = 0
   while count < beam_width {
+    decreases 255 - floor
+
     rank = lowest_from(@ranks[..64 * blocks], floor)
     for block in 0..blocks {
       ranks = @ranks[64 * block..64 * block + 64]

@@ -166,3 +166,14 @@ test "a goal that takes a full search 746,000 states takes under 3,000" {
   expect transfers(route) == 12
   expect route.explored < 3000
 }
+
+test "a search for a ball that doesn't exist gives up, and adds no moves" {
+  setup = Setup {
+    stations: [trapdoor([:red, :blue, :green]), trapdoor([:red, :blue, :green]), trapdoor([:blue])],
+    pockets: List.filled(8, none),
+  }
+
+  var searcher = Searcher.new(setup), moves = List<HiddenMove>()
+  expect searcher.find_route(State.of(setup), Goal.of(0, Balls.of([:yellow])), edit moves) is none
+  expect moves.is_empty()
+}

@@ -14,6 +14,12 @@ pub const roomy_slots = 1 << 15
 
 // The number of slots is a power of two.
 pub type Seen { slots: List<u64>, round: u64 = 1, size: Size = 0 }
+  claim @slots.size > 1 and @slots.size.is_power_of_two()
+  claim 1 <= @round <= last_round and every entry in @slots { entry & last_round <= @round }
+  // Half of the slots are free, so a probe always comes to one.
+  claim used(@slots, @round) <= @size and 2 * @size <= @slots.size
+
+spec fn used(slots: [u64], round: u64) -> Int { slots.count(entry => entry & last_round == round) }
 
 pub fn Seen.new(slots: Size) -> Seen {
   require slots > 1, slots.is_power_of_two()
@@ -33,14 +39,24 @@ pub inline fn Seen.clear(edit self) {
 
 // Adds the nodes' states. It moves the nodes that were new to the front, and returns their number.
 pub inline fn Seen.keep_new(edit self, edit nodes: [u64]) -> Size {
-  while 2 * (@size + nodes.size) > @slots.size { @grow() }
+  claim terminates
+
+  while 2 * (@size + nodes.size) > @slots.size {
+    decreases 2 * (@size + nodes.size) - @slots.size
+
+    @grow()
+  }
+
   var kept: Size = 0
   shift = shift_for(@slots)
   round = @round
   edit slots = @slots[..]
   for at in 0..nodes.size {
+    invariant kept <= at and used(slots, round) <= @size + kept
+    invariant every entry in slots { entry & last_round <= round }
+
     node = nodes[at]
-    is_new = insert(edit slots, shift, (node *% factor) | round)
+    is_new = insert(edit slots, shift, entry_for(node, round))
     nodes[kept] = node
     kept += Int(is_new)
   }
@@ -49,9 +65,23 @@ pub inline fn Seen.keep_new(edit self, edit nodes: [u64]) -> Size {
   kept
 }
 
+inline fn entry_for(node: u64, round: u64) -> u64 {
+  claim if round <= last_round { result & last_round == round }
+
+  hash = node *% factor
+  prove hash & last_round == 0
+  prove if round <= last_round { (hash | round) & last_round == round }
+  hash | round
+}
+
 fn Seen.grow(edit self) {
+  claim @slots.size == 2 * old @slots.size and @size == old @size
+
   var larger = List.filled(2 * @slots.size, u64(0))
-  for entry in @slots {
+  for done, entry in @slots {
+    invariant used(larger, @round) <= used(@slots[..done], @round)
+    invariant every other in larger { other & last_round <= @round }
+
     if entry & last_round == @round { _ = insert(edit larger, shift_for(larger), entry) }
   }
 
@@ -62,18 +92,34 @@ inline fn shift_for(slots: [u64]) -> Int { (64 - slots.size.trailing_zeros()) & 
 
 // Returns false if the entry was already there.
 inline fn insert(edit slots: [u64], shift: Int, entry: u64) -> Bool {
+  spec round = entry & last_round
+  proved require slots.size.is_power_of_two(), used(slots, round) < slots.size
+  claim terminates
+  claim used(slots, round) <= used(old slots, round) + Int(result)
+  claim every k in 0..slots.size { slots[k] == entry or slots[k] == (old slots)[k] }
+
+  spec free = slots.find_where(other => other & last_round != round) else 0
+  prove free < slots.size and slots[free] & last_round != round
   var slot = Int.wrap(entry >> shift), difference = slots[slot] ^ entry
   while is_collision(difference) {
+    invariant 0 <= slot < slots.size and difference == slots[slot] ^ entry
+    decreases if slot <= free { free - slot } else { free + slots.size - slot }
+
+    prove slot != free
+    prove (slot + 1) & (slots.size - 1) == if slot + 1 == slots.size { 0 } else { slot + 1 }
     slot = (slot + 1) & (slots.size - 1)
     difference = slots[slot] ^ entry
   }
 
+  prove difference != 0 or slots[slot] == entry
   slots[slot] = entry
   difference != 0
 }
 
 // Whether two entries are different states of one round. It's a single test, which seldom passes.
 inline fn is_collision(difference: u64) -> Bool {
+  claim result == (difference != 0 and difference & last_round == 0) by bits
+
   difference.rotate_right(round_bits) -% 1 < (1 << rules.state_bits) - 1
 }
 

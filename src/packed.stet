@@ -82,16 +82,10 @@ pub fn State.of(setup: Setup) -> State {
       state.in_cup(other, color) == if other < spot { setup.in_cup(other, color) } else { 0 }
     }
 
-    invariant every pocket: Pocket { state.in_pocket(pocket) is none }
-
     if station.cup is some(balls) { state = state.with_cup(spot, Balls.of(balls)) }
   }
 
   for pocket, ball in setup.pockets {
-    invariant every spot: Spot, color: Color {
-      state.in_cup(spot, color) == setup.in_cup(spot, color)
-    }
-
     invariant every other: Pocket {
       state.in_pocket(other) == if other < pocket { setup.in_pocket(other) } else { none }
     }
@@ -136,10 +130,6 @@ pub fn trapdoor_masks(setup: Setup) -> u64 {
 
   var masks: u64 = 0
   for spot, station in setup.stations {
-    invariant every other in 0..8 {
-      byte(masks, other) == if other < spot and setup.has_trapdoor(other) { 0xff } else { 0 }
-    }
-
     if station.has_trapdoor { masks = with_byte(masks, spot, 0xff) }
   }
 

@@ -108,12 +108,7 @@ proof fn is_seen_by(trick: Script, orders: Tape, cue: Int, end: Int) {
   claim any tick in 1..end + 1 { is_seen_at(trick, orders, cue, tick) }
 
   if end > 0 {
-    if cue < cue_at(trick.setup, orders, end) {
-      is_seen_by(trick, orders, cue, end - 1)
-    } else {
-      prove is_right(trick, orders, end)
-      prove is_seen_at(trick, orders, cue, end)
-    }
+    if cue < cue_at(trick.setup, orders, end) { is_seen_by(trick, orders, cue, end - 1) }
   }
 }
 

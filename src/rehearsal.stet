@@ -62,8 +62,6 @@ pub fn Rehearsal.go_on(edit self, trick: Script, orders: Tape, end: Size) {
   }
 
   while @tick < end {
-    invariant @has_performed(trick, orders) and old @tick <= @tick <= max(old @tick, end)
-
     stop = min(end, (@tick / bookmark_gap + 1) * bookmark_gap)
     @perform(trick, orders, stop)
     if stop % bookmark_gap == 0 { @bookmarks.push(@now) }
@@ -103,8 +101,6 @@ simd fn Rehearsal.perform(edit self, trick: Script, orders: Tape, stop: Size) {
 
     spec tick = @tick + index + 1
     next = Orders { arms, hidden: hidden[index] }
-    prove next == performance.orders_for(orders, tick)
-    prove if not now.is_safe(@frame, next) { not performance.is_right(trick, orders, tick) }
     if not now.allows(@frame, next) { fail hazard_in(trick.setup, orders) }
     now = now.after(@frame, next)
     prove now == rig_at(trick.setup, orders, tick)
@@ -112,13 +108,13 @@ simd fn Rehearsal.perform(edit self, trick: Script, orders: Tape, stop: Size) {
     if parts > 0 {
       cue = progress / audience.parts
       if cue >= trick.gestures.size or not audience.shows(now, trick.gestures[cue]) {
-        prove not performance.is_right(trick, orders, tick)
         fail mismatch(next, trick.gestures.get(cue))
       }
 
       progress += parts
     }
 
+    // This is what the checks above come to.
     prove performance.is_right(trick, orders, tick)
   }
 

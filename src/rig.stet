@@ -123,10 +123,6 @@ pub fn Rig.new(setup: Setup) -> Rig {
 
   var cups: u64 = 0, has_cup: u64 = 0, pockets: u64 = 0
   for spot, station in setup.stations {
-    invariant every other in 0..8 {
-      byte(has_cup, other) == if other < spot and setup.has_cup(other) { 0xff } else { 0 }
-    }
-
     invariant every other in 0..8, color: Color {
       balls_at(cups, other).count(color)
         == if other < spot { setup.in_cup(other, color) } else { 0 }
@@ -152,7 +148,6 @@ pub fn Rig.new(setup: Setup) -> Rig {
     in_bytes(cups, color) + in_bytes(pockets, color) == setup.total(color)
   } by {
     in_bytes_adds_up(cups, color)
-    in_bytes_adds_up(pockets, color)
     prove in_bytes(cups, color) == range_list(0, 8).sum(spot => setup.in_cup(spot, color))
     prove in_bytes(pockets, color)
       == range_list(0, 8).sum(pocket => Int(setup.in_pocket(pocket) == color))

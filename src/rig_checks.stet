@@ -154,11 +154,7 @@ proof fn arms_are_judged(now: Rig, frame: Frame, next: Orders, near: u64, far: u
     )
   }
 
-  prove if arm_hazards(near, far, frame.spots, now.has_cup) == 0 {
-    now.arms_are_safe(frame, next)
-  } by {
-    cases a + 1, b + 1
-  }
+  prove if arm_hazards(near, far, frame.spots, now.has_cup) == 0 { now.arms_are_safe(frame, next) }
 }
 
 proof fn one_spot_of_doors(

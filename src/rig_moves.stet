@@ -132,7 +132,6 @@ inline fn Row.trade(edit self, flags: u8, place: Place, towed: Balls) -> Balls {
   } by {
     in_bytes_adds_up(@cups, color)
     in_bytes_adds_up(old @cups, color)
-    cases spot
   }
 
   mask = u64(0xff * Int(flags & (pulls | pushes) != 0))
@@ -152,7 +151,6 @@ inline fn Frame.turned(self, pockets: u64, next: Orders) -> u64 {
   claim every color: Color { in_bytes(result, color) == in_bytes(pockets, color) } by {
     in_bytes_adds_up(result, color)
     in_bytes_adds_up(pockets, color)
-    cases @pocket_count, next.turn()
   }
 
   turn = @turns[max(Int(next.hidden >> 14) - 1, 0)]

@@ -82,7 +82,6 @@ pub fn Rules.new(setup: Setup) -> Rules {
   last = 3 * (setup.pockets.size - 1)
   rules.add_turn(left_lane, :left, last, came_left, came_right)
   rules.add_turn(right_lane, :right, 3, came_right, came_left)
-  prove rules.is_turn(left_lane, :left) and rules.is_turn(right_lane, :right)
   for pocket in 0..setup.pockets.size {
     rules.pocket_bits |= u32(1) << (3 * pocket)
     for spot in 0..setup.stations.size {
@@ -165,12 +164,11 @@ pub inline fn Rules.aim(edit self, start: State, target: Goal) -> u64 {
   var movable = (differences | (differences >> 1)) & 0x55_5555_5555
   @first_lane = left_lane - movable.count_ones()
   for lane in 0..left_lane {
-    invariant @has_turns() and every done in 0..lane { @is_closed(done) }
-
     (@tested[lane], @expected[lane]) = (0, 1)  // This allows nothing.
   }
 
   for lane in @first_lane..left_lane {
+    // Each pass makes one closed lane into a transfer.
     invariant @has_turns() and @has_transfers()
 
     field = movable.trailing_zeros() / 2
@@ -246,8 +244,6 @@ pub inline fn Rules.children(self, half: Int, node: u64, positions: Row) -> Row 
 
   var row = [u64(0); 8]
   for k in 0..8 {
-    invariant every j in 0..k { row[j] == @child(8 * half + j, node, positions[j]) }
-
     moved = if half == 0 {
       node & state_mask
     } else {

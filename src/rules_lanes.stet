@@ -199,13 +199,9 @@ proof fn transfer_moves_one_ball(
 
   claim is_move(move, pockets_of(node), pockets_of(child), pockets)
 
-  if move is :sink(spot, color) {
-    prove node & (u64(7) << (3 * spot)) == 0 by bits
-    sink_fills_its_pocket(spot, color, change, node, position)
-  }
+  if move is :sink(spot, color) { sink_fills_its_pocket(spot, color, change, node, position) }
 
   if move is :rise(spot) {
-    prove node & (u64(7) << (3 * spot)) == expected & ring_mask by bits
     rise_empties_its_pocket(spot, expected, change, node, position)
   }
 }
@@ -236,10 +232,6 @@ proof fn rise_empties_its_pocket(spot: Spot, expected: u64, change: u64, node: u
   } by bits
 
   prove after == pockets_of(node & ~(u64(7) << (3 * spot))) by bits
-  prove every pocket in 0..8 {
-    pockets_of(node & ~(u64(7) << (3 * spot))).in_pocket(pocket)
-      == if pocket == spot { none } else { pockets_of(node).in_pocket(pocket) }
-  } by bits
 }
 
 proof fn turn_moves_the_ring(

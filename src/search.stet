@@ -97,9 +97,7 @@ inline fn replay(start: State, moves: [HiddenMove], trapdoors: u64, pockets: Poc
   claim start.after_all(moves, trapdoors, pockets) == result
 
   var state = start
-  for done, move in moves {
-    invariant start.after_all(moves[..done], trapdoors, pockets) == state
-
+  for move in moves {
     state = state.after(move, trapdoors, pockets) else panic("a route has only possible moves")
   }
 

@@ -80,7 +80,6 @@ fn Seen.grow(edit self) {
   var larger = List.filled(2 * @slots.size, u64(0))
   for done, entry in @slots {
     invariant used(larger, @round) <= used(@slots[..done], @round)
-    invariant every other in larger { other & last_round <= @round }
 
     if entry & last_round == @round { _ = insert(edit larger, shift_for(larger), entry) }
   }

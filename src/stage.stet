@@ -104,10 +104,6 @@ pub fn Stage.new(setup: Setup) -> Stage {
   }
 
   for pocket, ball in setup.pockets {
-    invariant every spot: Spot, color: Color {
-      balls.count_of(Ball { color, place: :on_spot(spot) }) == setup.in_cup(spot, color)
-    }
-
     invariant every other: Pocket, color: Color {
       balls.count_of(Ball { color, place: :in_pocket(other) })
         == Int(other < pocket and setup.in_pocket(other) == color)

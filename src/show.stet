@@ -25,7 +25,7 @@ pub type Show {
   pub readonly bookmarks: List<Rig>,
 }
   // A rehearsal of the whole tape, from the first tick to the last, finds nothing wrong.
-  claim flaw_in(@trick, @tape) is none
+  claim if flaw_in(@trick, @tape) returns flaw { flaw is none }
   // So every tick is safe, and the audience sees each of the script's gestures, in order.
   claim is_faithful(@trick, @tape) and @tape.hidden.size == @tape.size()
   // Each bookmark is the machine at its tick of that rehearsal.

@@ -74,6 +74,26 @@ test "the show is the same however it's cut into acts, and passes a rehearsal fr
   }
 }
 
+// The claims share their idea of a match with the rehearsal, and `as_scripted` doesn't.
+test "a show passes another script's rehearsal only if the audience couldn't tell them apart" {
+  var alike = 0, unlike = 0
+  for seed in 0..60 {
+    var rng = random.new(seed)
+    setup = plain.random_setup(edit rng, 4)
+    tricks = List.filled_by(20, k => script.parse(plain.random_script(edit rng, setup, 1 + k % 2)))
+    for index, trick in tricks {
+      show = Show.of(trick) catch _ { continue }
+      for other in tricks[..index] {
+        is_alike = other.gestures.map(as_scripted) == trick.gestures.map(as_scripted)
+        expect (flaw_in(other, show.tape) is none) == is_alike
+        if is_alike { alike += 1 } else { unlike += 1 }
+      }
+    }
+  }
+
+  expect alike > 100 and unlike > 5000
+}
+
 // The near arm starts at the first cup, and the far arm at the second. Two bare spots are between.
 fn flaw(gestures: Str, near: [Motion], far: [Motion] = []) -> Text {
   head = "table trap trap trap trap\nturntable empty empty empty empty\ncup 1 red\ncup 4 empty\n"

@@ -128,6 +128,7 @@ proof fn one_spot_of_arms(
       and (not has_near or not has_far or keeps_to_lane(near) or keeps_to_lane(far))) by bits
 }
 
+// An arm that runs off the left of its rail is in the last byte, so it fails there.
 proof fn arms_are_judged(now: Rig, frame: Frame, next: Orders, near: u64, far: u64) {
   require now.fits(frame), is_arm_word(near, now, next, :near), is_arm_word(far, now, next, :far)
   claim (arm_hazards(near, far, frame.spots, now.has_cup) == 0) == now.arms_are_safe(frame, next)

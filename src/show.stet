@@ -83,6 +83,8 @@ type Staging {
   claim @practice.has_performed(@trick, @booking.tape) and @practice.tick <= @booking.sealed
 
 fn Staging.new(take trick: Frozen<Script>) -> Staging {
+  claim result.state == State.of(trick.setup)
+
   Staging {
     trick,
     state: State.of(trick.setup),

@@ -77,6 +77,8 @@ pub fn Stage.new(setup: Setup) -> Stage {
       == Int(setup.in_pocket(pocket) == color)
   }
 
+  claim every ball in result.balls { ball.place is not :towed(_) }
+
   var has_trapdoor = [false; machine.max_spots], has_cup = [false; machine.max_spots]
   var balls = List<Ball>()
   for spot, station in setup.stations {

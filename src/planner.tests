@@ -124,3 +124,9 @@ test "an impossible script is refused, with the reason" {
   expect outcome(["slide 1 3", "lift 3 red", "lift 3 empty"])
     == "7: spot 3 is solid, so its cup can't change from `red`"
 }
+
+test "a refusal counts the balls under both of the cups that are lifted" {
+  expect outcome(["lift 1 red red and 2 red"]) == "5: this needs 3 red balls, but the machine has 1"
+  expect outcome(["lift 1 green and 2 green"])
+    == "5: this needs 2 green balls, but the machine has 0"
+}

@@ -98,17 +98,24 @@ fn words_for(balls: [Color]) -> Text {
 // Writes a well-formed script with this many gestures. If the table has solid spots, it may be
 // impossible to perform.
 pub fn random_script(edit rng: Rng, setup: Setup, gestures: Int) -> Text {
+  setup_lines(setup) + random_gestures(edit rng, setup, gestures)
+}
+
+pub fn setup_lines(setup: Setup) -> Text {
   spots = setup.stations.map(station => if station.has_trapdoor { "trap" } else { "solid" })
   pockets = setup.pockets.map(ball => ball?.name else "empty")
   var text = "table {spots.join(" ")}\nturntable {pockets.join(" ")}\n"
-  var cups = List<Int>(), bare = List<Int>()
   for spot, station in setup.stations {
-    if station.cup is some(balls) {
-      text.add("cup {spot + 1} {words_for(balls)}\n")
-      cups.push(spot + 1)
-    } else {
-      bare.push(spot + 1)
-    }
+    if station.cup is some(balls) { text.add("cup {spot + 1} {words_for(balls)}\n") }
+  }
+
+  text
+}
+
+pub fn random_gestures(edit rng: Rng, setup: Setup, gestures: Int) -> Text {
+  var text = "", cups = List<Int>(), bare = List<Int>()
+  for spot, station in setup.stations {
+    if station.cup is none { bare.push(spot + 1) } else { cups.push(spot + 1) }
   }
 
   for _ in 0..gestures {

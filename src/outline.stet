@@ -118,12 +118,16 @@ fn Outline.refuse(self, trick: Script, index: Size) {
     demands.push(load)
   }
 
+  // Two cups that are lifted together draw on the same balls, so a reason counts those of both.
   var wanted = State { bits: 0 }
+  for demand in demands {
+    if not @is_solid(demand.spot) { wanted.bits |= packed.cup_bits(demand.spot, demand.balls) }
+  }
+
   for demand in demands {
     line = trick.line_of(demand.index)
     held = @stranded.under(demand.spot)
     if not @is_solid(demand.spot) {
-      wanted.bits |= packed.cup_bits(demand.spot, demand.balls)
       for color in Color.all {
         @check_supply(wanted.total(color), color, line, trick.line_of(index))
       }

@@ -83,8 +83,11 @@ fn demands_by_cue(trick: Script) -> List<List<Demand>> {
 fn goal_for(demands: [Demand], cue: Cue, state: State, setup: Setup) -> Goal {
   var goal = Goal.new()
   for demand in demands {
+    if setup.stations[demand.spot].has_trapdoor { goal.add(demand.spot, demand.balls.colors()) }
+  }
+
+  for demand in demands {
     if setup.stations[demand.spot].has_trapdoor {
-      goal.add(demand.spot, demand.balls.colors())
       for color in Color.all {
         check_supply(goal.total(color), color, demand, cue, state, setup)
       }

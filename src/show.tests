@@ -58,6 +58,46 @@ test "the audience sees every gesture of a random script, in order, and no rule 
   expect performed > 600
 }
 
+// What each of a gesture's arms does to its cup, tick by tick.
+fn work_in(gesture: Gesture) -> List<Text> {
+  distance = (Int(gesture.first.spot) - Int(gesture.second.spot)).abs()
+  words = match gesture.kind {
+    :lift | :lift_two => "raise,show,show,lower"
+    :slide | :swap => "pull,{"tow to,".repeat(distance)}push"
+    :tap => "tap,tap,tap"
+  }
+
+  words.split(',').map(word => "{word}")
+}
+
+// The rehearsal would pass a lift that's too quick to see, or one that lasts into the next gesture.
+test "each gesture starts at its caption, takes its time, and is over before the next" {
+  for seed in 0..500 {
+    var rng = random.new(seed)
+    setup = plain.random_setup(edit rng, 8)
+    show = Show.of(script.parse(plain.random_script(edit rng, setup, 12))) catch _ { continue }
+    var due = List<Text>(), arms = 0
+    show.each_tick((_, now, begun) => {
+      if begun is some(entrance) {
+        expect due.is_empty()
+        due = work_in(entrance.cue.gesture)
+        arms = entrance.cue.gesture.kind.arms
+      }
+
+      working = [now.arms.near.motion, now.arms.far.motion]
+        .filter(motion => motion is not :idle | :go_left | :go_right | :reach | :rest | :withdraw)
+        .map(motion => "{motion.label}")
+      if due.is_empty() {
+        expect working.is_empty()
+      } else {
+        expect working == List.filled(arms, due.remove(0))
+      }
+    })
+
+    expect due.is_empty()
+  }
+}
+
 test "the show is the same however it's cut into acts, and passes a rehearsal from its start" {
   for seed in 0..300 {
     var rng = random.new(seed)

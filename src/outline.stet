@@ -129,7 +129,7 @@ fn Outline.refuse(self, trick: Script, index: Size) {
     held = @stranded.under(demand.spot)
     if not @is_solid(demand.spot) {
       for color in Color.all {
-        @check_supply(wanted.total(color), color, line, trick.line_of(index))
+        @check_supply(trick, index, wanted.total(color), color, line)
       }
     } else if held != demand.balls {
       reason = "spot {demand.spot + 1} is solid, so its cup can't change from `{held.wording()}`"
@@ -140,12 +140,35 @@ fn Outline.refuse(self, trick: Script, index: Size) {
   panic("a gesture is refused only for a reason")
 }
 
-fn Outline.check_supply(self, wanted: Int, color: Color, line: Int, loading_line: Int) {
+fn Outline.check_supply(self, trick: Script, index: Size, wanted: Int, color: Color, line: Int) {
   (total, stranded) = (@totals[Int(color)], @stranded.total(color))
   if wanted <= total - stranded { return }
   var reason = "this needs {wanted.with_noun("{color.name} ball", "{color.name} balls")}"
+  loading_line = trick.line_of(index)
   if line != loading_line { reason += " loaded before line {loading_line}" }
   reason += ", but the machine has {total}"
   if stranded > 0 { reason += ", with {stranded} stuck on solid spots" }
+  var lifts = List<Size>()
+  for spot in 0..machine.max_spots {
+    if @stranded.in_cup(spot, color) > 0 and @loaded_for(trick, index, spot) is some(lift) {
+      lifts.push(lift)
+    }
+  }
+
+  if lifts.min() is some(lift) { reason += " for line {trick.line_of(lift)}" }
   fail Mistake { line, reason }
+}
+
+// Returns the lift that the cup on a solid spot was loaded for, or none if the cup has been on
+// solid spots since the setup. `spot` is where it is before the gesture at `index`.
+fn Outline.loaded_for(self, trick: Script, index: Size, spot: Spot) -> Size? {
+  var at = spot
+  for earlier in reverse 0..index {
+    (a, b) = trick.gestures[earlier].exchange() else continue
+    if at != a and at != b { continue }
+    if @load_for(trick, earlier, a, b) is some(load) { return load.index }
+    at = a + b - at
+  }
+
+  none
 }

@@ -82,3 +82,58 @@ test "the balls that a refusal asks for get its author past it, and no fewer do"
 
   expect met > 1000
 }
+
+fn refusal(lines: [Str]) -> Text {
+  trick = script.parse(lines.join("\n"))
+  _ = Outline.new(trick).next_act(trick, trick.gestures.size) catch mistake {
+    return "{mistake.line}: {mistake.reason}"
+  }
+
+  "none"
+}
+
+const two_reds = """
+  table trap trap trap solid solid
+  turntable red red blue empty empty
+  cup 1 empty
+  cup 2 empty
+  cup 3 empty
+  """
+
+const one_stuck = "this needs 2 red balls, but the machine has 2, with 1 stuck on solid spots"
+
+test "a refusal names the first lift of the stuck cup's stay, wherever that is" {
+  expect refusal([two_reds, "slide 1 4", "lift 2 red red", "# later", "slide 4 5", "lift 5 red"])
+    == "7: {one_stuck} for line 10"
+  expect refusal([two_reds, "slide 1 4", "lift 2 red red and 4 red"]) == "7: {one_stuck} for line 7"
+  expect refusal([two_reds, "slide 1 4", "lift 4 red", "slide 4 5", "lift 5 red", "lift 2 red red"])
+    == "10: {one_stuck} for line 7"
+}
+
+test "a refusal names no lift from an earlier stay" {
+  stay = "slide 1 4\nlift 4 red"
+  expect refusal([two_reds, stay, "slide 4 1", stay, "lift 2 red red"])
+    == "11: {one_stuck} for line 10"
+}
+
+test "a refusal names the lowest line that a ball of its color is stuck for" {
+  away = each("slide 1 4\nslide 2 5", "slide 2 5\nslide 1 4")
+  expect refusal([two_reds, away, "lift 3 red", "lift 5 red", "lift 4 red"])
+    == "8: this needs 1 red ball, but the machine has 2, with 2 stuck on solid spots for line 9"
+  expect refusal([two_reds, away, "lift 3 red red", "lift 5 blue", "lift 4 red"])
+    == "8: {one_stuck} for line 10"
+}
+
+test "a refusal names no line for a ball that has been stuck since the setup" {
+  head = "table trap trap solid solid\nturntable red empty empty empty\ncup 1 empty\ncup 2 empty"
+  start = "{head}\ncup 3 red\nslide 3 4\nlift 4 red"
+  expect refusal([start, "lift 1 red red"]) == "8: {one_stuck}"
+  expect refusal([start, "slide 2 3", "lift 1 red", "lift 3 red"])
+    == "9: this needs 1 red ball, but the machine has 2, with 2 stuck on solid spots for line 10"
+}
+
+test "a refusal names the line of a lift of two cups" {
+  head = "table solid trap\nturntable empty blue empty red\ncup 2 empty\ncup 1 empty"
+  expect refusal([head, "swap 1 2", "lift 2 red blue", "lift 1 blue red and 2 empty"])
+    == "6: this needs 1 red ball, but the machine has 1, with 1 stuck on solid spots for line 7"
+}

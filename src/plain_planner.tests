@@ -16,9 +16,10 @@ pub fn plan(trick: Script) -> List<Step> {
   setup = trick.setup
   var state = State.of(setup), steps = List<Step>()
   var has_cup = setup.stations.map(station => station.cup is not none)
+  var loads: List<Demand?> = List.filled(setup.stations.size, none)  // of the cups on solid spots
   for index, demands in demands_by_cue(trick) {
     cue = trick.cue(index)
-    target = goal_for(demands, cue, state, setup)
+    target = goal_for(demands, cue, state, loads, setup)
     route = plain_search.find_route(
       state,
       target,
@@ -29,6 +30,11 @@ pub fn plan(trick: Script) -> List<Step> {
     if cue.gesture.exchange() is some((a, b)) {
       state = state.swapped(a, b)
       has_cup.swap(a, b)
+      for demand in demands { loads[demand.spot] = demand }
+      loads.swap(a, b)
+      for spot in [a, b] {
+        if setup.stations[spot].has_trapdoor { loads[spot] = none }
+      }
     }
 
     steps.push(Step { moves: route.moves, cue, explored: route.explored })
@@ -80,7 +86,7 @@ fn demands_by_cue(trick: Script) -> List<List<Demand>> {
 }
 
 // Fails if no hidden moves could meet these demands.
-fn goal_for(demands: [Demand], cue: Cue, state: State, setup: Setup) -> Goal {
+fn goal_for(demands: [Demand], cue: Cue, state: State, loads: [Demand?], setup: Setup) -> Goal {
   var goal = Goal.new()
   for demand in demands {
     if setup.stations[demand.spot].has_trapdoor { goal.add(demand.spot, demand.balls.colors()) }
@@ -89,7 +95,7 @@ fn goal_for(demands: [Demand], cue: Cue, state: State, setup: Setup) -> Goal {
   for demand in demands {
     if setup.stations[demand.spot].has_trapdoor {
       for color in Color.all {
-        check_supply(goal.total(color), color, demand, cue, state, setup)
+        check_supply(goal.total(color), color, demand, cue, state, loads, setup)
       }
     } else if state.under(demand.spot) != demand.balls {
       held = state.under(demand.spot).wording()
@@ -101,7 +107,15 @@ fn goal_for(demands: [Demand], cue: Cue, state: State, setup: Setup) -> Goal {
   goal
 }
 
-fn check_supply(wanted: Int, color: Color, demand: Demand, cue: Cue, state: State, setup: Setup) {
+fn check_supply(
+  wanted: Int,
+  color: Color,
+  demand: Demand,
+  cue: Cue,
+  state: State,
+  loads: [Demand?],
+  setup: Setup,
+) {
   var stranded = 0
   for spot, station in setup.stations {
     if not station.has_trapdoor { stranded += state.in_cup(spot, color) }
@@ -113,5 +127,10 @@ fn check_supply(wanted: Int, color: Color, demand: Demand, cue: Cue, state: Stat
   if demand.line != cue.line { reason += " loaded before line {cue.line}" }
   reason += ", but the machine has {total}"
   if stranded > 0 { reason += ", with {stranded} stuck on solid spots" }
+  lines = loads
+    .filter_map(load => load)
+    .filter(load => load.balls.colors().has(color))
+    .map(load => load.line)
+  if lines.min() is some(line) { reason += " for line {line}" }
   fail Mistake { line: demand.line, reason }
 }

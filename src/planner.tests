@@ -118,9 +118,9 @@ test "an impossible script is refused, with the reason" {
   expect outcome(["lift 1 green"]) == "5: this needs 1 green ball, but the machine has 0"
   expect outcome(["lift 1 red and 2 red"]) == "5: this needs 2 red balls, but the machine has 1"
   expect outcome(["slide 1 3", "lift 2 red", "lift 3 red"])
-    == "6: this needs 1 red ball, but the machine has 1, with 1 stuck on solid spots"
+    == "6: this needs 1 red ball, but the machine has 1, with 1 stuck on solid spots for line 7"
   expect outcome(["slide 1 3", "lift 3 red", "swap 2 3", "lift 3 red"])
-    == "8: this needs 1 red ball loaded before line 7, but the machine has 1, with 1 stuck on solid spots"
+    == "8: this needs 1 red ball loaded before line 7, but the machine has 1, with 1 stuck on solid spots for line 6"
   expect outcome(["slide 1 3", "lift 3 red", "lift 3 empty"])
     == "7: spot 3 is solid, so its cup can't change from `red`"
 }

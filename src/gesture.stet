@@ -1,6 +1,6 @@
 // One thing that the audience sees the arms do. A script may have millions, so each is five bytes.
 import ./machine { Spot, SpotByte }
-import ./packed { Balls }
+import ./packed { Balls, State }
 
 pub table Kind | keyword: Str | arms: Int | lifts: Int | is_exchange: Bool {
   lift         | "lift"       | 1         | 1          | false
@@ -46,6 +46,17 @@ pub fn Gesture.reveals(self) -> List<Reveal> { copy [@first, @second][..@kind.li
 // Returns the two spots whose cups trade places. One of them is bare in a slide.
 pub inline fn Gesture.exchange(self) -> (Spot, Spot)? {
   if @kind.is_exchange { (Int(@first.spot), Int(@second.spot)) } else { none }
+}
+
+// Returns where the gesture leaves the cup that was on this spot.
+pub inline fn Gesture.moved(self, spot: Spot) -> Spot {
+  (a, b) = @exchange() else return spot
+  if spot == a { b } else if spot == b { a } else { spot }
+}
+
+// Moves the balls along with their cups. Any gesture but an exchange trades a spot with itself.
+pub inline fn Gesture.carry(self, state: State) -> State {
+  state.swapped(@first.spot, if @kind.is_exchange { @second.spot } else { @first.spot })
 }
 
 // Returns the gesture as a script would have it.

@@ -27,4 +27,9 @@ pub inline fn Goal.within(self, cups: u64) -> Goal {
   Goal { cups: @cups & cups, wanted: State { bits: @wanted.bits & cups } }
 }
 
+// Returns the state with the goal's balls in place of those that its cups had.
+pub inline fn Goal.applied_to(self, state: State) -> State {
+  State { bits: (state.bits & ~@cups) | @wanted.bits }
+}
+
 pub inline fn Goal.is_met(self, state: State) -> Bool { state.bits & @cups == @wanted.bits }

@@ -6,6 +6,7 @@
 // it keeps no ball out of reach. That's why the planner never has to go back on a choice, and why
 // none of this depends on the routes that it finds.
 import ./goal { Goal }
+import ./lookahead { Lookahead }
 import ./machine { Color, Spot }
 import ./packed { Balls, State }
 import ./script { Mistake, Script }
@@ -15,15 +16,12 @@ import ./script { Mistake, Script }
 pub data Act { first: Size, goals: List<Goal>, guess: State }
 
 // `stranded` has just the balls that are on solid spots before the gesture at `next`.
-pub type Outline { trapdoors: u64, totals: packed.Tally, stranded: State, next: Size = 0 }
+pub type Outline { ahead: Lookahead, stranded: State, next: Size = 0 }
 
 pub fn Outline.new(trick: Script) -> Outline {
-  (start, trapdoors) = (State.of(trick.setup), packed.trapdoor_masks(trick.setup))
-  Outline {
-    trapdoors,
-    totals: start.totals(),
-    stranded: State { bits: start.bits & packed.cups_mask & ~trapdoors },
-  }
+  ahead = Lookahead.new(trick)
+  stranded = State { bits: State.of(trick.setup).bits & packed.cups_mask & ~ahead.trapdoors }
+  Outline { ahead, stranded }
 }
 
 // Returns the next act, of at most this many gestures, or none after the last. It fails with a
@@ -36,22 +34,11 @@ pub simd fn Outline.next_act(edit self, trick: Script, size: Size) -> Act? {
   goals.reserve_exact(end - first)
   for index in first..end {
     next = trick.gestures[index]
-    if next.exchange() is some((a, b)) {
-      var target = Goal.new()
-      if @load_for(trick, index, a, b) is some(load) { target = Goal.of(load.spot, load.balls) }
-      if not @can_supply(target) { @refuse(trick, index) }
-      @stranded.bits =
-        State { bits: @stranded.bits | target.wanted.bits }.swapped(a, b).bits & ~@trapdoors
-      goals.push(target)
-    } else {
-      shown = Goal.of_lifts(next)
-      target = shown.within(@trapdoors)
-      if not (shown.within(~@trapdoors).is_met(@stranded) & @can_supply(target)) {
-        @refuse(trick, index)
-      }
-
-      goals.push(target)
-    }
+    target = @ahead.demand(trick, index)
+    on_solid = Goal.of_lifts(next).within(~@ahead.trapdoors)
+    if not (on_solid.is_met(@stranded) & @can_supply(target)) { @refuse(trick, index) }
+    @stranded = @ahead.away_after(@stranded, next, target)
+    goals.push(target)
   }
 
   @next = end
@@ -61,39 +48,32 @@ pub simd fn Outline.next_act(edit self, trick: Script, size: Size) -> Act? {
 // What the cup on a spot has to hold, and the gesture that says so.
 data Demand { spot: Spot, balls: Balls, index: Size }
 
-inline fn Outline.is_solid(self, spot: Spot) -> Bool { @trapdoors & packed.cup_mask(spot) == 0 }
+inline fn Outline.is_solid(self, spot: Spot) -> Bool {
+  @ahead.trapdoors & packed.cup_mask(spot) == 0
+}
 
-// Returns what a cup has to take along, if this exchange moves one from a trapdoor to a solid spot.
-// A slide is a swap with a bare spot, which counts as an empty cup that's never lifted.
-inline fn Outline.load_for(self, trick: Script, index: Size, a: Spot, b: Spot) -> Demand? {
-  if @is_solid(a) == @is_solid(b) { return none }
-  var spot = a + (b - a) * Int(@is_solid(b))
-  from = a + b - spot
-
-  // Each stay on the solid spots is followed only once, so this takes linear time in all.
-  for later in index + 1..trick.gestures.size {
+// Returns the lift that a cup is loaded for, if this gesture takes one away to be lifted on a solid
+// spot. Only a refusal needs to know which lift that is.
+fn Outline.load_for(self, trick: Script, index: Size) -> Demand? {
+  from = try lookahead.leaving(trick.gestures[index], @ahead.trapdoors)
+  var spot = from
+  for later in index..trick.gestures.size {
     next = trick.gestures[later]
-    (is_first, is_second) = (next.first.spot == spot, next.second.spot == spot)
-    if not ((is_first | is_second) & (next.kind != :tap)) { continue }
-    if next.kind.lifts > 0 {
-      return Demand {
-        spot: from,
-        balls: if is_first { next.first.balls } else { next.second.balls },
-        index: later,
-      }
+    if next.reveals().first_where(shown => shown.spot == spot) is some(shown) {
+      return Demand { spot: from, balls: shown.balls, index: later }
     }
 
-    spot = Int(next.first.spot) + Int(next.second.spot) - spot
+    spot = next.moved(spot)
     if not @is_solid(spot) { break }
   }
 
-  Demand { spot: from, balls: Balls {}, index }
+  none
 }
 
 inline fn Outline.can_supply(self, target: Goal) -> Bool {
   needed = State { bits: target.wanted.bits | @stranded.bits }.tally(packed.cups_mask)
   var is_enough = true
-  for color in 0..4 { is_enough &= needed[color] <= @totals[color] }
+  for color in 0..4 { is_enough &= needed[color] <= @ahead.totals[color] }
   is_enough
 }
 
@@ -101,7 +81,7 @@ inline fn Outline.can_supply(self, target: Goal) -> Bool {
 fn Outline.guess(self) -> State {
   var state = @stranded, pocket = 0
   for color in Color.all {
-    for _ in @stranded.total(color)..@totals[Int(color)] {
+    for _ in @stranded.total(color)..@ahead.totals[Int(color)] {
       state.bits |= packed.ball_in_pocket(pocket, color)
       pocket += 1
     }
@@ -114,9 +94,7 @@ fn Outline.guess(self) -> State {
 fn Outline.refuse(self, trick: Script, index: Size) {
   next = trick.gestures[index]
   var demands = next.reveals().map(shown => Demand { spot: shown.spot, balls: shown.balls, index })
-  if next.exchange() is some((a, b)) and @load_for(trick, index, a, b) is some(load) {
-    demands.push(load)
-  }
+  if @load_for(trick, index) is some(load) { demands.push(load) }
 
   // Two cups that are lifted together draw on the same balls, so a reason counts those of both.
   var wanted = State { bits: 0 }
@@ -141,7 +119,7 @@ fn Outline.refuse(self, trick: Script, index: Size) {
 }
 
 fn Outline.check_supply(self, trick: Script, index: Size, wanted: Int, color: Color, line: Int) {
-  (total, stranded) = (@totals[Int(color)], @stranded.total(color))
+  (total, stranded) = (@ahead.totals[Int(color)], @stranded.total(color))
   if wanted <= total - stranded { return }
   var reason = "this needs {wanted.with_noun("{color.name} ball", "{color.name} balls")}"
   loading_line = trick.line_of(index)
@@ -164,10 +142,8 @@ fn Outline.check_supply(self, trick: Script, index: Size, wanted: Int, color: Co
 fn Outline.loaded_for(self, trick: Script, index: Size, spot: Spot) -> Size? {
   var at = spot
   for earlier in reverse 0..index {
-    (a, b) = trick.gestures[earlier].exchange() else continue
-    if at != a and at != b { continue }
-    if @load_for(trick, earlier, a, b) is some(load) { return load.index }
-    at = a + b - at
+    at = trick.gestures[earlier].moved(at)  // An exchange undoes itself.
+    if not @is_solid(at) { return @load_for(trick, earlier)?.index }
   }
 
   none

@@ -60,10 +60,7 @@ fn plan_until_met(
       explored: u16(route.explored),
     })
 
-    // Any other gesture trades a spot with itself.
-    next = trick.gestures[act.first + index]
-    other = if next.kind.is_exchange { next.second.spot } else { next.first.spot }
-    made.end = route.end.swapped(next.first.spot, other)
+    made.end = trick.gestures[act.first + index].carry(route.end)
   }
 
   made

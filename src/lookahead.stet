@@ -1,15 +1,22 @@
 // What each cup that leaves the trapdoors has ahead of it, and so what it takes along.
+//
+// A cup that's lifted on a solid spot is loaded with what it shows there. Any other is only
+// crossing, and keeps those of its balls that its next lift will show, unless they're needed
+// while it's away. So a kept ball is never missed, and no choice has to be undone.
 import ./gesture { Gesture }
 import ./goal { Goal }
 import ./machine { Spot, SpotByte }
 import ./packed { Balls, State }
 import ./script { Script }
 
-// What a gesture does with the cup on the trapdoor at `from`.
+// Whether a gesture takes a cup from a trapdoor to a solid spot, and what its next lift shows.
 type Departure =
-  | nobody                                // no cup goes from a trapdoor to a solid spot
-  | loaded(from: SpotByte, shown: Balls)  // it's lifted before it's back, and shows these
-  | crossing(from: SpotByte)              // it isn't lifted while it's away
+  | nobody
+  | loaded(from: SpotByte, shown: Balls)
+  | crossing(from: SpotByte, shown: Balls)
+
+// A cup that's never lifted again counts as showing three balls of every color, so it keeps any.
+const never_lifted = State { bits: packed.cups_mask }
 
 // There's a departure for each gesture.
 pub type Lookahead {
@@ -26,7 +33,7 @@ pub simd fn Lookahead.new(trick: Script) -> Lookahead {
 
   // `shown` has each cup's next lift, and `lifted_away` the masks of those that are on solid spots
   // until then.
-  var shown = State { bits: 0 }, lifted_away = State { bits: 0 }
+  var shown = never_lifted, lifted_away = State { bits: 0 }
   for index, next in reverse trick.gestures {
     lifts = Goal.of_lifts(next)
     shown = lifts.applied_to(next.carry(shown))
@@ -35,7 +42,7 @@ pub simd fn Lookahead.new(trick: Script) -> Lookahead {
       departures[index] = if lifted_away.bits & packed.cup_mask(from) != 0 {
         :loaded(u8(from), shown.under(from))
       } else {
-        :crossing(u8(from))
+        :crossing(u8(from), shown.under(from))
       }
     }
 
@@ -56,17 +63,56 @@ pub inline fn leaving(next: Gesture, trapdoors: u64) -> Spot? {
   }
 }
 
-// Returns what the cups on trapdoors have to hold before the gesture at `index`.
+// Returns what the cups on trapdoors have to hold before the gesture at `index`, if the machine is
+// in this state. Only its cups matter.
+pub inline fn Lookahead.goal(self, trick: Script, index: Size, state: State) -> Goal {
+  :crossing(from, shown) = @departures[index] else return @demand(trick, index)
+  Goal.of(from, @kept(trick, index, state, from, shown))
+}
+
+// Returns what a cup keeps as it crosses from this trapdoor. The cups that are away already have
+// made their choice, and those that cross later count as empty, so the first to leave comes first.
+//
+// It follows the cup only until it's back. At most four are away at once, so this takes linear time
+// in all.
+fn Lookahead.kept(
+  self,
+  trick: Script,
+  index: Size,
+  state: State,
+  from: Spot,
+  shown: Balls,
+) -> Balls {
+  var kept = state.under(from).at_most(shown.tally())
+  var spot = from, others = @away_in(state)
+  for later in index..trick.gestures.size {
+    if kept == Balls {} { break }
+    (next, needed) = (trick.gestures[later], @demand(trick, later))
+    if needed.wanted.bits != 0 { kept = kept.at_most(@spare(needed.applied_to(others))) }
+    others = @away_in(next.carry(needed.applied_to(others)))
+    spot = next.moved(spot)
+    if @trapdoors & packed.cup_mask(spot) != 0 { break }
+  }
+
+  kept
+}
+
+// Returns the goal that the script can't do without, in which a crossing cup keeps nothing.
 pub inline fn Lookahead.demand(self, trick: Script, index: Size) -> Goal {
   match @departures[index] {
     :nobody => Goal.of_lifts(trick.gestures[index]).within(@trapdoors)
     :loaded(from, shown) => Goal.of(from, shown)
-    :crossing(from) => Goal.of(from, Balls {})
+    :crossing(from, _) => Goal.of(from, Balls {})
   }
 }
 
-// Returns the balls that are on solid spots after a gesture whose goal has been met, given those
-// that were there before it.
-pub inline fn Lookahead.away_after(self, away: State, next: Gesture, target: Goal) -> State {
-  State { bits: next.carry(target.applied_to(away)).bits & ~@trapdoors }
+// Returns just the balls that are on solid spots.
+pub inline fn Lookahead.away_in(self, state: State) -> State {
+  State { bits: state.bits & packed.cups_mask & ~@trapdoors }
+}
+
+// Counts the machine's balls that these cups leave over, which is negative if it has too few.
+pub inline fn Lookahead.spare(self, cups: State) -> packed.Tally {
+  held = cups.tally(packed.cups_mask)
+  [@totals[0] - held[0], @totals[1] - held[1], @totals[2] - held[2], @totals[3] - held[3]]
 }

@@ -7,6 +7,7 @@ const vanish_bytes: [u8] = embed "../tricks/vanish.cups"
 const fair_bytes: [u8] = embed "../tricks/fair.cups"
 const vanish_score: [u8] = embed "../test/vanish.score"
 const vanish_picture: [u8] = embed "../test/vanish.picture"
+const crossings = embed "../test/crossing/"
 
 fn with_tool(scene: fn()) {
   scenarios.run(
@@ -32,6 +33,18 @@ test "the score tells of waits, and of balls in tow" with scenarios {
     expect output.contains(
       `  38  pull 3    pull 5    /#\  _   _   _   _  | ...  _   _   _   _   Y . . . . (. B G)  near tows RRR`
     )
+  })
+}
+
+fn crossing_file(name: Str) -> Text {
+  (crossings.first_where(file => file.0 == name) else panic("no such file")).1.utf8_lossy()
+}
+
+test "a cup that crosses solid spots keeps the balls that it can" with scenarios {
+  name = each("shuffle", "enough_for_both", "other_color", "lent", "vanished", "loaded")
+  with_tool(() => {
+    expect run_command("", input: crossing_file("{name}.cups"))
+      == CommandResult { stdout: crossing_file("{name}.score") }
   })
 }
 

@@ -1,27 +1,24 @@
-// Works out what the cups have to hold before each gesture, and whether they can.
+// Cuts a script into acts, and works out whether the machine can perform them.
 //
 // A cup that's on a trapdoor can always be changed later, so it's left alone until it's lifted. The
-// only choice that can't be undone is what a cup takes onto a solid spot. So the outline looks
-// ahead: such a cup is loaded with what it will have to show there, or else it's emptied, so that
-// it keeps no ball out of reach. That's why the planner never has to go back on a choice, and why
-// none of this depends on the routes that it finds.
+// only choice that can't be undone is what a cup takes onto a solid spot, and the lookahead makes
+// that so as to keep no needed ball out of reach. That's why the planner never has to go back on a
+// choice, and why a refusal depends neither on its routes nor on what a crossing cup keeps.
 import ./goal { Goal }
 import ./lookahead { Lookahead }
 import ./machine { Color, Spot }
 import ./packed { Balls, State }
 import ./script { Mistake, Script }
 
-// The goals of some gestures in a row, from the one at `first`. `guess` is a state in which they
-// could begin. It has the right balls on the solid spots.
-pub data Act { first: Size, goals: List<Goal>, guess: State }
+// Some gestures in a row, from the one at `first`. `guess` is a state in which they could begin.
+pub data Act { first: Size, size: Size, ahead: Frozen<Lookahead>, guess: State }
 
-// `stranded` has just the balls that are on solid spots before the gesture at `next`.
-pub type Outline { ahead: Lookahead, stranded: State, next: Size = 0 }
+// `stranded` has just the balls that have to be on solid spots before the gesture at `next`.
+pub type Outline { ahead: Frozen<Lookahead>, stranded: State, next: Size = 0 }
 
 pub fn Outline.new(trick: Script) -> Outline {
-  ahead = Lookahead.new(trick)
-  stranded = State { bits: State.of(trick.setup).bits & packed.cups_mask & ~ahead.trapdoors }
-  Outline { ahead, stranded }
+  ahead = Frozen.of(Lookahead.new(trick))
+  Outline { ahead, stranded: ahead.away_in(State.of(trick.setup)) }
 }
 
 // Returns the next act, of at most this many gestures, or none after the last. It fails with a
@@ -30,19 +27,19 @@ pub simd fn Outline.next_act(edit self, trick: Script, size: Size) -> Act? {
   (first, end) = (@next, min(@next + size, trick.gestures.size))
   if first == end { return none }
   guess = @guess()
-  var goals = List<Goal>()
-  goals.reserve_exact(end - first)
   for index in first..end {
     next = trick.gestures[index]
-    target = @ahead.demand(trick, index)
+    needed = @ahead.demand(trick, index).applied_to(@stranded)
     on_solid = Goal.of_lifts(next).within(~@ahead.trapdoors)
-    if not (on_solid.is_met(@stranded) & @can_supply(target)) { @refuse(trick, index) }
-    @stranded = @ahead.away_after(@stranded, next, target)
-    goals.push(target)
+    if not (on_solid.is_met(@stranded) & @ahead.spare(needed).all(count => count >= 0)) {
+      @refuse(trick, index)
+    }
+
+    @stranded = @ahead.away_in(next.carry(needed))
   }
 
   @next = end
-  Act { first, goals, guess }
+  Act { first, size: end - first, ahead: @ahead, guess }
 }
 
 // What the cup on a spot has to hold, and the gesture that says so.
@@ -68,13 +65,6 @@ fn Outline.load_for(self, trick: Script, index: Size) -> Demand? {
   }
 
   none
-}
-
-inline fn Outline.can_supply(self, target: Goal) -> Bool {
-  needed = State { bits: target.wanted.bits | @stranded.bits }.tally(packed.cups_mask)
-  var is_enough = true
-  for color in 0..4 { is_enough &= needed[color] <= @ahead.totals[color] }
-  is_enough
 }
 
 // Puts every ball that isn't stranded in a pocket.

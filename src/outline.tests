@@ -137,3 +137,11 @@ test "a refusal names the line of a lift of two cups" {
   expect refusal([head, "swap 1 2", "lift 2 red blue", "lift 1 blue red and 2 empty"])
     == "6: this needs 1 red ball, but the machine has 1, with 1 stuck on solid spots for line 7"
 }
+
+test "the balls that a crossing cup keeps aren't stuck" {
+  head = "table trap solid trap\nturntable empty empty empty\ncup 1 red\ncup 3 red"
+  expect refusal([head, "slide 1 2", "lift 3 red red red", "slide 2 1", "lift 1 red"])
+    == "6: this needs 3 red balls, but the machine has 2"
+  expect refusal([head, "slide 1 2", "lift 3 blue"])
+    == "6: this needs 1 blue ball, but the machine has 0"
+}

@@ -72,6 +72,21 @@ pub fn Balls.wording(self) -> Text {
 // A number of balls for each color.
 pub type Tally = [Int; 4]
 
+pub inline fn Balls.tally(self) -> Tally {
+  [Int(@counts & 3), Int((@counts >> 2) & 3), Int((@counts >> 4) & 3), Int(@counts >> 6)]
+}
+
+// Leaves out the balls that are over their color's limit, which is all of them if that's negative.
+pub inline fn Balls.at_most(self, limits: Tally) -> Balls {
+  held = @tally()
+  var counts: u8 = 0
+  for color in 0..4 {
+    counts |= u8(limits[color].clamp(0, held[color])) << (2 * color)
+  }
+
+  Balls { counts }
+}
+
 pub fn State.of(setup: Setup) -> State {
   claim every spot: Spot, color: Color { result.in_cup(spot, color) == setup.in_cup(spot, color) }
   claim every pocket: Pocket { result.in_pocket(pocket) == setup.in_pocket(pocket) }

@@ -91,7 +91,7 @@ pub fn random_handful(edit rng: Rng, edit pile: List<Color>) -> List<Color> {
   pile.split_off(pile.size - min(rng.below(4), pile.size)).sorted_by(color => Int(color))
 }
 
-fn words_for(balls: [Color]) -> Text {
+pub fn words_for(balls: [Color]) -> Text {
   if balls.is_empty() { "empty" } else { balls.map(color => color.name).join(" ") }
 }
 

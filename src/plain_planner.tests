@@ -1,5 +1,6 @@
-// The plain version of the outline and the planner, which takes the whole script in one pass each
-// way, and uses the plain search. The real ones have to agree.
+// The plain version of the outline and the planner, which takes the whole script at once, and uses
+// the plain search. The real ones have to agree.
+import ./gesture { Gesture }
 import ./machine { Color, HiddenMove, Setup, Spot }
 import ./packed { Balls, State }
 import ./script { Cue, Mistake, Script }
@@ -8,8 +9,9 @@ import ./plain_search { Goal }
 // A gesture, and the hidden moves that have to be made before it.
 pub data Step { moves: List<HiddenMove>, cue: Cue, explored: Size }
 
-// What the cup on a spot has to hold, and the line of the script that says so.
-data Demand { spot: Spot, balls: Balls, line: Int }
+// What the cup on a spot has to hold, and the line of the script that says so. A crossing cup
+// doesn't have to hold anything.
+data Demand { spot: Spot, balls: Balls, line: Int, is_crossing: Bool = false }
 
 // Returns a step for each cue. It fails with a Mistake if the machine can't perform the script.
 pub fn plan(trick: Script) -> List<Step> {
@@ -17,9 +19,15 @@ pub fn plan(trick: Script) -> List<Step> {
   var state = State.of(setup), steps = List<Step>()
   var has_cup = setup.stations.map(station => station.cup is not none)
   var loads: List<Demand?> = List.filled(setup.stations.size, none)  // of the cups on solid spots
-  for index, demands in demands_by_cue(trick) {
+  by_cue = demands_by_cue(trick)
+  for index, demands in by_cue {
     cue = trick.cue(index)
-    target = goal_for(demands, cue, state, loads, setup)
+    var target = goal_for(demands, cue, state, loads, setup)
+    if demands is [only] and only.is_crossing {
+      target = Goal.new()
+      target.add(only.spot, kept(trick, by_cue, index, only.spot, state))
+    }
+
     route = plain_search.find_route(
       state,
       target,
@@ -41,6 +49,83 @@ pub fn plan(trick: Script) -> List<Step> {
   }
 
   steps
+}
+
+// Returns where the cup on this spot is after an exchange, or any other gesture.
+pub fn spot_after(next: Gesture, spot: Spot) -> Spot {
+  match next.exchange() {
+    some((a, b)) if spot == a => b
+    some((a, b)) if spot == b => a
+    else => spot
+  }
+}
+
+// Returns what the cup that's on this spot before the cue at `index` shows next, if anything.
+pub fn next_shown(trick: Script, index: Int, from: Spot) -> List<Color>? {
+  var spot = from
+  for next in trick.gestures[index..] {
+    for shown in next.reveals() {
+      if shown.spot == spot { return shown.balls.colors() }
+    }
+
+    spot = spot_after(next, spot)
+  }
+
+  none
+}
+
+// Returns what a crossing cup keeps. It tries its balls one at a time.
+fn kept(
+  trick: Script,
+  by_cue: [List<Demand>],
+  index: Int,
+  from: Spot,
+  state: State,
+) -> List<Color> {
+  shown = next_shown(trick, index, from)
+  var balls = List<Color>()
+  for color in state.under(from).colors() {
+    count = balls.count(ball => ball == color) + 1
+    if shown is some(colors) and colors.count(ball => ball == color) < count { continue }
+    if count + most_needed(trick, by_cue, index, from, state, color) <= state.total(color) {
+      balls.push(color)
+    }
+  }
+
+  balls
+}
+
+// Counts the most balls of a color that the other cups have to hold at once while this one is away.
+// A cup that crosses later has no claim to any.
+fn most_needed(
+  trick: Script,
+  by_cue: [List<Demand>],
+  index: Int,
+  from: Spot,
+  state: State,
+  color: Color,
+) -> Int {
+  stations = trick.setup.stations
+  var counts = List.filled_by(stations.size, spot => state.in_cup(spot, color))
+  var spot = from, most = 0
+  for later in index..by_cue.size {
+    for other, station in stations {
+      if station.has_trapdoor { counts[other] = 0 }
+    }
+
+    for demand in by_cue[later] {
+      if stations[demand.spot].has_trapdoor {
+        counts[demand.spot] = demand.balls.colors().count(ball => ball == color)
+      }
+    }
+
+    most = max(most, counts.sum())
+    if trick.gestures[later].exchange() is some((a, b)) { counts.swap(a, b) }
+    spot = spot_after(trick.gestures[later], spot)
+    if stations[spot].has_trapdoor { break }
+  }
+
+  most
 }
 
 fn covered_doors(setup: Setup, has_cup: [Bool]) -> List<Spot> {
@@ -72,7 +157,7 @@ fn demands_by_cue(trick: Script) -> List<List<Demand>> {
       for (from, to) in [(a, b), (b, a)] {
         if stations[from].has_trapdoor and not stations[to].has_trapdoor {
           load = next_reveal[from].take()
-            else Demand { spot: from, balls: Balls {}, line: cue.line }
+            else Demand { spot: from, balls: Balls {}, line: cue.line, is_crossing: true }
           demands.push(Demand { ..load, spot: from })
         }
       }
@@ -118,7 +203,8 @@ fn check_supply(
 ) {
   var stranded = 0
   for spot, station in setup.stations {
-    if not station.has_trapdoor { stranded += state.in_cup(spot, color) }
+    is_crossing = loads[spot]?.is_crossing else false
+    if not station.has_trapdoor and not is_crossing { stranded += state.in_cup(spot, color) }
   }
 
   total = state.total(color)

@@ -40,17 +40,18 @@ fn plan_until_met(
   earlier: [Step],
   edit searcher: Searcher,
 ) -> Plan {
-  claim Searcher.find_route.calls.size <= act.goals.size
+  claim Searcher.find_route.calls.size <= act.size
 
   var made = Plan { end: start }
   if earlier.is_empty() {
-    made.steps.reserve_exact(act.goals.size)
-    made.moves.reserve_exact(usual_moves * act.goals.size)
+    made.steps.reserve_exact(act.size)
+    made.moves.reserve_exact(usual_moves * act.size)
   }
 
-  for index, target in act.goals {
+  for index in 0..act.size {
     state = made.end
     if earlier.get(index)?.start == state { break }
+    target = act.ahead.goal(trick, act.first + index, state)
     moves_before = made.moves.size
     route = searcher.find_route(state, target, edit made.moves)
       else panic("a goal can be reached whenever there are enough balls for it")

@@ -114,6 +114,63 @@ test "a cup leaves its ball behind if another will need it" {
   expect outcome(["lift 1 red", "slide 1 3", "lift 2 red"]) == "1 1 1"
 }
 
+// Returns what each cup holds as it's taken from a trapdoor to a solid spot.
+fn leaving_with(lines: [Str]) -> List<Text> {
+  trick = script.parse(lines.join("\n"))
+  stations = trick.setup.stations
+  var state = Plain.of(trick.setup), held = List<Text>()
+  for step in plan_in_acts(trick, 2) {
+    for move in step.moves {
+      state = state.after(move, trick.setup) else panic("an impossible move")
+    }
+
+    for from, cup in state.cups {
+      to = plain_planner.spot_after(step.cue.gesture, from)
+      if stations[from].has_trapdoor and not stations[to].has_trapdoor and cup is some(balls) {
+        held.push(plain.words_for(balls))
+      }
+    }
+
+    state = after_gesture(state, step.cue.gesture) else panic("a wrong reveal")
+  }
+
+  held
+}
+
+test "a crossing cup gives up only as many balls as are needed" {
+  head = "table trap trap solid\nturntable empty empty empty\ncup 1 red red blue\ncup 2 empty"
+  expect leaving_with([head, "slide 1 3"]) == ["red red blue"]
+  expect leaving_with([head, "slide 1 3", "lift 2 red"]) == ["red blue"]
+  expect leaving_with([head, "slide 1 3", "lift 2 red", "lift 2 blue", "lift 2 red"]) == ["red"]
+  expect leaving_with([head, "slide 1 3", "slide 3 1", "lift 2 red red"]) == ["red red blue"]
+
+  // The second cup is loaded while the first is still on the solid spot.
+  expect leaving_with([head, "slide 1 3", "swap 2 3", "lift 3 red"]) == ["red blue", "red"]
+}
+
+test "a crossing cup keeps only what it next shows, and gets no more" {
+  head = "table trap solid\nturntable green empty empty\ncup 1 red blue"
+  there_and_back = "slide 1 2\nslide 2 1"
+  expect leaving_with([head, there_and_back, "lift 1 red green", "lift 1 blue"]) == ["red"]
+  expect leaving_with([head, there_and_back, there_and_back, "slide 1 2", "lift 2 blue green"])
+    == ["blue", "blue", "blue green"]
+}
+
+test "of the cups that are away together, the first to leave has the first claim" {
+  head = "table trap trap trap solid solid\nturntable empty empty empty empty empty"
+  away = each("slide 1 4\nslide 2 5", "slide 2 4\nslide 1 5")
+  start = "{head}\ncup 1 red\ncup 2 red\ncup 3 empty\n{away}"
+  expect leaving_with([start, "lift 3 red"]) == ["red", "empty"]
+  expect leaving_with([start, "slide 4 1", "lift 3 red"]) == ["red", "red"]
+}
+
+test "a cup that leaves first has no claim to a ball that it doesn't keep" {
+  head = "table trap trap trap solid solid\nturntable red empty empty empty empty"
+  start = "{head}\ncup 1 empty\ncup 2 red\ncup 3 empty"
+  expect leaving_with([start, "slide 1 4", "slide 2 5", "lift 3 red", "slide 4 1", "lift 1 red"])
+    == ["empty", "red"]
+}
+
 test "an impossible script is refused, with the reason" {
   expect outcome(["lift 1 green"]) == "5: this needs 1 green ball, but the machine has 0"
   expect outcome(["lift 1 red and 2 red"]) == "5: this needs 2 red balls, but the machine has 1"

@@ -2,6 +2,7 @@
 #
 # The machine is the largest, with one solid spot and four cups. A cup's balls are drawn afresh for
 # each lift, except on the solid spot, where it keeps those that were drawn as it arrived.
+# With -v no_crossing=1, each cup that arrives there is lifted at once, in a gesture of its own.
 
 # Every awk gets the same numbers from this, which isn't true of rand().
 function below(limit) { seed = seed * 48271 % 2147483647; return int(seed / 2147483647 * limit) }
@@ -32,7 +33,9 @@ function any_cup(other,  spot) {
 function moved(a, b) {
   if (a != solid && b != solid) return
   split("", stuck)
-  if (bare != solid) on_solid = draw(1)
+  if (bare == solid) return
+  on_solid = draw(1)
+  if (no_crossing) print "lift", reveal(solid)
 }
 
 BEGIN {

@@ -1,9 +1,18 @@
 #!/bin/sh
-# Stages a fair day's routine of 150,000 gestures. The checksum is that of the score which the
-# program printed before it was tuned.
+# Stages a fair day's routine of 150,000 gestures, and checks that its score hasn't changed.
 set -eu
 
-awk -v gestures=150000 -f "$(dirname "$0")/fair_day.awk" > day.cups
-"$PROGRAM" day.cups > score
-tail -n 3 score
-[ "$(cksum < score)" = "2254435987 116246317" ] || { echo "the score has changed"; exit 1; }
+# Its arguments are the checksum, and any options for awk.
+check_day() {
+  expected=$1
+  shift
+  awk -v gestures=150000 "$@" -f "$(dirname "$0")/fair_day.awk" > day.cups
+  "$PROGRAM" day.cups > score
+  tail -n 3 score
+  [ "$(cksum < score)" = "$expected" ] || { echo "the score has changed"; exit 1; }
+}
+
+check_day "2856719823 115973715"
+
+# This checksum is from before a crossing cup could keep its balls.
+check_day "1552583513 119097209" -v no_crossing=1

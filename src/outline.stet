@@ -5,6 +5,7 @@
 // that so as to keep no needed ball out of reach. That's why the planner never has to go back on a
 // choice, and why a refusal depends neither on its routes nor on what a crossing cup keeps.
 import ./goal { Goal }
+import ./guess { Guesser }
 import ./lookahead { Lookahead }
 import ./machine { Color, Spot }
 import ./packed { Balls, State }
@@ -14,11 +15,11 @@ import ./script { Mistake, Script }
 pub data Act { first: Size, size: Size, ahead: Frozen<Lookahead>, guess: State }
 
 // `stranded` has just the balls that have to be on solid spots before the gesture at `next`.
-pub type Outline { ahead: Frozen<Lookahead>, stranded: State, next: Size = 0 }
+pub type Outline { ahead: Frozen<Lookahead>, stranded: State, guesser: Guesser, next: Size = 0 }
 
 pub fn Outline.new(trick: Script) -> Outline {
-  ahead = Frozen.of(Lookahead.new(trick))
-  Outline { ahead, stranded: ahead.away_in(State.of(trick.setup)) }
+  (ahead, start) = (Frozen.of(Lookahead.new(trick)), State.of(trick.setup))
+  Outline { ahead, stranded: ahead.away_in(start), guesser: Guesser.new(start) }
 }
 
 // Returns the next act, of at most this many gestures, or none after the last. It fails with a
@@ -26,7 +27,7 @@ pub fn Outline.new(trick: Script) -> Outline {
 pub simd fn Outline.next_act(edit self, trick: Script, size: Size) -> Act? {
   (first, end) = (@next, min(@next + size, trick.gestures.size))
   if first == end { return none }
-  guess = @guess()
+  start = @guesser.state(@ahead)
   for index in first..end {
     next = trick.gestures[index]
     needed = @ahead.demand(trick, index).applied_to(@stranded)
@@ -36,10 +37,11 @@ pub simd fn Outline.next_act(edit self, trick: Script, size: Size) -> Act? {
     }
 
     @stranded = @ahead.away_in(next.carry(needed))
+    @guesser.follow(trick, @ahead, index)
   }
 
   @next = end
-  Act { first, size: end - first, ahead: @ahead, guess }
+  Act { first, size: end - first, ahead: @ahead, guess: start }
 }
 
 // What the cup on a spot has to hold, and the gesture that says so.
@@ -65,19 +67,6 @@ fn Outline.load_for(self, trick: Script, index: Size) -> Demand? {
   }
 
   none
-}
-
-// Puts every ball that isn't stranded in a pocket.
-fn Outline.guess(self) -> State {
-  var state = @stranded, pocket = 0
-  for color in Color.all {
-    for _ in @stranded.total(color)..@ahead.totals[Int(color)] {
-      state.bits |= packed.ball_in_pocket(pocket, color)
-      pocket += 1
-    }
-  }
-
-  state
 }
 
 // Fails with the reason why no hidden moves could meet this gesture's demands.

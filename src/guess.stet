@@ -3,13 +3,19 @@
 // A wrong guess costs only time, until its plan meets the true one. That's soon for a ball that
 // lifts keep calling for. But a cup may keep a ball for the whole show, and if the guess had that
 // one anywhere else, every act would be planned again on one core. So this follows the cups.
+import ./goal { Goal }
 import ./lookahead { Lookahead }
 import ./machine { Color }
 import ./packed { State }
 import ./script { Script }
 
-// `cups` has what each cup probably holds.
-pub type Guesser { cups: State }
+// The lowest bit of each cup's byte.
+const each_cup: u64 = 0x01_0101_0101
+
+// `cups` has what each cup probably holds. Where a search can take a ball from either of two cups,
+// both are in doubt until they're lifted. A doubt is a bit in its cup's byte of `doubts`, which
+// moves up by one with each act.
+pub type Guesser { cups: State, doubts: State = State { bits: 0 } }
 
 pub fn Guesser.new(known: State) -> Guesser {
   Guesser { cups: State { bits: known.bits & packed.cups_mask } }
@@ -26,13 +32,23 @@ pub inline fn Guesser.follow(edit self, trick: Script, ahead: Lookahead, index: 
     }
   }
 
-  @cups = trick.gestures[index].carry(@cups)
+  next = trick.gestures[index]
+  @cups = next.carry(@cups)
+  @doubts = next.carry(State { bits: @doubts.bits & ~Goal.of_lifts(next).cups })
 }
+
+pub fn Guesser.end_act(edit self) { @doubts.bits = (@doubts.bits & (0x0f * each_cup)) << 1 }
+
+// Whether a doubt has lasted for four acts. Waiting for the true state leaves cores idle for about
+// one, so it isn't worth doing much sooner.
+pub fn Guesser.needs_truth(self) -> Bool { @doubts.bits & (0x10 * each_cup) != 0 }
 
 // A search takes a ball from one of the cups in `idle` when there are too few elsewhere. This takes
 // it from the first that has one.
 inline fn Guesser.take_ball(edit self, color: Color, idle: u64) {
-  holders = @cups.bits & idle & packed.color_mask(color)
+  counts = (@cups.bits & idle) >> (2 * Int(color))
+  holders = (counts | (counts >> 1)) & each_cup
+  if holders.count_ones() > 1 { @doubts.bits |= holders }
   @cups.bits -= packed.ball_in_cup(holders.trailing_zeros() / 8, color)
 }
 

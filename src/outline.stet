@@ -41,8 +41,17 @@ pub simd fn Outline.next_act(edit self, trick: Script, size: Size) -> Act? {
   }
 
   @next = end
+  @guesser.end_act()
   Act { first, size: end - first, ahead: @ahead, guess: start }
 }
+
+pub fn Outline.is_over(self, trick: Script) -> Bool { @next == trick.gestures.size }
+
+// Whether the acts so far should be finished, for `learn`, before another is guessed at.
+pub fn Outline.needs_truth(self) -> Bool { @guesser.needs_truth() }
+
+// Makes later guesses from the state that the acts so far really end in.
+pub fn Outline.learn(edit self, state: State) { @guesser = Guesser.new(state) }
 
 // What the cup on a spot has to hold, and the gesture that says so.
 data Demand { spot: Spot, balls: Balls, index: Size }

@@ -137,9 +137,6 @@ pub inline fn cup_bits(spot: Spot, balls: Balls) -> u64 { u64(balls.counts) << (
 // Returns the bits of a state that describe the cup on this spot.
 pub inline fn cup_mask(spot: Spot) -> u64 { u64(0xff) << (8 * spot) }
 
-// Returns the bits of a state that count this color, under every cup.
-pub inline fn color_mask(color: Color) -> u64 { u64(0x03_0303_0303) << (2 * Int(color)) }
-
 // Returns the cup masks of the spots that have trapdoors.
 pub fn trapdoor_masks(setup: Setup) -> u64 {
   claim every spot in 0..8 {

@@ -45,18 +45,22 @@ pub fn Show.of(take written: Script, act_size: Size = default_act_size) -> Show 
     act = acts.next_act(trick, act_size) else panic("a script has at least one gesture")
     staging.add(act, planner.plan(trick, act, staging.state, edit staging.searcher))
   } else {
-    (staging, _) = cores.fold_stream(
-      acts,
-      (edit rest) => rest.next_act(trick, act_size),
-      :in_order,
-      staging,
-      act => {
-        var searcher = Searcher.new(trick.setup, seen.roomy_slots)
-        draft = planner.plan(trick, act, act.guess, edit searcher)
-        (act, draft)
-      },
-      (edit so_far, take drafted) => so_far.add(drafted.0, take drafted.1),
-    )
+    while not acts.is_over(trick) {
+      (staging, acts) = cores.fold_stream(
+        acts,
+        (edit rest) => if rest.needs_truth() { none } else { rest.next_act(trick, act_size) },
+        :in_order,
+        staging,
+        act => {
+          var searcher = Searcher.new(trick.setup, seen.roomy_slots)
+          draft = planner.plan(trick, act, act.guess, edit searcher)
+          (act, draft)
+        },
+        (edit so_far, take drafted) => so_far.add(drafted.0, take drafted.1),
+      )
+
+      acts.learn(staging.state)
+    }
   }
 
   // A proof can't see that the fold hands back the Staging that it was given.

@@ -1,9 +1,11 @@
 import random
 import ./gesture { Gesture }
+import ./machine { Color, Setup, Spot }
 import ./outline { Outline }
 import ./plain { Plain }
 import ./plain_planner
 import ./script { Mistake }
+import ./show { Show }
 
 // Plans each act from its guess, and then corrects it.
 fn plan_in_acts(trick: Script, act_size: Size) -> List<plain_planner.Step> {
@@ -186,4 +188,118 @@ test "a refusal counts the balls under both of the cups that are lifted" {
   expect outcome(["lift 1 red red and 2 red"]) == "5: this needs 3 red balls, but the machine has 1"
   expect outcome(["lift 1 green and 2 green"])
     == "5: this needs 2 green balls, but the machine has 0"
+}
+
+// The next tests watch what the plan does, and don't use the plain planner's account of a crossing.
+
+// Writes a script whose lifts show what the cups hold anyway, but for some that are drawn afresh.
+fn mostly_honest(edit rng: random.Rng, setup: Setup, size: Int, trick_chance: F64) -> Script {
+  lines = plain.setup_lines(setup)
+  var text = copy lines, cups = Plain.of(setup).cups
+  for next in script.parse(lines + plain.random_gestures(edit rng, setup, size)).gestures {
+    if next.exchange() is some((a, b)) { cups.swap(a, b) }
+    var lifts = List<Text>()
+    for shown in next.reveals() {
+      if setup.stations[shown.spot].has_trapdoor and rng.chance(trick_chance) {
+        cups[shown.spot] = shown.balls.colors()
+      }
+
+      balls = cups[shown.spot] else panic("a lift has a cup")
+      lifts.push("{shown.spot + 1} {plain.words_for(balls)}")
+    }
+
+    text.add(if lifts.is_empty() { "{next.wording()}\n" } else { "lift {lifts.join(" and ")}\n" })
+  }
+
+  script.parse(text)
+}
+
+test "a script that needs no trickery has no hidden move and no wait" {
+  for seed in 0..1500 {
+    var rng = random.new(seed)
+    setup = plain.random_setup(edit rng, 8)
+    performance = Show.of(mostly_honest(edit rng, setup, 1 + seed % 40, 0), 1 + seed % 50)
+    expect performance.tape.hidden.all(orders => orders == 0)
+    expect performance.timings.all(timing => timing.wait == 0)
+  }
+}
+
+fn count_in(cup: List<Color>?, color: Color) -> Int { cup?.count(ball => ball == color) else 0 }
+
+// Returns how many gestures begin while a cup is away, if this one takes it across solid spots.
+fn crossing(trick: Script, index: Int, from: Spot) -> Int? {
+  var count = 0, spot = plain_planner.spot_after(trick.gestures[index], from)
+  if not trick.setup.stations[from].has_trapdoor or trick.setup.stations[spot].has_trapdoor {
+    return none
+  }
+
+  for next in trick.gestures[index + 1..] {
+    if trick.setup.stations[spot].has_trapdoor { break }
+    if next.reveals().any(shown => shown.spot == spot) { return none }
+    count += 1
+    spot = plain_planner.spot_after(next, spot)
+  }
+
+  count
+}
+
+// Whether every ball of a color is on a solid spot, or in a cup that this gesture lifts or takes to
+// one.
+fn is_all_in_use(setup: Setup, state: Plain, next: Gesture, color: Color) -> Bool {
+  var in_use = 0
+  for spot, station in setup.stations {
+    if not station.has_trapdoor
+        or not setup.stations[plain_planner.spot_after(next, spot)].has_trapdoor
+        or next.reveals().any(shown => shown.spot == spot) {
+      in_use += count_in(state.cups[spot], color)
+    }
+  }
+
+  in_use == plain.balls_of(setup).count(ball => ball == color)
+}
+
+test "a crossing cup gains no ball, and loses one that it could show only if none is to spare" {
+  var kept = 0, lent = 0
+  for seed in 0..5000 {
+    var rng = random.new(seed)
+    setup = plain.random_setup(edit rng, 8)
+    trick = mostly_honest(edit rng, setup, 20, 0.4)
+    steps = plan_in_acts(trick, 7) catch _ { continue }
+
+    // The machine before and after each gesture's hidden moves.
+    var state = Plain.of(setup), starts = List<Plain>(), ends = List<Plain>()
+    for step in steps {
+      starts.push(state)
+      for move in step.moves {
+        state = state.after(move, setup) else panic("an impossible move")
+      }
+
+      ends.push(state)
+      state = after_gesture(state, step.cue.gesture) else panic("a wrong reveal")
+    }
+
+    for index, step in steps {
+      for from in 0..setup.stations.size {
+        away = crossing(trick, index, from) else continue
+        expect step.moves.all(move => move is :turn(_) or (move is :sink(spot, _) and spot == from))
+        shown = plain_planner.next_shown(trick, index, from) else starts[index].cups[from] else []
+        for color in Color.all {
+          most = min(count_in(starts[index].cups[from], color), count_in(shown, color))
+          taken = count_in(ends[index].cups[from], color)
+          expect taken <= most
+          kept += taken
+          if taken == most { continue }
+          lent += 1
+          var is_missed = false
+          for later in index + 1..=index + away {
+            is_missed |= is_all_in_use(setup, ends[later], trick.gestures[later], color)
+          }
+
+          expect is_missed
+        }
+      }
+    }
+  }
+
+  expect kept > 500 and lent > 50
 }

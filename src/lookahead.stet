@@ -5,7 +5,7 @@
 // while it's away. So a kept ball is never missed, and no choice has to be undone.
 import ./gesture { Gesture }
 import ./goal { Goal }
-import ./machine { Spot, SpotByte }
+import ./machine { Color, Spot, SpotByte }
 import ./packed { Balls, State }
 import ./script { Script }
 
@@ -83,11 +83,18 @@ fn Lookahead.kept(
   from: Spot,
   shown: Balls,
 ) -> Balls {
+  // It has no ball to raise, and none that its next lift would have to sink.
+  claim every color: Color {
+    result.count(color) <= min(state.under(from).count(color), shown.count(color))
+  }
+
   var kept = state.under(from).at_most(shown.tally())
   var spot = from, others = @away_in(state)
   for later in index..trick.gestures.size {
     if kept == Balls {} { break }
     (next, needed) = (trick.gestures[later], @demand(trick, later))
+
+    // Only a demand for balls can leave fewer to spare.
     if needed.wanted.bits != 0 { kept = kept.at_most(@spare(needed.applied_to(others))) }
     others = @away_in(next.carry(needed.applied_to(others)))
     spot = next.moved(spot)

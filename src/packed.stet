@@ -73,11 +73,17 @@ pub fn Balls.wording(self) -> Text {
 pub type Tally = [Int; 4]
 
 pub inline fn Balls.tally(self) -> Tally {
+  claim every color: Color { result[Int(color)] == @count(color) } by bits
+
   [Int(@counts & 3), Int((@counts >> 2) & 3), Int((@counts >> 4) & 3), Int(@counts >> 6)]
 }
 
 // Leaves out the balls that are over their color's limit, which is all of them if that's negative.
 pub inline fn Balls.at_most(self, limits: Tally) -> Balls {
+  claim every color: Color {
+    result.count(color) == max(min(@count(color), limits[Int(color)]), 0)
+  } by bits
+
   held = @tally()
   var counts: u8 = 0
   for color in 0..4 {

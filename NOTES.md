@@ -17,14 +17,13 @@ None.
 ## Other rules that a user would notice
 - Every motion lasts one tick.
 - The show as a whole needn't be the shortest possible.
-- A setup with more balls than pockets is refused as malformed, even if its script would never move one.
+- Every ball needs a pocket. A setup with too few is refused as malformed, even if its script would never move one.
 - Gestures happen one after another, in the script's order. Only an arm's approach overlaps the gesture before.
 - The near arm starts at the first spot and the far arm at the last. A gesture goes to the arm that's ready for it sooner, then to the one that travels less, and then to the near arm. A wait for hidden moves doesn't count, so the nearer arm may be passed over though it would have been in time.
 - A lift takes 4 ticks and a tap 3. A slide or a swap takes 2, and 1 more for each spot that it moves.
 - A ball takes 3 ticks to pass a trapdoor: opening, moving and shutting. Several trapdoors can work at once, and one stays open if a second ball follows at once.
 - A trapdoor may work under a cup that's being tapped or held, but not in any tick when the cup is being raised, lowered, pulled or pushed.
-- A cup crosses solid spots if it leaves the trapdoors, and isn't lifted before it's back on one or the script ends. It keeps each ball that it holds and that its next lift will show, or all of them if it's never lifted again. Its other balls are sunk before it leaves, and none is raised for the crossing.
-- Of the balls that it would keep, it gives up only as many as are needed while it's away, by another cup's lift or by a cup that's loaded for a lift on a solid spot. If cups that are away together can't all keep a color, the one that left first has the first claim.
+- A crossing cup keeps only what it still holds as it leaves. A search may have taken a ball from it earlier, while it stood on a trapdoor, for a lift that could have had another cup's.
 - A refusal for want of balls names one color, and counts it in all of the lift's cups that are on trapdoors. A cup on a solid spot is counted on its own, when it's loaded.
 - If a cup takes a ball to a solid spot for a lift, it's the lift that lacks the ball that's blamed. Its refusal ends "with 1 stuck on solid spots for line 7", which is that cup's first lift of the stay, whether before, on or after the blamed line. Of several cups with that color, it gives the lowest line. It gives none if all the stuck balls have been on solid spots since the setup.
 - The order of the colors in a `lift` doesn't matter, and balls of one color are interchangeable.

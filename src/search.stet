@@ -93,7 +93,12 @@ pub inline fn Searcher.find_route(
 }
 
 // A node only has counters for the cups, so this is what finds the state that a route ends in.
-inline fn replay(start: State, moves: [HiddenMove], trapdoors: u64, pockets: PocketCount) -> State {
+pub inline fn replay(
+  start: State,
+  moves: [HiddenMove],
+  trapdoors: u64,
+  pockets: PocketCount,
+) -> State {
   claim start.after_all(moves, trapdoors, pockets) == result
 
   var state = start

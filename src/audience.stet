@@ -3,14 +3,18 @@
 // A tick is a *sight* if an arm raises a cup, pushes one onto a spot or taps one. A lift is one
 // sight, and so is a slide or a swap, when its cups arrive. A tap is three. No cup can be looked
 // under, or get to another spot, without a sight.
+//
+// A tick in which nothing moves is a sight too, of a reset. At any other time some part is at work,
+// since each motion waits only for another.
 import ./gesture { Gesture, Kind, Reveal }
 import ./motion { Motion, Side }
 import ./rig { Rig }
+import ./tape { Orders }
 
 // Progress through a script is counted in these parts of a gesture.
 pub const parts = 3
 
-pub spec fn is_sight(now: Rig) -> Bool { acts(now, :near) or acts(now, :far) }
+pub spec fn is_sight(now: Rig) -> Bool { acts(now, :near) or acts(now, :far) or is_still(now) }
 
 // How many parts of a gesture this tick is.
 pub spec fn parts_in(now: Rig) -> Int {
@@ -24,12 +28,12 @@ pub spec fn parts_in(now: Rig) -> Int {
 }
 
 // Whether this tick is a sight of this gesture, and of nothing else. Either arm may take either
-// part.
-pub spec fn is_sight_of(now: Rig, next: Gesture) -> Bool {
-  is_done_by(now, next, :near, :far) or is_done_by(now, next, :far, :near)
+// part. `opening` is the machine at tick 0.
+pub spec fn is_sight_of(now: Rig, next: Gesture, opening: Rig) -> Bool {
+  is_done_by(now, next, opening, :near, :far) or is_done_by(now, next, opening, :far, :near)
 }
 
-spec fn is_done_by(now: Rig, next: Gesture, one: Side, other: Side) -> Bool {
+spec fn is_done_by(now: Rig, next: Gesture, opening: Rig, one: Side, other: Side) -> Bool {
   (a, b) = (next.first.spot, next.second.spot)
   match next.kind {
     :lift => reveals(now, one, next.first) and not acts(now, other)
@@ -37,7 +41,16 @@ spec fn is_done_by(now: Rig, next: Gesture, one: Side, other: Side) -> Bool {
     :slide => brings(now, one, a, b) and not acts(now, other)
     :swap => brings(now, one, a, b) and brings(now, other, b, a)
     :tap => now.arm_does(one, :tap, a) and not acts(now, other)
+    :reset => is_still(now) and is_arranged_like(now, opening)
   }
+}
+
+spec fn is_still(now: Rig) -> Bool { now.orders == Orders {} }
+
+// The cups, the balls and the arms are in the same places. Nothing's in tow in a still tick.
+fn is_arranged_like(now: Rig, other: Rig) -> Bool {
+  (now.has_cup, now.cups, now.pockets, now.near_place, now.far_place)
+    == (other.has_cup, other.cups, other.pockets, other.near_place, other.far_place)
 }
 
 spec fn acts(now: Rig, side: Side) -> Bool { now.motion(side) is :raise | :push | :tap }
@@ -54,13 +67,17 @@ spec fn brings(now: Rig, side: Side, from: Int, to: Int) -> Bool {
 pub inline fn progress_in(now: Rig) -> u8 {
   claim result == parts_in(now)
 
-  progress_by_arms[now.orders.arms]
+  if now.orders == (Orders {}) { parts } else { progress_by_arms[now.orders.arms] }
 }
 
 // Whether this tick is a sight of this gesture. Which kind of gesture it is, and which arm does it,
-// can't be predicted, so nothing here branches on those.
-pub inline fn shows(now: Rig, next: Gesture) -> Bool {
-  claim result == is_sight_of(now, next)
+// can't be predicted, so nothing here branches on those, except for a reset, which is rare.
+pub inline fn shows(now: Rig, next: Gesture, opening: Rig) -> Bool {
+  claim result == is_sight_of(now, next, opening)
+
+  if next.kind == :reset {
+    return now.orders == (Orders {}) and is_arranged_like(now, opening)
+  }
 
   near = Deed.of_arm(now, now.orders.arms & 15, now.near_place, now.near_origin)
   far = Deed.of_arm(now, now.orders.arms >> 4, now.far_place, now.far_origin)
@@ -100,6 +117,7 @@ table code_for(kind: Kind) -> u8 {
   :lift or :lift_two => raise_code
   :slide or :swap    => push_code
   :tap               => tap_code
+  :reset             => 0
 }
 
 const progress_by_arms = list_progress()

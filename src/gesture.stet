@@ -8,13 +8,15 @@ pub table Kind | keyword: Str | arms: Int | lifts: Int | is_exchange: Bool {
   slide        | "slide"      | 1         | 0          | true
   swap         | "swap"       | 2         | 0          | true
   tap          | "tap"        | 1         | 0          | false
+  reset        | "reset"      | 0         | 0          | false
 }
 
 // What lifting the cup on one spot has to show.
 pub data Reveal { spot: SpotByte, balls: Balls }
 
 // A gesture at one spot has it as both `first` and `second`, and a cup that isn't lifted has no
-// balls here. So most code can treat every kind alike, with no branch to mispredict.
+// balls here. A reset has the first spot. So most code can treat every kind alike, with no branch
+// to mispredict.
 pub type Gesture {
   pub readonly kind: Kind,
   pub readonly first: Reveal,
@@ -32,6 +34,7 @@ pub inline fn Gesture.lift_two(first: Reveal, second: Reveal) -> Gesture {
 pub inline fn Gesture.slide(from: Spot, to: Spot) -> Gesture { unlifted(:slide, from, to) }
 pub inline fn Gesture.swap(a: Spot, b: Spot) -> Gesture { unlifted(:swap, a, b) }
 pub inline fn Gesture.tap(spot: Spot) -> Gesture { unlifted(:tap, spot, spot) }
+pub inline fn Gesture.reset() -> Gesture { unlifted(:reset, 0, 0) }
 
 inline fn unlifted(kind: Kind, first: Spot, second: Spot) -> Gesture {
   Gesture {
@@ -66,6 +69,7 @@ pub fn Gesture.wording(self) -> Text {
     :lift_two => "lift {@first.wording()} and {@second.wording()}"
     :slide | :swap => "{@kind.keyword} {@first.spot + 1} {@second.spot + 1}"
     :tap => "tap {@first.spot + 1}"
+    :reset => "reset"
   }
 }
 

@@ -23,6 +23,12 @@ pub fn Guesser.new(known: State) -> Guesser {
 
 // Moves on past a gesture that the machine can perform.
 pub inline fn Guesser.follow(edit self, trick: Script, ahead: Lookahead, index: Size) {
+  next = trick.gestures[index]
+  if next.kind == :reset {
+    self = Guesser.new(ahead.start)
+    return
+  }
+
   target = ahead.goal(trick, index, @cups)
   @cups = target.applied_to(@cups)
   spare = ahead.spare(@cups)
@@ -32,7 +38,6 @@ pub inline fn Guesser.follow(edit self, trick: Script, ahead: Lookahead, index: 
     }
   }
 
-  next = trick.gestures[index]
   @cups = next.carry(@cups)
   @doubts = next.carry(State { bits: @doubts.bits & ~Goal.of_lifts(next).cups })
 }

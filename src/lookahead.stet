@@ -18,8 +18,9 @@ type Departure =
 // A cup that's never lifted again counts as showing three balls of every color, so it keeps any.
 const never_lifted = State { bits: packed.cups_mask }
 
-// There's a departure for each gesture.
+// There's a departure for each gesture. `start` is the setup's state, which a reset goes back to.
 pub type Lookahead {
+  pub readonly start: State,
   pub readonly trapdoors: u64,
   pub readonly totals: packed.Tally,
   departures: List<Departure>,
@@ -28,7 +29,7 @@ pub type Lookahead {
 // Reads the script backward, so that it takes one pass however far off a cup's next lift is. A
 // slide is a swap with a bare spot, which counts as an empty cup that's never lifted.
 pub simd fn Lookahead.new(trick: Script) -> Lookahead {
-  trapdoors = packed.trapdoor_masks(trick.setup)
+  (start, trapdoors) = (State.of(trick.setup), packed.trapdoor_masks(trick.setup))
   var departures = List.filled(trick.gestures.size, Departure.nobody)
 
   // `shown` has each cup's next lift, and `lifted_away` the masks of those that are on solid spots
@@ -49,7 +50,7 @@ pub simd fn Lookahead.new(trick: Script) -> Lookahead {
     lifted_away.bits |= lifts.cups
   }
 
-  Lookahead { trapdoors, totals: State.of(trick.setup).totals(), departures }
+  Lookahead { start, trapdoors, totals: start.totals(), departures }
 }
 
 // Returns the trapdoor that this gesture takes a cup from, if it takes it to a solid spot.

@@ -34,6 +34,16 @@ pub data Station { has_trapdoor: Bool, cup: Handful? = none }
 pub data Setup { stations: List<Station>, pockets: List<Color?> }
   where 2 <= stations.size <= max_spots and stations.size <= pockets.size <= max_pockets
 
+// Returns the trapdoors that start with a cup on them.
+pub fn Setup.covered_doors(self) -> List<Spot> {
+  var doors = List<Spot>()
+  for spot, station in @stations {
+    if station.has_trapdoor and station.cup is not none { doors.push(spot) }
+  }
+
+  doors
+}
+
 // The claims' own words for a setup. Past its last spot or pocket, there's nothing.
 pub spec fn Setup.has_trapdoor(self, spot: Int) -> Bool {
   @stations.get(spot) is some(station) and station.has_trapdoor

@@ -8,6 +8,7 @@ const fair_bytes: [u8] = embed "../tricks/fair.cups"
 const vanish_score: [u8] = embed "../test/vanish.score"
 const vanish_picture: [u8] = embed "../test/vanish.picture"
 const crossings = embed "../test/crossing/"
+const resets = embed "../test/reset/"
 
 fn with_tool(scene: fn()) {
   scenarios.run(
@@ -45,6 +46,35 @@ test "a cup that crosses solid spots keeps the balls that it can" with scenarios
   with_tool(() => {
     expect run_command("", input: crossing_file("{name}.cups"))
       == CommandResult { stdout: crossing_file("{name}.score") }
+  })
+}
+
+fn reset_file(name: Str) -> Text {
+  (resets.first_where(file => file.0 == name) else panic("no such file")).1.utf8_lossy()
+}
+
+test "a reset brings the arms home and the balls back" with scenarios {
+  name = each("honest", "one_passage", "one_turn")
+  with_tool(() => {
+    expect run_command("", input: reset_file("{name}.cups"))
+      == CommandResult { stdout: reset_file("{name}.score") }
+  })
+}
+
+test "a reset has a caption in the pictures, and may be the whole show" with scenarios {
+  with_tool(() => {
+    expect run_command("--pictures", input: reset_file("one_passage.cups")).stdout
+      .contains("tick 16 -- line 7: reset (after a wait of 2 ticks)\n")
+    expect run_command("", input: "table trap trap\nturntable red empty\ncup 1 empty\nreset").stdout
+      .contains("\n1 gesture in 1 tick.\n")
+  })
+}
+
+test "a reset is malformed unless the cups are back" with scenarios {
+  with_tool(() => {
+    head = "table trap trap trap trap\nturntable empty empty empty empty\ncup 2 empty\ncup 1 red"
+    expect run_command("", input: "{head}\nslide 2 4\nslide 1 3\nreset\n")
+      == CommandResult { exit_code: 1, stderr: "cups: line 7: a reset needs a cup on spot 1\n" }
   })
 }
 

@@ -18,8 +18,8 @@ pub data Act { first: Size, size: Size, ahead: Frozen<Lookahead>, guess: State }
 pub type Outline { ahead: Frozen<Lookahead>, stranded: State, guesser: Guesser, next: Size = 0 }
 
 pub fn Outline.new(trick: Script) -> Outline {
-  (ahead, start) = (Frozen.of(Lookahead.new(trick)), State.of(trick.setup))
-  Outline { ahead, stranded: ahead.away_in(start), guesser: Guesser.new(start) }
+  ahead = Frozen.of(Lookahead.new(trick))
+  Outline { ahead, stranded: ahead.away_in(ahead.start), guesser: Guesser.new(ahead.start) }
 }
 
 // Returns the next act, of at most this many gestures, or none after the last. It fails with a

@@ -27,7 +27,8 @@ pub spec fn is_right(trick: Script, orders: Tape, tick: Int) -> Bool {
   cue = cue_at(trick.setup, orders, tick)
   before.is_safe(Frame.new(trick.setup), orders_for(orders, tick))
     and (not audience.is_sight(now)
-      or (cue < trick.gestures.size and audience.is_sight_of(now, trick.gestures[cue])))
+      or (cue < trick.gestures.size
+        and audience.is_sight_of(now, trick.gestures[cue], Rig.new(trick.setup))))
 }
 
 // The machine as a tick ends, if it's run from the start. It stands still for unsafe orders.
@@ -98,7 +99,7 @@ pub proof fn no_gesture_is_skipped(trick: Script, orders: Tape, cue: Int) {
 spec fn is_seen_at(trick: Script, orders: Tape, cue: Int, tick: Int) -> Bool {
   cue_at(trick.setup, orders, tick) == cue
     and trick.gestures.get(cue) is some(next)
-    and audience.is_sight_of(rig_at(trick.setup, orders, tick), next)
+    and audience.is_sight_of(rig_at(trick.setup, orders, tick), next, Rig.new(trick.setup))
 }
 
 proof fn is_seen_by(trick: Script, orders: Tape, cue: Int, end: Int) {

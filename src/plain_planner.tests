@@ -1,8 +1,10 @@
 // The plain version of the outline and the planner, which takes the whole script at once, and uses
-// the plain search. The real ones have to agree.
+// the plain search. The real ones have to agree. Many routes would do for a reset, so this asks the
+// real search for that one, and restore.tests judges those.
 import ./gesture { Gesture }
 import ./machine { Color, HiddenMove, Setup, Spot }
 import ./packed { Balls, State }
+import ./restore
 import ./script { Cue, Mistake, Script }
 import ./plain_search { Goal }
 
@@ -34,7 +36,13 @@ pub fn plan(trick: Script) -> List<Step> {
       covered_doors(setup, has_cup),
       setup.pockets.size,
     ) else panic("a goal can be reached whenever there are enough balls for it")
+    var moves = route.moves
     state = route.end
+    if cue.gesture.kind == :reset {
+      restore.add_route(setup, covered_doors(setup, has_cup), state, State.of(setup), edit moves)
+      state = State.of(setup)
+    }
+
     if cue.gesture.exchange() is some((a, b)) {
       state = state.swapped(a, b)
       has_cup.swap(a, b)
@@ -45,7 +53,7 @@ pub fn plan(trick: Script) -> List<Step> {
       }
     }
 
-    steps.push(Step { moves: route.moves, cue, explored: route.explored })
+    steps.push(Step { moves, cue, explored: route.explored })
   }
 
   steps

@@ -11,15 +11,25 @@ pub data Timing { cue: Cue, start: Size, wait: Size }
 pub data Schedule { beats: List<Beat>, timings: List<Timing> }
 
 pub fn Schedule.of(setup: Setup, steps: [Step]) -> Schedule {
-  var booking = Booking { arms: [Arm { column: 0 }, Arm { column: setup.stations.size - 1 }] }
-
-  var timings = List<Timing>()
+  var booking = Booking.new(setup), beats = List<Beat>(), timings = List<Timing>()
   for step in steps {
     for move in step.moves { booking.add_hidden_move(move) }
-    timings.push(booking.add_gesture(step.cue))
+    is_reset = step.cue.gesture.kind == :reset
+    timing = if is_reset {
+      booking.add_reset(step.cue, setup)
+    } else {
+      booking.add_gesture(step.cue)
+    }
+
+    timings.push(Timing { ..timing, start: beats.size + timing.start })
+
+    // What follows a reset is a show of its own.
+    if is_reset {
+      beats.extend(replace(edit booking, Booking.new(setup)).beats)
+    }
   }
 
-  Schedule { beats: booking.beats, timings }
+  Schedule { beats: beats + booking.beats, timings }
 }
 
 // One arm's part in a gesture. It begins with the hand on the cup at `from`, and ends with the hand
@@ -38,6 +48,7 @@ fn jobs_for(gesture: Gesture) -> List<Job> {
     :swap => [tow(a, b), tow(b, a)]
     // Three taps are just long enough to cover a ball's passage through a trapdoor.
     :tap => [Job { from: a, to: a, motions: [:tap, :tap, :tap] }]
+    :reset => []
   }
 }
 
@@ -64,6 +75,23 @@ type Booking {
   turntable_still_at: Size = 0,
   gesture_over_at: Size = 0,
   beats: List<Beat> = [],
+}
+
+fn Booking.new(setup: Setup) -> Booking {
+  Booking { arms: [Arm { column: 0 }, Arm { column: setup.stations.size - 1 }] }
+}
+
+fn Booking.add_reset(edit self, cue: Cue, setup: Setup) -> Timing {
+  var ready = @gesture_over_at
+  for side in Side.all {
+    (arm, home) = (@arms[Int(side)], Booking.new(setup).arms[Int(side)].column)
+    @travel(side, home)
+    ready = max(ready, arm.free_at + (home - arm.column).abs())
+  }
+
+  start = @beats.size
+  @beats.push(Beat {})
+  Timing { cue, start, wait: start - ready }
 }
 
 fn Booking.add_hidden_move(edit self, move: HiddenMove) {
@@ -146,11 +174,15 @@ fn Booking.approach(edit self, side: Side, spot: Spot, start: Int) {
     return
   }
 
+  @travel(side, spot)
+  @set_motion(side, start - 1, :reach)
+}
+
+fn Booking.travel(edit self, side: Side, spot: Spot) {
+  arm = @arms[Int(side)]
   for step in 0..(spot - arm.column).abs() {
     @set_motion(side, arm.free_at + step, if spot < arm.column { :go_left } else { :go_right })
   }
-
-  @set_motion(side, start - 1, :reach)
 }
 
 fn Booking.add_job(edit self, side: Side, job: Job, start: Int) {

@@ -7,14 +7,16 @@
 import ./machine { HiddenMove }
 import ./outline { Act }
 import ./packed { State }
+import ./restore
 import ./script { Script }
 import ./search { Searcher }
 
 // Few scripts take more hidden moves than this for each gesture.
 const usual_moves = 4
 
-// One gesture's search. `start` is the state before its hidden moves.
-pub data Step { start: State, move_count: u8, explored: u16 }
+// One gesture's search. `start` is the state before its hidden moves. `explored` leaves out a
+// reset's own search.
+pub data Step { start: State, move_count: u16, explored: u16 }
 
 // There's a step for each gesture, and `moves` has their hidden moves one after another.
 pub data Plan { steps: List<Step> = [], moves: List<HiddenMove> = [], end: State }
@@ -55,13 +57,21 @@ fn plan_until_met(
     moves_before = made.moves.size
     route = searcher.find_route(state, target, edit made.moves)
       else panic("a goal can be reached whenever there are enough balls for it")
+    next = trick.gestures[act.first + index]
+    made.end = route.end
+    if next.kind == :reset {
+      doors = trick.setup.covered_doors()
+      restore.add_route(trick.setup, doors, made.end, act.ahead.start, edit made.moves)
+      made.end = act.ahead.start
+    }
+
     made.steps.push(Step {
       start: state,
-      move_count: u8(made.moves.size - moves_before),
+      move_count: u16(made.moves.size - moves_before),
       explored: u16(route.explored),
     })
 
-    made.end = trick.gestures[act.first + index].carry(route.end)
+    made.end = next.carry(made.end)
   }
 
   made

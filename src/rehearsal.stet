@@ -19,6 +19,7 @@ pub data Flaw { reason: Text }
 // `progress` is how much of the script has been seen, in `audience.parts` of a gesture.
 pub type Rehearsal {
   frame: Frame,
+  opening: Rig,
   now: Rig,
   pub readonly tick: Size = 0,
   progress: Size = 0,
@@ -32,6 +33,7 @@ pub spec fn Rehearsal.has_performed(self, trick: Script, orders: Tape) -> Bool {
 
 spec fn Rehearsal.is_in_step(self, trick: Script, orders: Tape) -> Bool {
   @frame == Frame.new(trick.setup)
+    and @opening == Rig.new(trick.setup)
     and @tick <= orders.size()
     and @now == rig_at(trick.setup, orders, @tick)
     and @progress == progress_at(trick.setup, orders, @tick)
@@ -50,7 +52,8 @@ pub fn Rehearsal.new(setup: Setup) -> Rehearsal {
     if trick.setup == setup { result.has_performed(trick, orders) }
   }
 
-  Rehearsal { frame: Frame.new(setup), now: Rig.new(setup), bookmarks: [Rig.new(setup)] }
+  opening = Rig.new(setup)
+  Rehearsal { frame: Frame.new(setup), opening, now: opening, bookmarks: [opening] }
 }
 
 // Performs the tape as far as `end`, or fails with a Flaw.
@@ -107,7 +110,7 @@ simd fn Rehearsal.perform(edit self, trick: Script, orders: Tape, stop: Size) {
     parts = audience.progress_in(now)
     if parts > 0 {
       cue = progress / audience.parts
-      if cue >= trick.gestures.size or not audience.shows(now, trick.gestures[cue]) {
+      if cue >= trick.gestures.size or not audience.shows(now, trick.gestures[cue], @opening) {
         fail mismatch(next, trick.gestures.get(cue))
       }
 
@@ -124,7 +127,11 @@ simd fn Rehearsal.perform(edit self, trick: Script, orders: Tape, stop: Size) {
 // Says how a sight differs from the gesture that's due.
 fn mismatch(seen: Orders, due: Gesture?) -> Flaw {
   is_lift = seen.beat() is some(beat) and (beat.near == :raise or beat.far == :raise)
-  reason = if not is_lift {
+  reason = if due?.kind == :reset {
+    "the machine isn't as it began for a reset"
+  } else if seen == (Orders {}) {
+    "the machine stands still with no reset"
+  } else if not is_lift {
     "a slide, a swap or a tap doesn't match the script"
   } else if due is some(next) and next.kind.lifts > 0 {
     "a reveal doesn't match the script"

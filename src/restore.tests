@@ -2,15 +2,6 @@ import random { Rng }
 import ./machine { Direction, Station }
 import ./plain { Plain }
 
-fn doors_of(setup: Setup) -> List<Spot> {
-  var doors = List<Spot>()
-  for spot, station in setup.stations {
-    if station.has_trapdoor and station.cup is not none { doors.push(spot) }
-  }
-
-  doors
-}
-
 fn packed_form(setup: Setup, state: Plain) -> State {
   var stations = List<Station>()
   for spot, station in setup.stations {
@@ -32,7 +23,7 @@ fn after_all(setup: Setup, start: Plain, moves: [HiddenMove]) -> Plain {
 // Returns the route back to the setup, once the plain machine has got there by it.
 fn route_home(setup: Setup, start: Plain) -> List<HiddenMove> {
   var moves = List<HiddenMove>()
-  add_route(setup, doors_of(setup), packed_form(setup, start), State.of(setup), edit moves)
+  add_route(setup, setup.covered_doors(), packed_form(setup, start), State.of(setup), edit moves)
   expect after_all(setup, start, moves) == Plain.of(setup)
   moves
 }

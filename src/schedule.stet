@@ -8,16 +8,20 @@
 import ./gesture { Gesture, Kind }
 import ./machine { HiddenMove, Spot }
 import ./motion { Motion }
+import ./restore
 import ./script { Script }
 import ./tape { Tape }
 
 // Few scripts take more ticks than this for each gesture.
 const usual_ticks = 10
 
+// A transfer takes at most 7 ticks with the turns before it, and a search makes at most 16. The
+// rest is for the gesture before, and a reset's last turns.
+pub const max_gap = 7 * (16 + restore.max_transfers) + 16
+
 // How long after the one before a gesture begins, and for how many of those ticks it waited only
-// for hidden moves. Both fit, since a route takes under 120 ticks, and is over when its gesture
-// begins.
-pub data Timing { gap: u8, wait: u8 }
+// for hidden moves. Neither is over `max_gap`.
+pub data Timing { gap: u16, wait: u16 }
 
 pub data Schedule { tape: Tape, timings: List<Timing> }
 
@@ -30,6 +34,7 @@ data SpotTimes { hand_gone_at: Size = 0, covered_at: Size = 0, shut_at: Size = 0
 // A schedule that's being made. The tape runs on past what's been booked.
 pub type Booking {
   arms: [Arm; 2],
+  homes: [Spot; 2],
   spots: [SpotTimes; machine.max_spots] = [SpotTimes {}; machine.max_spots],
   turntable_still_at: Size = 0,
   all_shut_at: Size = 0,
@@ -48,7 +53,8 @@ pub type Booking {
 // A list that grows leaves its smaller selves in the heap, while room that's never used costs
 // nothing.
 pub fn Booking.new(trick: Script) -> Booking {
-  var booking = Booking { arms: [Arm { column: 0 }, Arm { column: trick.setup.stations.size - 1 }] }
+  homes: [Spot; 2] = [0, trick.setup.stations.size - 1]
+  var booking = Booking { arms: [Arm { column: homes[0] }, Arm { column: homes[1] }], homes }
   booking.tape.reserve(usual_ticks * trick.gestures.size)
   booking.timings.reserve_exact(trick.gestures.size)
   booking
@@ -66,7 +72,7 @@ pub inline fn Booking.add(edit self, moves: [HiddenMove], next: Gesture) {
     }
   }
 
-  @add_gesture(next)
+  if next.kind == :reset { @add_reset() } else { @add_gesture(next) }
 }
 
 // Returns how many ticks are final, and from now on refuses to change them. An arm's last
@@ -90,9 +96,9 @@ pub fn Booking.finish(take self) -> Schedule {
   Schedule { tape: take @tape, timings: take @timings }
 }
 
-// The last gesture is followed by a tick in which its arms withdraw.
+// Returns the first tick after all that's been booked.
 inline fn Booking.end(self) -> Size {
-  max(@gesture_over_at + 1, max(@all_shut_at, @turntable_still_at))
+  max(max(@arms[0].free_at, @arms[1].free_at), max(@all_shut_at, @turntable_still_at))
 }
 
 inline fn Booking.add_transfer(edit self, spot: Spot, transfer: u16) {
@@ -141,7 +147,26 @@ inline fn Booking.add_gesture(edit self, next: Gesture) {
   }
 
   @add_job(side, next.kind, a, a + shift, start, stays)
-  @timings.push(Timing { gap: u8(start - @gesture_start), wait: u8(start - ready) })
+  @add_timing(ready, start)
+}
+
+// Each arm goes home as soon as it has let go. The reset is the first tick in which nothing moves,
+// and no part is free until it's over, so what follows is booked as if the show began there.
+fn Booking.add_reset(edit self) {
+  for side, home in copy @homes {
+    arm = @arms[side]
+    @set_motions(side, arm.free_at, trips[home - arm.column + max_shift])
+    @arms[side] = Arm { column: home, free_at: arm.free_at + (home - arm.column).abs() }
+  }
+
+  start = @end()
+  @add_timing(max(@arms[0].free_at, @arms[1].free_at), start)
+  for edit arm in @arms { arm.free_at = start + 1 }
+  (@turntable_still_at, @gesture_over_at) = (start + 1, start + 1)
+}
+
+inline fn Booking.add_timing(edit self, ready: Int, start: Int) {
+  @timings.push(Timing { gap: u16(start - @gesture_start), wait: u16(start - ready) })
   @gesture_start = start
 }
 
@@ -248,6 +273,7 @@ fn Job.new(kind: Kind, shift: Int) -> Job {
     :slide | :swap => [Motion.pull] + travel(shift, :tow_left, :tow_right) + [Motion.push]
     // Three taps are just long enough to cover a ball's passage through a trapdoor.
     :tap => [:tap, :tap, :tap]
+    :reset => []  // No arm has a job in it.
   }
 
   Job { motions: motions_of([Motion.reach] + work + [Motion.withdraw]), size: u8(work.size) }

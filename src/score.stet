@@ -12,6 +12,7 @@ import ./piece { Piece }
 import ./rehearsal
 import ./rig { Frame, Rig }
 import ./scene { Scene }
+import ./schedule
 import ./show { Entrance, Show }
 import ./tape { Orders }
 
@@ -161,6 +162,7 @@ inline fn put_towed(edit out: [u8], at: Int, side: Side, balls: Balls) -> Int {
 }
 
 inline fn put_wording(edit out: [u8], start: Int, next: Gesture) -> Int {
+  if next.kind == :reset { return reset_wording.put(edit out, start) }
   is_lift = Int(next.kind.lifts > 0)
   (opening, joint) = wording_parts[Int(next.kind)]
   middle = put_reveal(edit out, opening.put(edit out, start), next.first, is_lift)
@@ -193,7 +195,11 @@ const zero_padded = List.filled_by(1000, number => "{number.zero_pad(3)} ".bytes
 const space_padded = List.filled_by(1000, number => "{number} ".pad_start(4).bytes.load_le32(0))
 
 const caption_start = piece.of<8>("-- line ")
-const caption_ends = List.filled_by(256, wait => piece.of<32>("{wait_text(wait)}\n"))
+
+const caption_ends =
+  List.filled_by(schedule.max_gap + 1, wait => piece.of<32>("{wait_text(wait)}\n"))
+
+const reset_wording = piece.of<8>(": {Kind.reset.keyword}")
 
 // What comes before a gesture's first spot, and before its second.
 const wording_parts = Kind.all.map(
@@ -264,14 +270,14 @@ fn wait_text(wait: Int) -> Text {
 }
 
 pub fn summary(performance: Show) -> Text {
-  ticks = performance.tape.size()
+  ticks = performance.tape.size().with_noun("tick", "ticks")
   gestures = performance.timings.size.with_noun("gesture", "gestures")
   busy = performance.tape.hidden.count(code => code != 0)
   wait = performance.timings.sum(timing => Int(timing.wait))
   explored = performance.explored.total.with_noun("state", "states")
   most = performance.explored.most
   """
-    {gestures} in {ticks.with_commas()} ticks.
+    {gestures} in {ticks}.
     Hidden moves run in {busy.with_commas()} of them, and hold up the arms for {wait.with_commas()}.
     The search explored {explored}, and at most {most.with_commas()} for one gesture.
 

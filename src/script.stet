@@ -10,8 +10,8 @@ pub data Cue { line: Int, gesture: Gesture }
 // The gesture at `index` is on this line, and those after it are on the next, until another jump.
 data Jump { index: Size, line: Int }
 
-// Only a Parser makes one, so each gesture finds a cup where it needs one, and there's a pocket for
-// every ball.
+// Only a Parser makes one, so each gesture finds a cup where it needs one, each reset finds them on
+// the setup's spots, and there's a pocket for every ball.
 pub type Script {
   pub readonly setup: Setup,
   pub readonly gestures: List<Gesture>,
@@ -42,13 +42,14 @@ pub fn parse(text: Str) -> Script {
   parser.finish()
 }
 
-// Which spots have cups, as a bit for each.
-type Cups { spot_count: Size = 0, bits: Int = 0 }
+// Which spots have cups, as a bit for each, and which had them in the setup.
+type Cups { spot_count: Size = 0, bits: Int = 0, setup_bits: Int = 0 }
 
 inline fn Cups.has(self, spot: Spot) -> Bool { (@bits >> spot) & 1 == 1 }
 
 // Whether `parse_gesture` would accept this. The halves aren't tested in turn, for speed.
 inline fn Cups.allow(self, next: Gesture) -> Bool {
+  if next.kind == :reset { return @bits == @setup_bits }
   (a, b) = (next.first.spot, next.second.spot)
   @has(a)
     & (b < @spot_count)
@@ -165,6 +166,7 @@ fn Parser.add_cup(edit self, line: Line) {
   Reveal { spot, balls } = parse_spot_and_balls(line, line.words, @stations.size)
   if @cups.has(spot) { fail line.mistake("spot {spot + 1} already has a cup") }
   @cups.bits |= 1 << spot
+  @cups.setup_bits = @cups.bits
   @stations[spot].cup = balls.colors()
   ball_count = @pockets.count(ball => ball is not none)
     + @stations.sum(each_one => Int(each_one.cup?.size else 0))
@@ -243,9 +245,20 @@ fn parse_gesture(line: Line, cups: Cups) -> Gesture {
       Gesture.swap(a, b)
     }
     ("tap", [word]) => Gesture.tap(parse_cup(line, word, cups))
+    ("reset", []) => {
+      bare = cups.setup_bits & ~cups.bits
+      if bare != 0 {
+        fail line.mistake("a reset needs a cup on spot {bare.trailing_zeros() + 1}")
+      }
+
+      Gesture.reset()
+    }
     ("slide" | "swap", _) => fail line.mistake("`{line.keyword}` takes two spots")
     ("tap", _) => fail line.mistake("`tap` takes one spot")
-    else => fail line.mistake("a gesture is `lift`, `slide`, `swap` or `tap`, not `{line.keyword}`")
+    ("reset", _) => fail line.mistake("`reset` stands alone on its line")
+    else => fail line.mistake(
+      "a gesture is `lift`, `slide`, `swap`, `tap` or `reset`, not `{line.keyword}`"
+    )
   }
 }
 

@@ -53,7 +53,7 @@ test "a bad setup is refused, with its line" {
 
 test "a bad gesture is refused, with its line" {
   for (gesture, reason) in [
-    ("wave 1", "a gesture is `lift`, `slide`, `swap` or `tap`, not `wave`"),
+    ("wave 1", "a gesture is `lift`, `slide`, `swap`, `tap` or `reset`, not `wave`"),
     ("lift 1", "expected a spot, and then colors or `empty`"),
     ("lift 1 red and", "expected a spot, and then colors or `empty`"),
     ("lift 2 red", "there's no cup on spot 2"),
@@ -68,6 +68,9 @@ test "a bad gesture is refused, with its line" {
     ("swap 1 2", "there's no cup on spot 2"),
     ("swap 3 3", "the arms can't both take the cup on spot 3"),
     ("tap", "`tap` takes one spot"),
+    ("reset 1", "`reset` stands alone on its line"),
+    ("reset reset", "`reset` stands alone on its line"),
+    ("resets", "a gesture is `lift`, `slide`, `swap`, `tap` or `reset`, not `resets`"),
     ("tap 0", "a spot is a number from 1 to 3, not `0`"),
     ("tap 4", "a spot is a number from 1 to 3, not `4`"),
   ] {
@@ -114,6 +117,8 @@ test "skimming changes nothing, even in a damaged script" {
     "\nslide 2 5",
     "\nlift 1 red and 1 red",
     "\ncup 2 empty",
+    "\nreset",
+    "\nreset\nreset",
   ]
 
   for seed in 0..3000 {
@@ -130,6 +135,15 @@ test "skimming changes nothing, even in a damaged script" {
     text = bytes.utf8_lossy()
     expect outcome(() => parse(text)) == outcome(() => plain_parse(text))
   }
+}
+
+test "a reset needs the cups on the setup's spots, in any order" {
+  reset = each("reset", "  reset # again")
+  expect complaint(setup_lines + reset) == "accepted"
+  expect complaint("{setup_lines}slide 1 2\nslide 3 1\nslide 2 3\n{reset}\n{reset}") == "accepted"
+  expect complaint("{setup_lines}slide 3 2\n{reset}\n") == "6: a reset needs a cup on spot 3"
+  expect complaint("table trap trap\nturntable red red\n{reset}\n") == "3: expected a `cup` line"
+  expect complaint("{setup_lines}{reset}\ncup 2 red").starts_with("6: a gesture is")
 }
 
 test "a cup is no longer where it slid from" {

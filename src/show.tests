@@ -37,6 +37,7 @@ fn as_scripted(gesture: Gesture) -> Text {
     :slide => "tow {[(a, b)].sorted()}"
     :swap => "tow {[(a, b), (b, a)].sorted()}"
     :tap => "tap {a}"
+    :reset => "reset"
   }
 }
 
@@ -65,6 +66,7 @@ fn work_in(gesture: Gesture) -> List<Text> {
     :lift | :lift_two => "raise,show,show,lower"
     :slide | :swap => "pull,{"tow to,".repeat(distance)}push"
     :tap => "tap,tap,tap"
+    :reset => "stand still"
   }
 
   words.split(',').map(word => "{word}")
@@ -183,6 +185,24 @@ test "the rehearsal holds a swap against the script" {
 
   // Both cups are pulled and pushed, but each goes back where it was.
   expect flaw("swap 1 4", towing([]), towing([])) == mismatch
+}
+
+test "the rehearsal holds a reset against the machine at tick 0" {
+  astray = "the machine isn't as it began for a reset"
+  expect flaw("reset\nreset", [:idle, :idle]) == "none"
+  expect flaw("reset", [:go_right, :go_left, :idle]) == "none"
+  expect flaw("reset", [:go_right, :idle]) == astray
+  expect flaw("reset", [], [:go_left, :idle]) == astray
+  expect flaw("reset", tapping(3)) == astray
+  expect flaw("reset", [:go_right, :go_left]) == "a gesture is missing"
+  expect flaw("tap 1", [Motion.idle] + tapping(3)) == "the machine stands still with no reset"
+
+  swap =
+    (towing([:tow_right; 3]) + [Motion.go_left; 3], towing([:tow_left; 3]) + [Motion.go_right; 3])
+  expect flaw("swap 1 4\nreset", swap.0 + [Motion.idle], swap.1) == astray
+
+  turned = script.parse("table trap trap\nturntable red empty\ncup 1 empty\nreset")
+  expect flaw_in(turned, Tape { arms: [0, 0], hidden: [tape.turn_left, 0] }) == astray
 }
 
 fn tapping(count: Int) -> List<Motion> {

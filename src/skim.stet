@@ -60,6 +60,7 @@ const and_word = Word(" and")
 const tap_word = Word("tap")
 const swap_word = Word("swap")
 const slide_word = Word("slide")
+const reset_word = Word("reset")
 
 // Returns the gesture that starts here, and where it ends.
 inline fn gesture_at(text: [u8], at: Size) -> (Gesture, Size)? {
@@ -75,7 +76,10 @@ inline fn gesture_at(text: [u8], at: Size) -> (Gesture, Size)? {
   }
 
   is_swap = swap_word.is_at(text, at)
-  if not (is_swap | slide_word.is_at(text, at)) { return none }
+  if not (is_swap | slide_word.is_at(text, at)) {
+    return if reset_word.is_at(text, at) { (Gesture.reset(), at + reset_word.size) } else { none }
+  }
+
   spots = at + slide_word.size - Int(is_swap)
   (a, b) = (try spot_at(text, spots), try spot_at(text, spots + 2))
   (if is_swap { Gesture.swap(a, b) } else { Gesture.slide(a, b) }, spots + 4)

@@ -1,4 +1,4 @@
-// What one or two of the cups have to hold before a gesture.
+// What some of the cups have to hold before a gesture.
 import ./gesture { Gesture }
 import ./machine { Spot }
 import ./packed { Balls, State }
@@ -10,6 +10,11 @@ pub fn Goal.new() -> Goal { Goal { cups: 0, wanted: State { bits: 0 } } }
 
 pub inline fn Goal.of(spot: Spot, balls: Balls) -> Goal {
   Goal { cups: packed.cup_mask(spot), wanted: State { bits: packed.cup_bits(spot, balls) } }
+}
+
+// Returns the goal that these cups are as in this state.
+pub inline fn Goal.as_in(state: State, cups: u64) -> Goal {
+  Goal { cups, wanted: State { bits: state.bits & cups } }
 }
 
 // Returns what a gesture shows, which is nothing unless it's a lift.

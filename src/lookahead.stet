@@ -3,6 +3,8 @@
 // A cup that's lifted on a solid spot is loaded with what it shows there. Any other is only
 // crossing, and keeps those of its balls that its next lift will show, unless they're needed
 // while it's away. So a kept ball is never missed, and no choice has to be undone.
+//
+// A reset counts as a lift of the cups on solid spots, and no cup looks past one.
 import ./gesture { Gesture }
 import ./goal { Goal }
 import ./machine { Color, Spot, SpotByte }
@@ -36,7 +38,8 @@ pub simd fn Lookahead.new(trick: Script) -> Lookahead {
   // until then.
   var shown = never_lifted, lifted_away = State { bits: 0 }
   for index, next in reverse trick.gestures {
-    lifts = Goal.of_lifts(next)
+    if next.kind == :reset { shown = never_lifted }
+    lifts = shown_by(next, start, trapdoors)
     shown = lifts.applied_to(next.carry(shown))
     lifted_away = next.carry(State { bits: lifted_away.bits & ~trapdoors })
     if leaving(next, trapdoors) is some(from) {
@@ -51,6 +54,15 @@ pub simd fn Lookahead.new(trick: Script) -> Lookahead {
   }
 
   Lookahead { start, trapdoors, totals: start.totals(), departures }
+}
+
+// Returns what a gesture shows, or what a reset has to find on the solid spots.
+pub inline fn shown_by(next: Gesture, start: State, trapdoors: u64) -> Goal {
+  if next.kind == :reset {
+    Goal.as_in(start, packed.cups_mask & ~trapdoors)
+  } else {
+    Goal.of_lifts(next)
+  }
 }
 
 // Returns the trapdoor that this gesture takes a cup from, if it takes it to a solid spot.

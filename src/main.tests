@@ -54,7 +54,7 @@ fn reset_file(name: Str) -> Text {
 }
 
 test "a reset brings the arms home and the balls back" with scenarios {
-  name = each("honest", "one_passage", "one_turn")
+  name = each("honest", "one_passage", "one_turn", "loaded", "crossing")
   with_tool(() => {
     expect run_command("", input: reset_file("{name}.cups"))
       == CommandResult { stdout: reset_file("{name}.score") }
@@ -75,6 +75,25 @@ test "a reset is malformed unless the cups are back" with scenarios {
     head = "table trap trap trap trap\nturntable empty empty empty empty\ncup 2 empty\ncup 1 red"
     expect run_command("", input: "{head}\nslide 2 4\nslide 1 3\nreset\n")
       == CommandResult { exit_code: 1, stderr: "cups: line 7: a reset needs a cup on spot 1\n" }
+  })
+}
+
+test "a reset is refused as a lift of its solid spots would be" with scenarios {
+  with_tool(() => {
+    away = "cup 2 red\nslide 2 1\nslide 1 2"
+    expect run_command(
+      "",
+      input: "table trap solid\nturntable empty empty\n{away}\nlift 2 empty\nreset\n",
+    )
+      == CommandResult {
+        exit_code: 1,
+        stderr: "cups: line 7: spot 2 is solid, so its cup can't change from `empty`\n",
+      }
+
+    head = "table trap solid trap\nturntable empty empty empty\ncup 2 red\ncup 3 empty"
+    reason = "this needs 1 red ball, but the machine has 1, with 1 stuck on solid spots for line 8"
+    expect run_command("", input: "{head}\nslide 2 1\nslide 1 2\nlift 3 red\nreset\n")
+      == CommandResult { exit_code: 1, stderr: "cups: line 7: {reason}\n" }
   })
 }
 

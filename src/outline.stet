@@ -4,10 +4,10 @@
 // only choice that can't be undone is what a cup takes onto a solid spot, and the lookahead makes
 // that so as to keep no needed ball out of reach. That's why the planner never has to go back on a
 // choice, and why a refusal depends neither on its routes nor on what a crossing cup keeps.
-import ./goal { Goal }
+import ./gesture { Gesture, Reveal }
 import ./guess { Guesser }
 import ./lookahead { Lookahead }
-import ./machine { Color, Spot }
+import ./machine { Color, Setup, Spot }
 import ./packed { Balls, State }
 import ./script { Mistake, Script }
 
@@ -31,7 +31,7 @@ pub simd fn Outline.next_act(edit self, trick: Script, size: Size) -> Act? {
   for index in first..end {
     next = trick.gestures[index]
     needed = @ahead.demand(trick, index).applied_to(@stranded)
-    on_solid = Goal.of_lifts(next).within(~@ahead.trapdoors)
+    on_solid = lookahead.shown_by(next, @ahead.start, @ahead.trapdoors).within(~@ahead.trapdoors)
     if not (on_solid.is_met(@stranded) & @ahead.spare(needed).all(count => count >= 0)) {
       @refuse(trick, index)
     }
@@ -60,6 +60,18 @@ inline fn Outline.is_solid(self, spot: Spot) -> Bool {
   @ahead.trapdoors & packed.cup_mask(spot) == 0
 }
 
+// Returns what a gesture shows. A reset counts as a lift of the setup's cups on solid spots.
+fn reveals_of(next: Gesture, setup: Setup) -> List<Reveal> {
+  var reveals = next.reveals()
+  for spot, station in setup.stations {
+    if next.kind == :reset and not station.has_trapdoor and station.cup is some(balls) {
+      reveals.push(Reveal { spot: u8(spot), balls: Balls.of(balls) })
+    }
+  }
+
+  reveals
+}
+
 // Returns the lift that a cup is loaded for, if this gesture takes one away to be lifted on a solid
 // spot. Only a refusal needs to know which lift that is.
 fn Outline.load_for(self, trick: Script, index: Size) -> Demand? {
@@ -67,7 +79,7 @@ fn Outline.load_for(self, trick: Script, index: Size) -> Demand? {
   var spot = from
   for later in index..trick.gestures.size {
     next = trick.gestures[later]
-    if next.reveals().first_where(shown => shown.spot == spot) is some(shown) {
+    if reveals_of(next, trick.setup).first_where(shown => shown.spot == spot) is some(shown) {
       return Demand { spot: from, balls: shown.balls, index: later }
     }
 
@@ -81,7 +93,8 @@ fn Outline.load_for(self, trick: Script, index: Size) -> Demand? {
 // Fails with the reason why no hidden moves could meet this gesture's demands.
 fn Outline.refuse(self, trick: Script, index: Size) {
   next = trick.gestures[index]
-  var demands = next.reveals().map(shown => Demand { spot: shown.spot, balls: shown.balls, index })
+  var demands = reveals_of(next, trick.setup)
+    .map(shown => Demand { spot: shown.spot, balls: shown.balls, index })
   if @load_for(trick, index) is some(load) { demands.push(load) }
 
   // Two cups that are lifted together draw on the same balls, so a reason counts those of both.
@@ -126,10 +139,11 @@ fn Outline.check_supply(self, trick: Script, index: Size, wanted: Int, color: Co
 }
 
 // Returns the lift that the cup on a solid spot was loaded for, or none if the cup has been on
-// solid spots since the setup. `spot` is where it is before the gesture at `index`.
+// solid spots since the setup or a reset. `spot` is where it is before the gesture at `index`.
 fn Outline.loaded_for(self, trick: Script, index: Size, spot: Spot) -> Size? {
   var at = spot
   for earlier in reverse 0..index {
+    if trick.gestures[earlier].kind == :reset { break }
     at = trick.gestures[earlier].moved(at)  // An exchange undoes itself.
     if not @is_solid(at) { return @load_for(trick, earlier)?.index }
   }

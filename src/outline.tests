@@ -145,3 +145,28 @@ test "the balls that a crossing cup keeps aren't stuck" {
   expect refusal([head, "slide 1 2", "lift 3 blue"])
     == "6: this needs 1 blue ball, but the machine has 0"
 }
+
+test "a reset's refusal takes the lowest spot first, however many are solid" {
+  head = "table solid solid solid solid\nturntable empty empty empty empty"
+  start = "{head}\ncup 4 yellow\ncup 3 green\ncup 2 blue\ncup 1 red"
+  expect refusal([start, "swap 4 2", "reset"])
+    == "8: spot 2 is solid, so its cup can't change from `yellow`"
+  expect refusal([start, "swap 4 3", "reset"])
+    == "8: spot 3 is solid, so its cup can't change from `yellow`"
+  expect refusal([start, "swap 4 3", "swap 3 4", "reset"]) == "none"
+}
+
+const red_on_solid = "table trap trap solid\nturntable red empty empty\ncup 1 empty\ncup 3 red"
+
+test "a cup that can't be loaded for a reset is blamed on the reset's line" {
+  expect refusal([red_on_solid, "swap 1 3", "lift 3 red", "swap 1 3", "reset"]) == "none"
+  head = "table trap solid\nturntable empty empty\ncup 1 empty\ncup 2 red"
+  expect refusal([head, "swap 1 2", "reset"])
+    == "6: this needs 1 red ball loaded before line 5, but the machine has 1, with 1 stuck on solid spots"
+}
+
+test "after a reset, a cup counts as having been on its solid spot since the setup" {
+  away = "slide 3 2\nslide 2 3"
+  expect refusal([red_on_solid, away, "lift 1 red red", "reset"]) == "7: {one_stuck} for line 8"
+  expect refusal([red_on_solid, away, "reset", "lift 1 red red", "reset"]) == "8: {one_stuck}"
+}

@@ -1,7 +1,7 @@
 // The plain version of the outline and the planner, which takes the whole script at once, and uses
 // the plain search. The real ones have to agree. Many routes would do for a reset, so this asks the
 // real search for that one, and restore.tests judges those.
-import ./gesture { Gesture }
+import ./gesture { Gesture, Reveal }
 import ./machine { Color, HiddenMove, Setup, Spot }
 import ./packed { Balls, State }
 import ./restore
@@ -41,6 +41,7 @@ pub fn plan(trick: Script) -> List<Step> {
     if cue.gesture.kind == :reset {
       restore.add_route(setup, covered_doors(setup, has_cup), state, State.of(setup), edit moves)
       state = State.of(setup)
+      loads.fill(none)
     }
 
     if cue.gesture.exchange() is some((a, b)) {
@@ -68,14 +69,29 @@ pub fn spot_after(next: Gesture, spot: Spot) -> Spot {
   }
 }
 
-// Returns what the cup that's on this spot before the cue at `index` shows next, if anything.
+// Returns what a gesture shows, if a reset is taken for a lift of the cups on solid spots.
+pub fn reveals_in(setup: Setup, next: Gesture) -> List<Reveal> {
+  if next.kind != :reset { return next.reveals() }
+  var reveals = List<Reveal>()
+  for spot in 0..setup.stations.size {
+    balls = setup.stations[spot].cup else continue
+    if setup.stations[spot].has_trapdoor { continue }
+    reveals.push(Reveal { spot: u8(spot), balls: Balls.of(balls) })
+  }
+
+  reveals
+}
+
+// Returns what the cup that's on this spot before the cue at `index` shows next, if anything. It
+// looks no further than a reset.
 pub fn next_shown(trick: Script, index: Int, from: Spot) -> List<Color>? {
   var spot = from
   for next in trick.gestures[index..] {
-    for shown in next.reveals() {
+    for shown in reveals_in(trick.setup, next) {
       if shown.spot == spot { return shown.balls.colors() }
     }
 
+    if next.kind == :reset { break }
     spot = spot_after(next, spot)
   }
 
@@ -153,7 +169,7 @@ fn demands_by_cue(trick: Script) -> List<List<Demand>> {
   for index in reverse 0..trick.gestures.size {
     cue = trick.cue(index)
     var demands = List<Demand>()
-    for shown in cue.gesture.reveals() {
+    for shown in reveals_in(trick.setup, cue.gesture) {
       demand = Demand { spot: shown.spot, balls: shown.balls, line: cue.line }
       if not stations[shown.spot].has_trapdoor { next_reveal[shown.spot] = demand }
       demands.push(demand)

@@ -173,6 +173,18 @@ test "a cup that leaves first has no claim to a ball that it doesn't keep" {
     == ["empty", "red"]
 }
 
+test "a crossing cup looks no further than the next reset" {
+  head = "table trap solid\nturntable empty empty empty\ncup 1 red blue"
+  expect leaving_with([head, "slide 1 2", "slide 2 1", "reset", "lift 1 empty"]) == ["red blue"]
+}
+
+test "a cup that's back on a solid spot for a reset next shows the setup's balls" {
+  head = "table trap trap solid\nturntable blue empty empty\ncup 2 empty\ncup 3 red"
+  there_and_back = "slide 1 3\nslide 3 1"
+  expect leaving_with([head, "slide 3 1", "lift 1 red blue", there_and_back, "slide 1 3", "reset"])
+    == ["red", "red"]
+}
+
 test "an impossible script is refused, with the reason" {
   expect outcome(["lift 1 green"]) == "5: this needs 1 green ball, but the machine has 0"
   expect outcome(["lift 1 red and 2 red"]) == "5: this needs 2 red balls, but the machine has 1"

@@ -11,10 +11,12 @@ import ./machine { Color, Spot, SpotByte }
 import ./packed { Balls, State }
 import ./script { Script }
 
-// Whether a gesture takes a cup from a trapdoor to a solid spot, and what its next lift shows.
+// Whether a gesture takes a cup from a trapdoor to a solid spot, and what its next lift shows. The
+// `last` is loaded too, and leaves no cup on a trapdoor from then until a reset.
 type Departure =
   | nobody
   | loaded(from: SpotByte, shown: Balls)
+  | last(from: SpotByte, shown: Balls)
   | crossing(from: SpotByte, shown: Balls)
 
 // A cup that's never lifted again counts as showing three balls of every color, so it keeps any.
@@ -36,14 +38,17 @@ pub simd fn Lookahead.new(trick: Script) -> Lookahead {
 
   // `shown` has each cup's next lift, and `lifted_away` the masks of those that are on solid spots
   // until then.
-  var shown = never_lifted, lifted_away = State { bits: 0 }
+  var shown = never_lifted, lifted_away = State { bits: 0 }, is_last = false
+  ends_on_solid = trick.setup.covered_doors().is_empty()
   for index, next in reverse trick.gestures {
-    if next.kind == :reset { shown = never_lifted }
+    if next.kind == :reset { (shown, is_last) = (never_lifted, ends_on_solid) }
     lifts = shown_by(next, start, trapdoors)
     shown = lifts.applied_to(next.carry(shown))
     lifted_away = next.carry(State { bits: lifted_away.bits & ~trapdoors })
     if leaving(next, trapdoors) is some(from) {
-      departures[index] = if lifted_away.bits & packed.cup_mask(from) != 0 {
+      departures[index] = if replace(edit is_last, false) {
+        :last(u8(from), shown.under(from))
+      } else if lifted_away.bits & packed.cup_mask(from) != 0 {
         :loaded(u8(from), shown.under(from))
       } else {
         :crossing(u8(from), shown.under(from))
@@ -121,9 +126,15 @@ fn Lookahead.kept(
 pub inline fn Lookahead.demand(self, trick: Script, index: Size) -> Goal {
   match @departures[index] {
     :nobody => Goal.of_lifts(trick.gestures[index]).within(@trapdoors)
-    :loaded(from, shown) => Goal.of(from, shown)
+    :loaded(from, shown) | :last(from, shown) => Goal.of(from, shown)
     :crossing(from, _) => Goal.of(from, Balls {})
   }
+}
+
+// Returns the trapdoor that this gesture takes a cup from, if it's the last chance to put the
+// pockets in order for a reset.
+pub inline fn Lookahead.last_door(self, index: Size) -> Spot? {
+  if @departures[index] is :last(from, _) { Int(from) } else { none }
 }
 
 // Returns just the balls that are on solid spots.

@@ -42,6 +42,15 @@ pub fn plan(trick: Script) -> List<Step> {
       restore.add_route(setup, covered_doors(setup, has_cup), state, State.of(setup), edit moves)
       state = State.of(setup)
       loads.fill(none)
+    } else if covered_doors(setup, has_cup) is [door] and is_last_chance(trick, index, has_cup) {
+      ordered = State {
+        bits: (state.bits & packed.cups_mask) | (State.of(setup).bits & ~packed.cups_mask),
+      }
+
+      if ordered.totals() == state.totals() {
+        restore.add_route(setup, [door], state, ordered, edit moves)
+        state = ordered
+      }
     }
 
     if cue.gesture.exchange() is some((a, b)) {
@@ -58,6 +67,17 @@ pub fn plan(trick: Script) -> List<Step> {
   }
 
   steps
+}
+
+// Whether a reset comes before any cup is on a trapdoor again, once this cue is over.
+fn is_last_chance(trick: Script, index: Int, take has_cup: List<Bool>) -> Bool {
+  for next in trick.gestures[index..] {
+    if next.kind == :reset { return true }
+    if next.exchange() is some((a, b)) { has_cup.swap(a, b) }
+    if not covered_doors(trick.setup, has_cup).is_empty() { break }
+  }
+
+  false
 }
 
 // Returns where the cup on this spot is after an exchange, or any other gesture.

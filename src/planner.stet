@@ -4,7 +4,8 @@
 // machine soon forgets where it started: two plans for the same gestures usually come to the same
 // state within a few dozen, and are the same from there on. So an act is first planned from a
 // guess, and then `correct` plans its beginning again from the true state, until the two meet.
-import ./machine { HiddenMove }
+import ./goal { Goal }
+import ./machine { HiddenMove, Spot }
 import ./outline { Act }
 import ./packed { State }
 import ./restore
@@ -63,6 +64,8 @@ fn plan_until_met(
       doors = trick.setup.covered_doors()
       restore.add_route(trick.setup, doors, made.end, act.ahead.start, edit made.moves)
       made.end = act.ahead.start
+    } else if act.ahead.last_door(act.first + index) is some(door) {
+      made.order_pockets(trick, act, door)
     }
 
     made.steps.push(Step {
@@ -75,4 +78,14 @@ fn plan_until_met(
   }
 
   made
+}
+
+// Makes the pockets as the setup has them, through the last cup that's on a trapdoor.
+fn Plan.order_pockets(edit self, trick: Script, act: Act, door: Spot) {
+  target = Goal.as_in(@end, packed.cups_mask).applied_to(act.ahead.start)
+
+  // If the cups leave the wrong balls over, the outline will refuse the script by its reset.
+  if target.totals() != act.ahead.totals { return }
+  restore.add_route(trick.setup, [door], @end, target, edit @moves)
+  @end = target
 }

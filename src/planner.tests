@@ -185,6 +185,30 @@ test "a cup that's back on a solid spot for a reset next shows the setup's balls
     == ["red", "red"]
 }
 
+const cup_on_solid = "table trap solid\nturntable red blue empty\ncup 2 empty\nslide 2 1"
+
+test "if a reset has no cup on a trapdoor, the pockets are put in order before the last leaves" {
+  mixing = "lift 1 red blue\nlift 1 blue\nlift 1 empty"
+  trick = script.parse("{cup_on_solid}\n{mixing}\nslide 1 2\nslide 2 1\nslide 1 2\ntap 2\nreset")
+  var state = Plain.of(trick.setup), is_in_order = List<Bool>()
+  for step in plan_in_acts(trick, each(1, 20)) {
+    for move in step.moves {
+      state = state.after(move, trick.setup) else panic("an impossible move")
+    }
+
+    is_in_order.push(state.pockets == trick.setup.pockets)
+    state = after_gesture(state, step.cue.gesture) else panic("a wrong reveal")
+  }
+
+  expect is_in_order == [true, false, false, false, false, false, true, true, true]
+}
+
+test "a reset is refused, though the act in which its last cup leaves is planned first" {
+  trick = script.parse("{cup_on_solid}\nslide 1 2\nlift 2 red\nreset")
+  expect described(() => plan_in_acts(trick, 1))
+    == "7: spot 2 is solid, so its cup can't change from `red`"
+}
+
 test "an impossible script is refused, with the reason" {
   expect outcome(["lift 1 green"]) == "5: this needs 1 green ball, but the machine has 0"
   expect outcome(["lift 1 red and 2 red"]) == "5: this needs 2 red balls, but the machine has 1"

@@ -2,6 +2,7 @@
 // nothing of packed states or of which moves are worth making.
 import random { Rng }
 import ./machine { Color, Direction, HiddenMove, Setup, Spot, Station }
+import ./script
 
 pub data Plain { cups: List<List<Color>?>, pockets: List<Color?> }
 
@@ -96,9 +97,39 @@ pub fn words_for(balls: [Color]) -> Text {
 }
 
 // Writes a well-formed script with this many gestures. If the table has solid spots, it may be
-// impossible to perform.
-pub fn random_script(edit rng: Rng, setup: Setup, gestures: Int) -> Text {
-  setup_lines(setup) + random_gestures(edit rng, setup, gestures)
+// impossible to perform. Any resets, and the slides that they need, are extra.
+pub fn random_script(edit rng: Rng, setup: Setup, gestures: Int, has_resets: Bool = false) -> Text {
+  var text = setup_lines(setup), left = gestures
+  while has_resets and left > 0 {
+    size = rng.below(min(left, 12) + 1)
+    routine = random_gestures(edit rng, setup, size)
+    text.add("{routine}{slides_back(setup, routine)}reset\n")
+    left -= size
+    if rng.chance(0.2) { break }
+  }
+
+  text + random_gestures(edit rng, setup, left)
+}
+
+// Writes the slides that put the cups on the setup's spots again, after these gestures.
+pub fn slides_back(setup: Setup, routine: Str) -> Text {
+  if routine.is_empty() { return "" }
+  var has_cup = setup.stations.map(station => station.cup is not none), text = ""
+  trick = script.parse(setup_lines(setup) + routine) catch _ { panic("a routine is well formed") }
+  for next in trick.gestures {
+    if next.exchange() is some((a, b)) { has_cup.swap(a, b) }
+  }
+
+  for to, station in setup.stations {
+    for from, other in setup.stations {
+      if station.cup is not none and not has_cup[to] and other.cup is none and has_cup[from] {
+        text.add("slide {from + 1} {to + 1}\n")
+        has_cup.swap(from, to)
+      }
+    }
+  }
+
+  text
 }
 
 pub fn setup_lines(setup: Setup) -> Text {

@@ -61,9 +61,7 @@ fn plan_until_met(
     next = trick.gestures[act.first + index]
     made.end = route.end
     if next.kind == :reset {
-      doors = trick.setup.covered_doors()
-      restore.add_route(trick.setup, doors, made.end, act.ahead.start, edit made.moves)
-      made.end = act.ahead.start
+      made.reset(trick, act)
     } else if act.ahead.last_door(act.first + index) is some(door) {
       made.order_pockets(trick, act, door)
     }
@@ -78,6 +76,16 @@ fn plan_until_met(
   }
 
   made
+}
+
+fn Plan.reset(edit self, trick: Script, act: Act) {
+  // With no cup on a trapdoor the pockets are in order already, whatever a guess says of them.
+  doors = trick.setup.covered_doors()
+  if not doors.is_empty() {
+    restore.add_route(trick.setup, doors, @end, act.ahead.start, edit @moves)
+  }
+
+  @end = act.ahead.start
 }
 
 // Makes the pockets as the setup has them, through the last cup that's on a trapdoor.

@@ -34,10 +34,11 @@ fn described(make_plan: fn() -> List<plain_planner.Step> fails Mistake) -> Text 
 }
 
 test "however the script is cut into acts, the plan or the refusal is the plain planner's" {
+  has_resets = each(false, true)
   for seed in 0..600 {
     var rng = random.new(seed)
     setup = plain.random_setup(edit rng, 4 + seed % 5)
-    trick = script.parse(plain.random_script(edit rng, setup, 1 + seed % 40))
+    trick = script.parse(plain.random_script(edit rng, setup, 1 + seed % 40, has_resets))
     expected = described(() => plain_planner.plan(trick))
     for act_size in [1, 3, 20] {
       expect described(() => plan_in_acts(trick, act_size)) == expected
@@ -45,8 +46,10 @@ test "however the script is cut into acts, the plan or the refusal is the plain 
   }
 }
 
-// Returns none if the gesture would show something other than it says.
-fn after_gesture(state: Plain, gesture: Gesture) -> Plain? {
+// Returns none if the gesture would show something other than it says, or isn't as the setup for
+// a reset.
+fn after_gesture(state: Plain, gesture: Gesture, setup: Setup) -> Plain? {
+  if gesture.kind == :reset and state != Plain.of(setup) { return none }
   var cups = copy state.cups
   if gesture.reveals().any(shown => cups[shown.spot] != shown.balls.colors()) { return none }
   if gesture.exchange() is some((a, b)) { cups.swap(a, b) }
@@ -65,16 +68,16 @@ fn is_possible(trick: Script) -> Bool {
       }
     }
 
-    states = reached.keys().filter_map(state => after_gesture(state, next_gesture))
+    states = reached.keys().filter_map(state => after_gesture(state, next_gesture, trick.setup))
   }
 
   not states.is_empty()
 }
 
-fn check_against_full_search(seed: Int) -> Bool {
+fn check_against_full_search(seed: Int, has_resets: Bool) -> Bool {
   var rng = random.new(seed)
   setup = plain.random_setup(edit rng, 4)
-  trick = script.parse(plain.random_script(edit rng, setup, 1 + seed % 7))
+  trick = script.parse(plain.random_script(edit rng, setup, 1 + seed % 7, has_resets))
   steps = plan_in_acts(trick, 3) catch _ {
     expect not is_possible(trick)
     return false
@@ -87,15 +90,16 @@ fn check_against_full_search(seed: Int) -> Bool {
       state = state.after(move, setup) else panic("an impossible move")
     }
 
-    state = after_gesture(state, step.cue.gesture) else panic("a wrong reveal")
+    state = after_gesture(state, step.cue.gesture, trick.setup) else panic("a wrong reveal")
   }
 
   true
 }
 
 test "a plan works, and there is one whenever a full search finds one" {
+  has_resets = each(false, true)
   var planned = 0
-  for seed in 0..2000 { planned += Int(check_against_full_search(seed)) }
+  for seed in 0..2000 { planned += Int(check_against_full_search(seed, has_resets)) }
   expect 500 < planned < 1500  // Both answers have to be common, or this would show little.
 }
 
@@ -133,7 +137,7 @@ fn leaving_with(lines: [Str]) -> List<Text> {
       }
     }
 
-    state = after_gesture(state, step.cue.gesture) else panic("a wrong reveal")
+    state = after_gesture(state, step.cue.gesture, trick.setup) else panic("a wrong reveal")
   }
 
   held
@@ -197,10 +201,15 @@ test "if a reset has no cup on a trapdoor, the pockets are put in order before t
     }
 
     is_in_order.push(state.pockets == trick.setup.pockets)
-    state = after_gesture(state, step.cue.gesture) else panic("a wrong reveal")
+    state = after_gesture(state, step.cue.gesture, trick.setup) else panic("a wrong reveal")
   }
 
   expect is_in_order == [true, false, false, false, false, false, true, true, true]
+}
+
+test "an act may begin with a wrong guess at pockets that no cup can reach" {
+  trick = script.parse("table solid solid\nturntable blue red empty\ncup 1 empty\ntap 1\nreset")
+  expect plan_in_acts(trick, 1).all(step => step.moves.is_empty())
 }
 
 test "a reset is refused, though the act in which its last cup leaves is planned first" {
@@ -229,10 +238,21 @@ test "a refusal counts the balls under both of the cups that are lifted" {
 // The next tests watch what the plan does, and don't use the plain planner's account of a crossing.
 
 // Writes a script whose lifts show what the cups hold anyway, but for some that are drawn afresh.
-fn mostly_honest(edit rng: random.Rng, setup: Setup, size: Int, trick_chance: F64) -> Script {
-  lines = plain.setup_lines(setup)
-  var text = copy lines, cups = Plain.of(setup).cups
-  for next in script.parse(lines + plain.random_gestures(edit rng, setup, size)).gestures {
+// If none are, it has only those resets that find every ball in place.
+fn mostly_honest(
+  edit rng: random.Rng,
+  setup: Setup,
+  size: Int,
+  trick_chance: F64,
+  has_resets: Bool,
+) -> Script {
+  var text = plain.setup_lines(setup), cups = Plain.of(setup).cups
+  for next in script.parse(plain.random_script(edit rng, setup, size, has_resets)).gestures {
+    if next.kind == :reset {
+      if trick_chance == 0 and cups != Plain.of(setup).cups { continue }
+      cups = Plain.of(setup).cups
+    }
+
     if next.exchange() is some((a, b)) { cups.swap(a, b) }
     var lifts = List<Text>()
     for shown in next.reveals() {
@@ -251,10 +271,12 @@ fn mostly_honest(edit rng: random.Rng, setup: Setup, size: Int, trick_chance: F6
 }
 
 test "a script that needs no trickery has no hidden move and no wait" {
+  has_resets = each(false, true)
   for seed in 0..1500 {
     var rng = random.new(seed)
     setup = plain.random_setup(edit rng, 8)
-    performance = Show.of(mostly_honest(edit rng, setup, 1 + seed % 40, 0), 1 + seed % 50)
+    performance =
+      Show.of(mostly_honest(edit rng, setup, 1 + seed % 40, 0, has_resets), 1 + seed % 50)
     expect performance.tape.hidden.all(orders => orders == 0)
     expect performance.timings.all(timing => timing.wait == 0)
   }
@@ -271,7 +293,7 @@ fn crossing(trick: Script, index: Int, from: Spot) -> Int? {
 
   for next in trick.gestures[index + 1..] {
     if trick.setup.stations[spot].has_trapdoor { break }
-    if next.reveals().any(shown => shown.spot == spot) { return none }
+    if next.kind == :reset or next.reveals().any(shown => shown.spot == spot) { return none }
     count += 1
     spot = plain_planner.spot_after(next, spot)
   }
@@ -295,11 +317,12 @@ fn is_all_in_use(setup: Setup, state: Plain, next: Gesture, color: Color) -> Boo
 }
 
 test "a crossing cup gains no ball, and loses one that it could show only if none is to spare" {
+  has_resets = each(false, true)
   var kept = 0, lent = 0
-  for seed in 0..5000 {
+  for seed in 0..8000 {
     var rng = random.new(seed)
     setup = plain.random_setup(edit rng, 8)
-    trick = mostly_honest(edit rng, setup, 20, 0.4)
+    trick = mostly_honest(edit rng, setup, 20, 0.4, has_resets)
     steps = plan_in_acts(trick, 7) catch _ { continue }
 
     // The machine before and after each gesture's hidden moves.
@@ -311,7 +334,7 @@ test "a crossing cup gains no ball, and loses one that it could show only if non
       }
 
       ends.push(state)
-      state = after_gesture(state, step.cue.gesture) else panic("a wrong reveal")
+      state = after_gesture(state, step.cue.gesture, trick.setup) else panic("a wrong reveal")
     }
 
     for index, step in steps {

@@ -26,11 +26,12 @@ fn checked_schedule(trick: Script) -> plain_schedule.Schedule {
 }
 
 test "it agrees with the plain scheduler on random scripts" {
+  has_resets = each(false, true)
   for seed in 0..1000 {
     var rng = random.new(seed)
     setup = plain.random_setup(edit rng, 8)
     _ = checked_schedule(
-      script.parse(plain.random_script(edit rng, setup, 1 + seed % 30))
+      script.parse(plain.random_script(edit rng, setup, 1 + seed % 30, has_resets))
     ) catch _ {
       continue
     }

@@ -16,12 +16,15 @@ fn expect_plain_score(performance: Show) {
 }
 
 test "it writes the plain version's score for any machine" {
+  has_resets = each(false, true)
   for seed in 0..400 {
     var rng = random.new(seed)
     setup = plain.random_setup(edit rng, 8)
-    expect_plain_score(Show.of(script.parse(plain.random_script(edit rng, setup, 12))) catch _ {
-      continue
-    })
+    expect_plain_score(
+      Show.of(script.parse(plain.random_script(edit rng, setup, 12, has_resets))) catch _ {
+        continue
+      }
+    )
   }
 }
 

@@ -1,7 +1,9 @@
 import random
 import ./gesture { Gesture }
 import ./motion { Motion }
+import ./machine { Setup }
 import ./plain
+import ./plain_score
 
 // Watches the cups and nothing else, and writes down each gesture as a script would.
 fn as_watched(show: Show) -> List<Text> {
@@ -101,10 +103,11 @@ test "each gesture starts at its caption, takes its time, and is over before the
 }
 
 test "the show is the same however it's cut into acts, and passes a rehearsal from its start" {
+  has_resets = each(false, true)
   for seed in 0..300 {
     var rng = random.new(seed)
     setup = plain.random_setup(edit rng, 8)
-    trick = script.parse(plain.random_script(edit rng, setup, 40))
+    trick = script.parse(plain.random_script(edit rng, setup, 40, has_resets))
     whole = Show.of(trick) catch _ {
       expect Show.of(trick, 3) fails script.Mistake { .. }
       continue
@@ -217,4 +220,76 @@ test "the rehearsal holds a tap against the script" {
   expect flaw("tap 1", tapping(3), tapping(3)) == mismatch
   expect flaw("tap 1\nlift 1 red", [:reach, :tap, :tap, :raise, :lower, :withdraw])
     == "a cup is lifted that shouldn't be"
+}
+
+// The next tests hold a show with resets against the shows of its parts.
+
+// A row of the score without its tick, or a caption without its line.
+fn rows_of(show: Show) -> List<Text> {
+  var rows = List<Text>()
+  plain_score.write(show, bytes => {
+    line = bytes.utf8_lossy()
+    rows.push("{line.trim_start().cut(if line.starts_with("--") { ':' } else { ' ' }).1 else ""}")
+  })
+
+  rows.split_off(2)
+}
+
+// Some gestures that the machine can perform, and the slides that a reset would then need.
+fn random_routine(edit rng: random.Rng, setup: Setup) -> Text {
+  for _ in 0..20 {
+    gestures = plain.random_gestures(edit rng, setup, 1 + rng.below(10))
+    routine = gestures + plain.slides_back(setup, gestures)
+    _ = show_of(setup, "{routine}reset") catch _ { continue }
+    return routine
+  }
+
+  ""
+}
+
+fn show_of(setup: Setup, gestures: Str) -> Show {
+  Show.of(script.parse(plain.setup_lines(setup) + gestures), 5)
+}
+
+// The balls of one color are interchangeable.
+fn arrangement(now: Stage) -> Text {
+  balls = now.balls.map(ball => "{ball}").sorted()
+  "{now.has_cup} {now.arms} {now.doors} {now.turn is none} {balls}"
+}
+
+test "at a reset the machine is as at tick 0, and routines can be played in any order" {
+  for seed in 0..500 {
+    var rng = random.new(seed), text = "", rows = List<Text>(), resets = 0
+    setup = plain.random_setup(edit rng, 8)
+    for _ in 0..3 {
+      routine = "{random_routine(edit rng, setup)}reset\n"
+      text.add(routine)
+      rows.extend(rows_of(show_of(setup, routine)))
+    }
+
+    day = show_of(setup, text)
+    expect rows_of(day) == rows
+    day.each_tick((_, now, begun) => {
+      is_reset = begun?.cue.gesture.kind == :reset
+      if is_reset { expect arrangement(now) == arrangement(Stage.new(setup)) }
+      resets += Int(is_reset)
+    })
+
+    expect resets == 3
+  }
+}
+
+test "a reset that loads no cup delays no gesture, and adds nothing to the states explored" {
+  for seed in 0..1000 {
+    var rng = random.new(seed)
+    setup = plain.random_setup(edit rng, 8)
+    if setup.stations.any(station => station.cup is not none and not station.has_trapdoor) {
+      continue
+    }
+
+    routine = random_routine(edit rng, setup)
+    (alone, with_reset) = (show_of(setup, routine), show_of(setup, "{routine}reset"))
+    expect with_reset.timings[..alone.timings.size] == alone.timings
+    expect with_reset.explored == alone.explored
+  }
 }

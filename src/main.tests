@@ -37,6 +37,13 @@ test "the score tells of waits, and of balls in tow" with scenarios {
   })
 }
 
+test "the fair routine ends with a reset, which waits 25 ticks at most" {
+  performance = Show.of(script.parse(fair_bytes.utf8_lossy()))
+  expect performance.trick.gestures.last_items(2).map(next => next.wording())
+    == ["slide 4 5", "reset"]
+  expect performance.timings.last() is some(timing) and timing.wait <= 25
+}
+
 fn crossing_file(name: Str) -> Text {
   (crossings.first_where(file => file.0 == name) else panic("no such file")).1.utf8_lossy()
 }

@@ -3,6 +3,7 @@
 # The machine is the largest, with one solid spot and four cups. A cup's balls are drawn afresh for
 # each lift, except on the solid spot, where it keeps those that were drawn as it arrived.
 # With -v no_crossing=1, each cup that arrives there is lifted at once, in a gesture of its own.
+# With -v routine=20, every 20 gestures are followed by a reset, and any slide that it needs.
 
 # Every awk gets the same numbers from this, which isn't true of rand().
 function below(limit) { seed = seed * 48271 % 2147483647; return int(seed / 2147483647 * limit) }
@@ -38,6 +39,11 @@ function moved(a, b) {
   if (no_crossing) print "lift", reveal(solid)
 }
 
+function reset(  to) {
+  if (bare != solid) { to = bare; bare = solid; print "slide", solid, to; moved(solid, to) }
+  print "reset"
+}
+
 BEGIN {
   if (!seed) seed = 1
   split("red red blue blue green green yellow yellow", color)
@@ -55,5 +61,6 @@ BEGIN {
     else if (kind < 8) print "tap", a
     else if (kind < 9) { print "swap", a, b; moved(a, b) }
     else { b = bare; bare = a; print "slide", a, b; moved(a, b) }
+    if (routine && (n + 1) % routine == 0) reset()
   }
 }

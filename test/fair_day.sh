@@ -16,3 +16,13 @@ check_day "2856719823 115973715"
 
 # This checksum is from before a crossing cup could keep its balls.
 check_day "1552583513 119097209" -v no_crossing=1
+
+# With resets, the row after each one's caption has to be that of tick 0, but for its number.
+check_day "2696029625 139299548" -v routine=20
+awk '
+is_reset || NR == 2 { sub(/^ *[0-9]+/, "") }
+NR == 2 { opening = $0 }
+is_reset { resets += $0 == opening }
+{ is_reset = /^-- line [0-9]+: reset/ }
+END { if (resets != 7500) { print "only " resets + 0 " resets are as tick 0"; exit 1 } }
+' score

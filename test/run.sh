@@ -24,7 +24,7 @@ diff "$here/vanish.score" out
 
 cp "$here/../tricks/fair.cups" fair.cups
 expect_exit 0 "$PROGRAM" fair.cups
-expect_text out '21 gestures'
+expect_text out '23 gestures'
 
 echo 'lift 2 red' >> fair.cups
 expect_exit 1 "$PROGRAM" fair.cups

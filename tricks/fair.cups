@@ -35,3 +35,7 @@ tap 4
 swap 1 4
 tap 4
 lift 3 red red red
+
+# Ready for the next visitors.
+slide 4 5
+reset

@@ -95,6 +95,32 @@ pub proof fn no_gesture_is_skipped(trick: Script, orders: Tape, cue: Int) {
   is_seen_by(trick, orders, cue, orders.size())
 }
 
+// The harm that a reset is there to prevent: the next routine begins with something out of place.
+pub proof fn each_reset_restores_the_setup(trick: Script, orders: Tape, cue: Int) {
+  require is_faithful(trick, orders), 0 <= cue < trick.gestures.size
+  require trick.gestures[cue].kind == :reset
+
+  claim any tick in 1..orders.size() + 1 {
+    cue_at(trick.setup, orders, tick) == cue
+      and is_set_up(rig_at(trick.setup, orders, tick), trick.setup)
+  }
+
+  no_gesture_is_skipped(trick, orders, cue)
+}
+
+// Nothing moves, the arms are at the ends of the row, and each cup and ball is where the setup
+// says.
+spec fn is_set_up(now: Rig, setup: Setup) -> Bool {
+  now.orders == (Orders {})
+    and now.column(:near) == 0
+    and now.column(:far) == setup.stations.size - 1
+    and every place in 0..8, color: Color {
+      now.is_covered(place) == setup.has_cup(place)
+        and now.under(place).count(color) == setup.in_cup(place, color)
+        and now.in_pocket(place).count(color) == Int(setup.in_pocket(place) == color)
+    }
+}
+
 // A later cue is due at a later tick, so the gestures are seen in the script's order.
 spec fn is_seen_at(trick: Script, orders: Tape, cue: Int, tick: Int) -> Bool {
   cue_at(trick.setup, orders, tick) == cue

@@ -44,6 +44,7 @@ fn plan_until_met(
   edit searcher: Searcher,
 ) -> Plan {
   claim Searcher.find_route.calls.size <= act.size
+  claim restore.add_route.calls.size <= act.size
 
   var made = Plan { end: start }
   if earlier.is_empty() {

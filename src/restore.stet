@@ -28,9 +28,20 @@ pub fn add_route(
   target: State,
   edit moves: List<HiddenMove>,
 ) {
+  // The moves that it adds can be made, one after another, and lead to the target.
+  claim (old moves).is_prefix_of(moves)
+  claim start.after_all(moves[old moves.size..], packed.trapdoor_masks(setup), setup.pockets.size)
+    == target
+
+  // It ends, and chooses a transfer in 96 states at most for each of 8 drafts.
+  claim terminates
+  claim Draft.next_transfer.calls.size <= 768
+
   size = setup.pockets.size
   var best = Draft.new(size, doors, start, target, 0), best_ticks = Int.max_value()
   for index in 0..size {
+    invariant Draft.next_transfer.calls.size <= max_transfers * index
+
     // The nearest angles come first, and right before left, since a tie goes to the first.
     angle = if index % 2 == 1 { (index + 1) / 2 } else { -index / 2 }
     if angle.abs() >= best_ticks { break }
@@ -75,6 +86,8 @@ fn Draft.new(size: PocketCount, doors: [Spot], start: State, target: State, angl
 
 // Returns false if the route would take `limit` ticks or more, or needs a door and has none.
 fn Draft.complete(edit self, limit: Int) -> Bool {
+  claim Draft.next_transfer.calls.size <= max_transfers
+
   for _ in 0..max_transfers {
     if @ticks >= limit { return false }
     @make(@next_transfer() else break)

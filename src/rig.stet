@@ -117,6 +117,7 @@ pub fn Rig.new(setup: Setup) -> Rig {
   }
 
   claim result.near_tows.size() == 0 and result.far_tows.size() == 0
+  claim result.column(:near) == 0 and result.column(:far) == setup.stations.size - 1
   claim every color: Color { result.total(color) == setup.total(color) }
   claim result.fits(Frame.new(setup)) and result.orders == Orders {}
   claim never panics

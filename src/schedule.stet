@@ -153,6 +153,8 @@ inline fn Booking.add_gesture(edit self, next: Gesture) {
 // Each arm goes home as soon as it has let go. The reset is the first tick in which nothing moves,
 // and no part is free until it's over, so what follows is booked as if the show began there.
 fn Booking.add_reset(edit self) {
+  require @end() + max_shift < @tape.size()
+
   for side, home in copy @homes {
     arm = @arms[side]
     @set_motions(side, arm.free_at, trips[home - arm.column + max_shift])

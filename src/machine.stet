@@ -31,8 +31,10 @@ pub type Direction = left | right
 // One spot on the table. `cup` is what's under the cup that starts there, or none if it's bare.
 pub data Station { has_trapdoor: Bool, cup: Handful? = none }
 
-pub data Setup { stations: List<Station>, pockets: List<Color?> }
-  where 2 <= stations.size <= max_spots and stations.size <= pockets.size <= max_pockets
+// `glass` is where the glass cup starts, if there is one.
+pub data Setup { stations: List<Station>, pockets: List<Color?>, glass: Spot? = none }
+  where 2 <= stations.size <= max_spots and stations.size <= pockets.size <= max_pockets,
+    glass is not some(spot) or stations.get(spot)?.cup is not none
 
 // Returns the trapdoors that start with a cup on them.
 pub fn Setup.covered_doors(self) -> List<Spot> {

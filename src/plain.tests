@@ -45,7 +45,7 @@ pub fn every_move(setup: Setup) -> List<HiddenMove> {
 }
 
 // Makes a machine with at most this many pockets, at least one cup, and the balls anywhere.
-pub fn random_setup(edit rng: Rng, max_pockets: Int) -> Setup {
+pub fn random_setup(edit rng: Rng, max_pockets: Int, has_glass: Bool = false) -> Setup {
   pocket_count = 2 + rng.below(max_pockets - 1)
   spot_count = 2 + rng.below(min(pocket_count, 5) - 1)
   colors = Color.all[..1 + rng.below(4)]
@@ -74,7 +74,13 @@ pub fn random_setup(edit rng: Rng, max_pockets: Int) -> Setup {
     stations.push(Station { has_trapdoor: rng.chance(0.75), cup })
   }
 
-  Setup { stations, pockets }
+  var glass: Spot? = none
+  while has_glass and glass is none {
+    spot = rng.below(spot_count)
+    if cups[spot] is not none { glass = spot }
+  }
+
+  Setup { stations, pockets, glass }
 }
 
 pub fn balls_of(setup: Setup) -> List<Color> {
@@ -96,8 +102,8 @@ pub fn words_for(balls: [Color]) -> Text {
   if balls.is_empty() { "empty" } else { balls.map(color => color.name).join(" ") }
 }
 
-// Writes a well-formed script with this many gestures. If the table has solid spots, it may be
-// impossible to perform. Any resets, and the slides that they need, are extra.
+// Writes a well-formed script with this many gestures. If there's a solid spot or a glass cup, it
+// may be impossible to perform. Any resets, and the slides and swaps that they need, are extra.
 pub fn random_script(edit rng: Rng, setup: Setup, gestures: Int, has_resets: Bool = false) -> Text {
   var text = setup_lines(setup), left = gestures
   while has_resets and left > 0 {
@@ -111,13 +117,22 @@ pub fn random_script(edit rng: Rng, setup: Setup, gestures: Int, has_resets: Boo
   text + random_gestures(edit rng, setup, left)
 }
 
-// Writes the slides that put the cups on the setup's spots again, after these gestures.
+// Returns where the glass cup is once the cups on two spots have traded places.
+pub fn glass_after(glass: Spot?, a: Spot, b: Spot) -> Spot? {
+  if glass == a { b } else if glass == b { a } else { glass }
+}
+
+// Writes the slides that put the cups on the setup's spots again, after these gestures, and any
+// swap that then puts the glass cup on its own.
 pub fn slides_back(setup: Setup, routine: Str) -> Text {
   if routine.is_empty() { return "" }
   var has_cup = setup.stations.map(station => station.cup is not none), text = ""
+  var glass = setup.glass
   trick = script.parse(setup_lines(setup) + routine) catch _ { panic("a routine is well formed") }
   for next in trick.gestures {
-    if next.exchange() is some((a, b)) { has_cup.swap(a, b) }
+    (a, b) = next.exchange() else continue
+    has_cup.swap(a, b)
+    glass = glass_after(glass, a, b)
   }
 
   for to, station in setup.stations {
@@ -125,8 +140,13 @@ pub fn slides_back(setup: Setup, routine: Str) -> Text {
       if station.cup is not none and not has_cup[to] and other.cup is none and has_cup[from] {
         text.add("slide {from + 1} {to + 1}\n")
         has_cup.swap(from, to)
+        glass = glass_after(glass, from, to)
       }
     }
+  }
+
+  if (glass, setup.glass) is (some(from), some(to)) and from != to {
+    text.add("swap {from + 1} {to + 1}\n")
   }
 
   text
@@ -137,7 +157,8 @@ pub fn setup_lines(setup: Setup) -> Text {
   pockets = setup.pockets.map(ball => ball?.name else "empty")
   var text = "table {spots.join(" ")}\nturntable {pockets.join(" ")}\n"
   for spot, station in setup.stations {
-    if station.cup is some(balls) { text.add("cup {spot + 1} {words_for(balls)}\n") }
+    mark = if setup.glass == spot { " glass" } else { "" }
+    if station.cup is some(balls) { text.add("cup {spot + 1}{mark} {words_for(balls)}\n") }
   }
 
   text

@@ -11,7 +11,7 @@ pub data Cue { line: Int, gesture: Gesture }
 data Jump { index: Size, line: Int }
 
 // Only a Parser makes one, so each gesture finds a cup where it needs one, each reset finds them on
-// the setup's spots, and there's a pocket for every ball.
+// the setup's spots with the glass cup on its own, and there's a pocket for every ball.
 pub type Script {
   pub readonly setup: Setup,
   pub readonly gestures: List<Gesture>,
@@ -42,14 +42,21 @@ pub fn parse(text: Str) -> Script {
   parser.finish()
 }
 
-// Which spots have cups, as a bit for each, and which had them in the setup.
-type Cups { spot_count: Size = 0, bits: Int = 0, setup_bits: Int = 0 }
+// Which spots have cups, as a bit for each, and which had them in the setup. `glass` and
+// `setup_glass` have just the glass cup's bit, if there is one.
+type Cups {
+  spot_count: Size = 0,
+  bits: Int = 0,
+  setup_bits: Int = 0,
+  glass: Int = 0,
+  setup_glass: Int = 0,
+}
 
 inline fn Cups.has(self, spot: Spot) -> Bool { (@bits >> spot) & 1 == 1 }
 
 // Whether `parse_gesture` would accept this. The halves aren't tested in turn, for speed.
 inline fn Cups.allow(self, next: Gesture) -> Bool {
-  if next.kind == :reset { return @bits == @setup_bits }
+  if next.kind == :reset { return @bits == @setup_bits and @glass == @setup_glass }
   (a, b) = (next.first.spot, next.second.spot)
   @has(a)
     & (b < @spot_count)
@@ -58,8 +65,10 @@ inline fn Cups.allow(self, next: Gesture) -> Bool {
 }
 
 inline fn Cups.after(self, next: Gesture) -> Cups {
-  moved = ((1 << next.first.spot) | (1 << next.second.spot)) * Int(next.kind == :slide)
-  Cups { ..self, bits: @bits ^ moved }
+  ends = (1 << next.first.spot) | (1 << next.second.spot)
+  var after = Cups { ..self, bits: @bits ^ (ends * Int(next.kind == :slide)) }
+  if @glass & ends != 0 and next.kind.is_exchange { after.glass ^= ends }
+  after
 }
 
 // The lines of a script come in this order. `cup_or_gesture` follows the first cup.
@@ -163,8 +172,16 @@ fn Parser.required_keyword(self) -> Text? {
 }
 
 fn Parser.add_cup(edit self, line: Line) {
-  Reveal { spot, balls } = parse_spot_and_balls(line, line.words, @stations.size)
+  var words = copy line.words
+  is_glass = words.get(1) == "glass"
+  if is_glass { _ = words.remove(1) }
+  Reveal { spot, balls } = parse_spot_and_balls(line, words, @stations.size)
   if @cups.has(spot) { fail line.mistake("spot {spot + 1} already has a cup") }
+  if is_glass {
+    if @cups.glass != 0 { fail line.mistake("there's only one glass cup") }
+    (@cups.glass, @cups.setup_glass) = (1 << spot, 1 << spot)
+  }
+
   @cups.bits |= 1 << spot
   @cups.setup_bits = @cups.bits
   @stations[spot].cup = balls.colors()
@@ -195,8 +212,9 @@ pub fn Parser.finish(take self) -> Script {
     fail Mistake { line: @last_line, reason: "expected a gesture after this line" }
   }
 
+  glass: Spot? = if @cups.setup_glass == 0 { none } else { @cups.setup_glass.trailing_zeros() }
   Script {
-    setup: Setup { stations: @stations, pockets: @pockets },
+    setup: Setup { stations: @stations, pockets: @pockets, glass },
     gestures: @gestures,
     jumps: @jumps,
   }
@@ -249,6 +267,11 @@ fn parse_gesture(line: Line, cups: Cups) -> Gesture {
       bare = cups.setup_bits & ~cups.bits
       if bare != 0 {
         fail line.mistake("a reset needs a cup on spot {bare.trailing_zeros() + 1}")
+      }
+
+      if cups.glass != cups.setup_glass {
+        home = cups.setup_glass.trailing_zeros()
+        fail line.mistake("a reset needs the glass cup on spot {home + 1}")
       }
 
       Gesture.reset()

@@ -121,10 +121,11 @@ test "skimming changes nothing, even in a damaged script" {
     "\nreset\nreset",
   ]
 
+  has_glass = each(false, true)
   for seed in 0..3000 {
     var rng = random.new(seed)
-    setup = plain.random_setup(edit rng, 8)
-    var bytes = plain.random_script(edit rng, setup, 6).into_bytes()
+    setup = plain.random_setup(edit rng, 8, has_glass)
+    var bytes = plain.random_script(edit rng, setup, 6, has_resets: has_glass).into_bytes()
     for _ in 0..seed % 3 {
       start = rng.below(bytes.size)
       at = if rng.chance(0.5) { start } else { start + bytes[start..].find_or_end('\n') }
@@ -148,4 +149,42 @@ test "a reset needs the cups on the setup's spots, in any order" {
 
 test "a cup is no longer where it slid from" {
   expect complaint(setup_lines + "slide 1 2\ntap 1") == "6: there's no cup on spot 1"
+}
+
+const bare_table = "table trap solid trap\nturntable empty empty empty\n"
+
+test "`glass` straight after a cup's spot marks it, and the rest of the line is as for any cup" {
+  balls = each("red blue", "empty")
+  opaque = parse("{bare_table}cup 3 {balls}\ncup 1 red\ntap 1").setup
+  expect opaque.glass is none
+  expect parse("{bare_table}cup 3 glass {balls}\ncup 1 red\ntap 1").setup
+    == Setup { ..opaque, glass: 2 }
+}
+
+test "a second glass cup is malformed, and so is `glass` anywhere else" {
+  not_a_ball = "a ball is red, blue, green or yellow, not `glass`"
+  for (line, reason) in [
+    ("cup 3 glass empty", "there's only one glass cup"),
+    ("cup 3 glass red red red", "there's only one glass cup"),
+    ("cup 1 glass empty", "spot 1 already has a cup"),
+    ("cup 3 glass", "expected a spot, and then colors or `empty`"),
+    ("cup 3 red red red", "the turntable needs a pocket for each ball, and has only 3"),
+    ("cup glass 3 red", "a spot is a number from 1 to 3, not `glass`"),
+    ("cup 3 glass glass red", not_a_ball),
+    ("cup 3 red glass", not_a_ball),
+    ("lift 1 glass red", not_a_ball),
+  ] {
+    expect complaint("{bare_table}cup 1 glass red\n{line}\ntap 1") == "4: {reason}"
+  }
+}
+
+test "a reset needs the glass cup on its own spot, but a missing cup is reported first" {
+  head = "{bare_table}cup 1 glass empty\ncup 3 empty\n"
+  reset = each("reset\n", "  reset # again")
+  astray = "a reset needs the glass cup on spot 1"
+  expect complaint("{head}swap 1 3\n{reset}") == "6: {astray}"
+  expect complaint("{head}slide 1 2\nslide 3 1\nslide 2 3\n{reset}") == "8: {astray}"
+  expect complaint("{head}swap 1 3\nslide 3 2\n{reset}") == "7: a reset needs a cup on spot 3"
+  expect complaint("{head}swap 3 1\nslide 3 2\nswap 1 2\nslide 2 3\n{reset}") == "accepted"
+  expect complaint("{head}tap 1\nlift 1 empty and 3 empty\n{reset}") == "accepted"
 }

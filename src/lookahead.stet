@@ -5,6 +5,8 @@
 // while it's away. So a kept ball is never missed, and no choice has to be undone.
 //
 // A reset counts as a lift of the cups on solid spots, and no cup looks past one.
+//
+// The glass cup never changes, so it has nothing to take along, and doesn't count as leaving.
 import ./gesture { Gesture }
 import ./goal { Goal }
 import ./machine { Color, Spot, SpotByte }
@@ -12,9 +14,11 @@ import ./packed { Balls, State }
 import ./script { Script }
 
 // Whether a gesture takes a cup from a trapdoor to a solid spot, and what its next lift shows. The
-// `last` is loaded too, and leaves no cup on a trapdoor from then until a reset.
+// `last` is loaded too, and leaves no cup on a trapdoor from then until a reset. If the
+// gesture lifts the glass cup, nobody leaves, and this says where that is.
 type Departure =
   | nobody
+  | glass_lifted(spot: SpotByte)
   | loaded(from: SpotByte, shown: Balls)
   | last(from: SpotByte, shown: Balls)
   | crossing(from: SpotByte, shown: Balls)
@@ -27,6 +31,7 @@ pub type Lookahead {
   pub readonly start: State,
   pub readonly trapdoors: u64,
   pub readonly totals: packed.Tally,
+  pub readonly in_glass: Balls,
   departures: List<Departure>,
 }
 
@@ -39,13 +44,21 @@ pub simd fn Lookahead.new(trick: Script) -> Lookahead {
   // `shown` has each cup's next lift, and `lifted_away` the masks of those that are on solid spots
   // until then.
   var shown = never_lifted, lifted_away = State { bits: 0 }, is_last = false
+  var glass = trick.setup.glass.map(spot => last_spot(trick, spot))
   ends_on_solid = trick.setup.covered_doors().is_empty()
   for index, next in reverse trick.gestures {
+    if glass is some(spot) {
+      glass = next.moved(spot)  // An exchange undoes itself.
+      if Goal.of_lifts(next).cups & packed.cup_mask(spot) != 0 {
+        departures[index] = :glass_lifted(u8(spot))
+      }
+    }
+
     if next.kind == :reset { (shown, is_last) = (never_lifted, ends_on_solid) }
     lifts = shown_by(next, start, trapdoors)
     shown = lifts.applied_to(next.carry(shown))
     lifted_away = next.carry(State { bits: lifted_away.bits & ~trapdoors })
-    if leaving(next, trapdoors) is some(from) {
+    if leaving(next, trapdoors) is some(from) and glass != from {
       departures[index] = if replace(edit is_last, false) {
         :last(u8(from), shown.under(from))
       } else if lifted_away.bits & packed.cup_mask(from) != 0 {
@@ -58,7 +71,15 @@ pub simd fn Lookahead.new(trick: Script) -> Lookahead {
     lifted_away.bits |= lifts.cups
   }
 
-  Lookahead { start, trapdoors, totals: start.totals(), departures }
+  in_glass = Balls.of(trick.setup.in_glass())
+  Lookahead { start, trapdoors, totals: start.totals(), in_glass, departures }
+}
+
+// Returns where the script leaves the cup that starts on this spot.
+fn last_spot(trick: Script, first: Spot) -> Spot {
+  var spot = first
+  for next in trick.gestures { spot = next.moved(spot) }
+  spot
 }
 
 // Returns what a gesture shows, or what a reset has to find on the solid spots.
@@ -74,7 +95,9 @@ pub inline fn shown_by(next: Gesture, start: State, trapdoors: u64) -> Goal {
 pub inline fn leaving(next: Gesture, trapdoors: u64) -> Spot? {
   (a, b) = (Int(next.first.spot), Int(next.second.spot))
   (has_a, has_b) = (trapdoors & packed.cup_mask(a) != 0, trapdoors & packed.cup_mask(b) != 0)
-  if next.kind.is_exchange & (has_a != has_b) {
+
+  // A slide takes no cup from its second spot.
+  if next.kind.is_exchange & (has_a != has_b) & (has_a | (next.kind == :swap)) {
     if has_a { a } else { b }
   } else {
     none
@@ -126,6 +149,8 @@ fn Lookahead.kept(
 pub inline fn Lookahead.demand(self, trick: Script, index: Size) -> Goal {
   match @departures[index] {
     :nobody => Goal.of_lifts(trick.gestures[index]).within(@trapdoors)
+    :glass_lifted(spot) =>
+      Goal.of_lifts(trick.gestures[index]).within(@trapdoors & ~packed.cup_mask(spot))
     :loaded(from, shown) | :last(from, shown) => Goal.of(from, shown)
     :crossing(from, _) => Goal.of(from, Balls {})
   }
@@ -135,6 +160,11 @@ pub inline fn Lookahead.demand(self, trick: Script, index: Size) -> Goal {
 // pockets in order for a reset.
 pub inline fn Lookahead.last_door(self, index: Size) -> Spot? {
   if @departures[index] is :last(from, _) { Int(from) } else { none }
+}
+
+// Returns the glass cup's spot, if this gesture lifts it.
+pub inline fn Lookahead.glass_lifted(self, index: Size) -> Spot? {
+  if @departures[index] is :glass_lifted(spot) { Int(spot) } else { none }
 }
 
 // Returns just the balls that are on solid spots.

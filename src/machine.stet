@@ -36,14 +36,20 @@ pub data Setup { stations: List<Station>, pockets: List<Color?>, glass: Spot? = 
   where 2 <= stations.size <= max_spots and stations.size <= pockets.size <= max_pockets,
     glass is not some(spot) or stations.get(spot)?.cup is not none
 
-// Returns the trapdoors that start with a cup on them.
+// Returns the trapdoors that start with a cup that hides them.
 pub fn Setup.covered_doors(self) -> List<Spot> {
   var doors = List<Spot>()
   for spot, station in @stations {
-    if station.has_trapdoor and station.cup is not none { doors.push(spot) }
+    if station.has_trapdoor and station.cup is not none and @glass != spot { doors.push(spot) }
   }
 
   doors
+}
+
+// Returns the balls in the glass cup, if there is one. It hides no trapdoor, so they never change.
+pub fn Setup.in_glass(self) -> Handful {
+  spot = @glass else return []
+  @stations[spot].cup else panic("the glass cup is one of the setup's")
 }
 
 // The claims' own words for a setup. Past its last spot or pocket, there's nothing.

@@ -4,7 +4,10 @@
 // only choice that can't be undone is what a cup takes onto a solid spot, and the lookahead makes
 // that so as to keep no needed ball out of reach. That's why the planner never has to go back on a
 // choice, and why a refusal depends neither on its routes nor on what a crossing cup keeps.
+//
+// The glass cup can't be changed anywhere, and no other cup can have its balls.
 import ./gesture { Gesture, Reveal }
+import ./goal { Goal }
 import ./guess { Guesser }
 import ./lookahead { Lookahead }
 import ./machine { Color, Setup, Spot }
@@ -31,8 +34,11 @@ pub simd fn Outline.next_act(edit self, trick: Script, size: Size) -> Act? {
   for index in first..end {
     next = trick.gestures[index]
     needed = @ahead.demand(trick, index).applied_to(@stranded)
-    on_solid = lookahead.shown_by(next, @ahead.start, @ahead.trapdoors).within(~@ahead.trapdoors)
-    if not (on_solid.is_met(@stranded) & @ahead.spare(needed).all(count => count >= 0)) {
+    glass = @ahead.glass_lifted(index).map(spot => Goal.of(spot, @ahead.in_glass)) else Goal.new()
+    fixed = lookahead.shown_by(next, @ahead.start, @ahead.trapdoors)
+      .within(~@ahead.trapdoors | glass.cups)
+    if not (fixed.is_met(glass.applied_to(@stranded))
+        & @ahead.spare(needed).all(count => count >= 0)) {
       @refuse(trick, index)
     }
 
@@ -60,11 +66,15 @@ inline fn Outline.is_solid(self, spot: Spot) -> Bool {
   @ahead.trapdoors & packed.cup_mask(spot) == 0
 }
 
-// Returns what a gesture shows. A reset counts as a lift of the setup's cups on solid spots.
+// Returns what a gesture shows. A reset counts as a lift of the setup's cups on solid spots, but
+// for the glass cup, which it always finds as it was.
 fn reveals_of(next: Gesture, setup: Setup) -> List<Reveal> {
   var reveals = next.reveals()
   for spot, station in setup.stations {
-    if next.kind == :reset and not station.has_trapdoor and station.cup is some(balls) {
+    if next.kind == :reset
+        and not station.has_trapdoor
+        and setup.glass != spot
+        and station.cup is some(balls) {
       reveals.push(Reveal { spot: u8(spot), balls: Balls.of(balls) })
     }
   }
@@ -98,15 +108,25 @@ fn Outline.refuse(self, trick: Script, index: Size) {
   if @load_for(trick, index) is some(load) { demands.push(load) }
 
   // Two cups that are lifted together draw on the same balls, so a reason counts those of both.
+  glass = @ahead.glass_lifted(index)
   var wanted = State { bits: 0 }
   for demand in demands {
-    if not @is_solid(demand.spot) { wanted.bits |= packed.cup_bits(demand.spot, demand.balls) }
+    if not @is_solid(demand.spot) and glass != demand.spot {
+      wanted.bits |= packed.cup_bits(demand.spot, demand.balls)
+    }
   }
 
   for demand in demands {
     line = trick.line_of(demand.index)
     held = @stranded.under(demand.spot)
-    if not @is_solid(demand.spot) {
+    if glass == demand.spot {
+      if demand.balls == @ahead.in_glass { continue }
+      cause = "the glass cup on spot {demand.spot + 1} can't hide a trapdoor"
+      fail Mistake {
+        line,
+        reason: "{cause}, so it can't change from `{@ahead.in_glass.wording()}`",
+      }
+    } else if not @is_solid(demand.spot) {
       for color in Color.all {
         @check_supply(trick, index, wanted.total(color), color, line)
       }
@@ -125,8 +145,12 @@ fn Outline.check_supply(self, trick: Script, index: Size, wanted: Int, color: Co
   var reason = "this needs {wanted.with_noun("{color.name} ball", "{color.name} balls")}"
   loading_line = trick.line_of(index)
   if line != loading_line { reason += " loaded before line {loading_line}" }
-  reason += ", but the machine has {total}"
-  if stranded > 0 { reason += ", with {stranded} stuck on solid spots" }
+  in_glass = @ahead.in_glass.tally()[Int(color)]
+  reason += ", but the machine has {total + in_glass}"
+  var out_of_reach = List<Text>()
+  if in_glass > 0 { out_of_reach.push("{in_glass} in the glass cup") }
+  if stranded > 0 { out_of_reach.push("{stranded} stuck on solid spots") }
+  if not out_of_reach.is_empty() { reason += ", with {out_of_reach.join(" and ")}" }
   var lifts = List<Size>()
   for spot in 0..machine.max_spots {
     if @stranded.in_cup(spot, color) > 0 and @loaded_for(trick, index, spot) is some(lift) {

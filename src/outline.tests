@@ -1,14 +1,14 @@
 // These tests read a refusal as its author would. They don't use the plain planner, which words its
 // refusals in the same way as the outline, and so could share a mistake.
 import random
-import ./machine { Setup, Station }
+import ./machine { Setup }
 import ./plain
 import ./script
 
 // The line that runs short, its color, and any words about when the cup is loaded.
 data Subject { line: Int, color: Color, loading: Text }
 
-// What a refusal says, if it's for want of balls.
+// What a refusal says, if it's for want of balls. `stuck` counts those in the glass cup too.
 data Shortage { subject: Subject, needs: Int, has: Int, stuck: Int }
 
 fn Shortage.read(mistake: Mistake) -> Shortage? {
@@ -24,7 +24,9 @@ fn Shortage.read(mistake: Mistake) -> Shortage? {
     },
     needs: try asked[0].to_int(),
     has: try has.to_int(),
-    stuck: try (stuck else "0").cut(' ').0.to_int(),
+    stuck: (stuck else "0").split_text(" and ")
+      .map(part => part.cut(' ').0.to_int() else panic("no count"))
+      .sum(),
   }
 }
 
@@ -37,17 +39,12 @@ fn shortage_in(setup: Setup, gestures: Str) -> Shortage? {
   none
 }
 
-// Returns the same table with eight empty pockets, and no balls but those on its solid spots.
+// Returns the same table with eight empty pockets, and no balls but those on its solid spots or in
+// its glass cup.
 fn stripped(setup: Setup) -> Setup {
-  stations = setup.stations.map(station => {
-    if station.has_trapdoor and station.cup is not none {
-      Station { ..station, cup: some([]) }
-    } else {
-      station
-    }
-  })
-
-  Setup { stations, pockets: List.filled(machine.max_pockets, none) }
+  var stations = copy setup.stations
+  for spot in setup.covered_doors() { stations[spot].cup = some([]) }
+  Setup { ..setup, stations, pockets: List.filled(machine.max_pockets, none) }
 }
 
 // Returns none if the machine can't hold another ball.
@@ -55,14 +52,15 @@ fn with_ball(take setup: Setup, color: Color) -> Setup? {
   if plain.balls_of(setup).size == setup.pockets.size { return none }
   var pockets = copy setup.pockets
   pockets[try pockets.find(none)] = color
-  Setup { stations: setup.stations, pockets }
+  Setup { ..setup, pockets }
 }
 
 test "the balls that a refusal asks for get its author past it, and no fewer do" {
+  has_glass = each(false, true)
   var met = 0
   for seed in 0..1500 {
     var rng = random.new(seed)
-    full = plain.random_setup(edit rng, 8)
+    full = plain.random_setup(edit rng, 8, has_glass)
     gestures = plain.random_gestures(edit rng, full, 1 + seed % 10)
 
     // The author adds a ball at a time, of whichever color is asked for.
@@ -169,4 +167,43 @@ test "after a reset, a cup counts as having been on its solid spot since the set
   away = "slide 3 2\nslide 2 3"
   expect refusal([red_on_solid, away, "lift 1 red red", "reset"]) == "7: {one_stuck} for line 8"
   expect refusal([red_on_solid, away, "reset", "lift 1 red red", "reset"]) == "8: {one_stuck}"
+}
+
+const red_in_glass = """
+  table trap trap trap solid
+  turntable red empty empty empty
+  cup 1 glass red
+  cup 2 empty
+  cup 3 empty
+  """
+
+test "the glass cup can't change, on a trapdoor or off one" {
+  reason = "can't hide a trapdoor, so it can't change from `red`"
+  expect refusal([red_in_glass, "tap 1", each("lift 1 empty", "lift 2 red and 1 red red")])
+    == "7: the glass cup on spot 1 {reason}"
+  expect refusal([red_in_glass, "swap 1 3", "lift 3 blue"]) == "7: the glass cup on spot 3 {reason}"
+  expect refusal([red_in_glass, "slide 1 4", "lift 4 red red"])
+    == "7: the glass cup on spot 4 {reason}"
+  expect refusal([red_in_glass, "swap 1 3", "lift 1 empty and 3 red"]) == "none"
+}
+
+test "a refusal counts the glass cup's balls apart from those on solid spots" {
+  one_in_glass = "but the machine has 2, with 1 in the glass cup"
+  expect refusal([red_in_glass, each("tap 1", "slide 1 4"), "lift 2 red red"])
+    == "7: this needs 2 red balls, {one_in_glass}"
+  expect refusal([red_in_glass, "lift 1 red and 2 red red"])
+    == "6: this needs 2 red balls, {one_in_glass}"
+  expect refusal([red_in_glass, "slide 3 4", "lift 2 red", "lift 4 red"])
+    == "7: this needs 1 red ball, {one_in_glass} and 1 stuck on solid spots for line 8"
+  expect refusal([red_in_glass, "slide 1 4", "swap 2 4", "lift 4 red red"])
+    == "8: this needs 2 red balls loaded before line 7, but the machine has 2, with 1 in the glass cup"
+  expect refusal([red_in_glass, "lift 2 blue"])
+    == "6: this needs 1 blue ball, but the machine has 0"
+}
+
+test "a reset's refusal never blames the glass cup" {
+  head =
+    "table solid solid solid\nturntable empty empty empty\ncup 1 glass red\ncup 2 blue\ncup 3 empty"
+  expect refusal([head, "swap 2 3", "reset"])
+    == "7: spot 2 is solid, so its cup can't change from `empty`"
 }

@@ -1,10 +1,12 @@
-// Where all of the balls are, in one 64-bit word.
+// Where the balls are, in one 64-bit word.
 //
 //   bits 0..40   a byte for each spot, with a 2-bit count of each color that's under its cup
 //   bits 40..64  3 bits for each pocket, which are 0 if it's empty, or else 4 + the ball's color
 //
 // Balls of one color aren't told apart, and the turntable's angle isn't stored, so arrangements
 // that differ only in those ways are one state.
+//
+// No hidden move can reach the glass cup's balls, so they're left out, and its spot counts as bare.
 import ./machine { Color, Direction, Handful, HiddenMove, Pocket, PocketCount, Setup, Spot }
 
 pub const ring_start = 40
@@ -94,16 +96,22 @@ pub inline fn Balls.at_most(self, limits: Tally) -> Balls {
 }
 
 pub fn State.of(setup: Setup) -> State {
-  claim every spot: Spot, color: Color { result.in_cup(spot, color) == setup.in_cup(spot, color) }
+  claim every spot: Spot, color: Color {
+    result.in_cup(spot, color) == if setup.glass == spot { 0 } else { setup.in_cup(spot, color) }
+  }
+
   claim every pocket: Pocket { result.in_pocket(pocket) == setup.in_pocket(pocket) }
 
   var state = State { bits: 0 }
   for spot, station in setup.stations {
     invariant every other: Spot, color: Color {
-      state.in_cup(other, color) == if other < spot { setup.in_cup(other, color) } else { 0 }
+      state.in_cup(other, color)
+        == if other < spot and setup.glass != other { setup.in_cup(other, color) } else { 0 }
     }
 
-    if station.cup is some(balls) { state = state.with_cup(spot, Balls.of(balls)) }
+    if station.cup is some(balls) and setup.glass != spot {
+      state = state.with_cup(spot, Balls.of(balls))
+    }
   }
 
   for pocket, ball in setup.pockets {

@@ -4,16 +4,17 @@ import random { Rng }
 import ./machine { Color, Direction, HiddenMove, Setup, Spot, Station }
 import ./script
 
-pub data Plain { cups: List<List<Color>?>, pockets: List<Color?> }
+pub data Plain { cups: List<List<Color>?>, pockets: List<Color?>, glass: Spot? = none }
 
 pub fn Plain.of(setup: Setup) -> Plain {
   var cups = List<List<Color>?>()
   for station in setup.stations { cups.push(station.cup.map(balls => copy balls[..])) }
-  Plain { cups, pockets: setup.pockets }
+  Plain { cups, pockets: setup.pockets, glass: setup.glass }
 }
 
 // Returns none if the machine can't make the move.
 pub fn Plain.after(self, move: HiddenMove, setup: Setup) -> Plain? {
+  if move is :sink(spot, _) | :rise(spot) and @glass == Int(spot) { return none }
   var cups = copy @cups, pockets = copy @pockets
   match move {
     :sink(spot, color) => {
@@ -31,7 +32,7 @@ pub fn Plain.after(self, move: HiddenMove, setup: Setup) -> Plain? {
     :turn(:left) => pockets.push(pockets.remove(0))
   }
 
-  Plain { cups, pockets }
+  Plain { cups, pockets, glass: @glass }
 }
 
 pub fn every_move(setup: Setup) -> List<HiddenMove> {
@@ -164,8 +165,20 @@ pub fn setup_lines(setup: Setup) -> Text {
   text
 }
 
+// Draws a lift's words for one spot, which counts from 1. The glass cup mostly shows what it holds.
+fn random_reveal(
+  edit rng: Rng,
+  edit pile: List<Color>,
+  spot: Int,
+  setup: Setup,
+  glass: Spot?,
+) -> Text {
+  if glass == spot - 1 and rng.chance(0.85) { return "{spot} {words_for(setup.in_glass())}" }
+  "{spot} {words_for(random_handful(edit rng, edit pile))}"
+}
+
 pub fn random_gestures(edit rng: Rng, setup: Setup, gestures: Int) -> Text {
-  var text = "", cups = List<Int>(), bare = List<Int>()
+  var text = "", cups = List<Int>(), bare = List<Int>(), glass = setup.glass
   for spot, station in setup.stations {
     if station.cup is none { bare.push(spot + 1) } else { cups.push(spot + 1) }
   }
@@ -174,16 +187,26 @@ pub fn random_gestures(edit rng: Rng, setup: Setup, gestures: Int) -> Text {
     rng.shuffle(edit cups)
     rng.shuffle(edit bare)
     var pile = balls_of(setup)
-    first = "{cups[0]} {words_for(random_handful(edit rng, edit pile))}"
+    for color in setup.in_glass() {
+      if rng.chance(0.85) {
+        _ = pile.remove(pile.find(color) else panic("a ball of the setup"))
+      }
+    }
+
+    first = random_reveal(edit rng, edit pile, cups[0], setup, glass)
     match rng.below(8) {
       0 => text.add("tap {cups[0]}\n")
-      1 | 2 if cups.size > 1 => text.add("swap {cups[0]} {cups[1]}\n")
+      1 | 2 if cups.size > 1 => {
+        text.add("swap {cups[0]} {cups[1]}\n")
+        glass = glass_after(glass, cups[0] - 1, cups[1] - 1)
+      }
       3 | 4 if bare.size > 0 => {
         text.add("slide {cups[0]} {bare[0]}\n")
+        glass = glass_after(glass, cups[0] - 1, bare[0] - 1)
         swap(edit cups[0], edit bare[0])
       }
       5 if cups.size > 1 =>
-        text.add("lift {first} and {cups[1]} {words_for(random_handful(edit rng, edit pile))}\n")
+        text.add("lift {first} and {random_reveal(edit rng, edit pile, cups[1], setup, glass)}\n")
       else => text.add("lift {first}\n")
     }
   }

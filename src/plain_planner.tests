@@ -1,6 +1,8 @@
 // The plain version of the outline and the planner, which takes the whole script at once, and uses
 // the plain search. The real ones have to agree. Many routes would do for a reset, so this asks the
 // real search for that one, and restore.tests judges those.
+//
+// Unlike the real ones, this keeps the glass cup's balls in its states.
 import ./gesture { Gesture, Reveal }
 import ./machine { Color, HiddenMove, Setup, Spot }
 import ./packed { Balls, State }
@@ -18,13 +20,17 @@ data Demand { spot: Spot, balls: Balls, line: Int, is_crossing: Bool = false }
 // Returns a step for each cue. It fails with a Mistake if the machine can't perform the script.
 pub fn plan(trick: Script) -> List<Step> {
   setup = trick.setup
-  var state = State.of(setup), steps = List<Step>()
+  start = State.of(Setup { ..setup, glass: none })
+  var state = start, steps = List<Step>()
+
+  // The glass cup hides nothing, so it doesn't count here.
   var has_cup = setup.stations.map(station => station.cup is not none)
+  if setup.glass is some(spot) { has_cup[spot] = false }
   var loads: List<Demand?> = List.filled(setup.stations.size, none)  // of the cups on solid spots
   by_cue = demands_by_cue(trick)
   for index, demands in by_cue {
     cue = trick.cue(index)
-    var target = goal_for(demands, cue, state, loads, setup)
+    var target = goal_for(demands, cue, state, loads, setup, glass_spot(trick, index))
     if demands is [only] and only.is_crossing {
       target = Goal.new()
       target.add(only.spot, kept(trick, by_cue, index, only.spot, state))
@@ -39,13 +45,11 @@ pub fn plan(trick: Script) -> List<Step> {
     var moves = route.moves
     state = route.end
     if cue.gesture.kind == :reset {
-      restore.add_route(setup, covered_doors(setup, has_cup), state, State.of(setup), edit moves)
-      state = State.of(setup)
+      restore.add_route(setup, covered_doors(setup, has_cup), state, start, edit moves)
+      state = start
       loads.fill(none)
     } else if covered_doors(setup, has_cup) is [door] and is_last_chance(trick, index, has_cup) {
-      ordered = State {
-        bits: (state.bits & packed.cups_mask) | (State.of(setup).bits & ~packed.cups_mask),
-      }
+      ordered = State { bits: (state.bits & packed.cups_mask) | (start.bits & ~packed.cups_mask) }
 
       if ordered.totals() == state.totals() {
         restore.add_route(setup, [door], state, ordered, edit moves)
@@ -87,6 +91,13 @@ pub fn spot_after(next: Gesture, spot: Spot) -> Spot {
     some((a, b)) if spot == b => a
     else => spot
   }
+}
+
+// Returns where the glass cup is before the cue at `index`.
+pub fn glass_spot(trick: Script, index: Int) -> Spot? {
+  var spot = try trick.setup.glass
+  for next in trick.gestures[..index] { spot = spot_after(next, spot) }
+  spot
 }
 
 // Returns what a gesture shows, if a reset is taken for a lift of the cups on solid spots.
@@ -153,12 +164,13 @@ fn most_needed(
   var counts = List.filled_by(stations.size, spot => state.in_cup(spot, color))
   var spot = from, most = 0
   for later in index..by_cue.size {
+    glass = glass_spot(trick, later)
     for other, station in stations {
-      if station.has_trapdoor { counts[other] = 0 }
+      if station.has_trapdoor and glass != other { counts[other] = 0 }
     }
 
     for demand in by_cue[later] {
-      if stations[demand.spot].has_trapdoor {
+      if stations[demand.spot].has_trapdoor and glass != demand.spot {
         counts[demand.spot] = demand.balls.colors().count(ball => ball == color)
       }
     }
@@ -202,7 +214,7 @@ fn demands_by_cue(trick: Script) -> List<List<Demand>> {
         if stations[from].has_trapdoor and not stations[to].has_trapdoor {
           load = next_reveal[from].take()
             else Demand { spot: from, balls: Balls {}, line: cue.line, is_crossing: true }
-          demands.push(Demand { ..load, spot: from })
+          if glass_spot(trick, index) != from { demands.push(Demand { ..load, spot: from }) }
         }
       }
     }
@@ -215,20 +227,34 @@ fn demands_by_cue(trick: Script) -> List<List<Demand>> {
 }
 
 // Fails if no hidden moves could meet these demands.
-fn goal_for(demands: [Demand], cue: Cue, state: State, loads: [Demand?], setup: Setup) -> Goal {
+fn goal_for(
+  demands: [Demand],
+  cue: Cue,
+  state: State,
+  loads: [Demand?],
+  setup: Setup,
+  glass: Spot?,
+) -> Goal {
   var goal = Goal.new()
   for demand in demands {
-    if setup.stations[demand.spot].has_trapdoor { goal.add(demand.spot, demand.balls.colors()) }
+    if setup.stations[demand.spot].has_trapdoor and glass != demand.spot {
+      goal.add(demand.spot, demand.balls.colors())
+    }
   }
 
   for demand in demands {
-    if setup.stations[demand.spot].has_trapdoor {
+    if setup.stations[demand.spot].has_trapdoor and glass != demand.spot {
       for color in Color.all {
-        check_supply(goal.total(color), color, demand, cue, state, loads, setup)
+        check_supply(goal.total(color), color, demand, cue, state, loads, setup, glass)
       }
     } else if state.under(demand.spot) != demand.balls {
       held = state.under(demand.spot).wording()
-      reason = "spot {demand.spot + 1} is solid, so its cup can't change from `{held}`"
+      reason = if glass == demand.spot {
+        "the glass cup on spot {demand.spot + 1} can't hide a trapdoor, so it can't change from `{held}`"
+      } else {
+        "spot {demand.spot + 1} is solid, so its cup can't change from `{held}`"
+      }
+
       fail Mistake { line: demand.line, reason }
     }
   }
@@ -244,19 +270,28 @@ fn check_supply(
   state: State,
   loads: [Demand?],
   setup: Setup,
+  glass: Spot?,
 ) {
-  var stranded = 0
+  var stranded = 0, in_glass = 0
   for spot, station in setup.stations {
     is_crossing = loads[spot]?.is_crossing else false
-    if not station.has_trapdoor and not is_crossing { stranded += state.in_cup(spot, color) }
+    if glass == spot {
+      in_glass = state.in_cup(spot, color)
+    } else if not station.has_trapdoor and not is_crossing {
+      stranded += state.in_cup(spot, color)
+    }
   }
 
   total = state.total(color)
-  if wanted <= total - stranded { return }
+  if wanted <= total - stranded - in_glass { return }
   var reason = "this needs {wanted.with_noun("{color.name} ball", "{color.name} balls")}"
   if demand.line != cue.line { reason += " loaded before line {cue.line}" }
   reason += ", but the machine has {total}"
-  if stranded > 0 { reason += ", with {stranded} stuck on solid spots" }
+  if in_glass > 0 { reason += ", with {in_glass} in the glass cup" }
+  if stranded > 0 {
+    reason += "{if in_glass > 0 { " and" } else { ", with" }} {stranded} stuck on solid spots"
+  }
+
   lines = loads
     .filter_map(load => load)
     .filter(load => load.balls.colors().has(color))

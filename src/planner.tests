@@ -34,10 +34,10 @@ fn described(make_plan: fn() -> List<plain_planner.Step> fails Mistake) -> Text 
 }
 
 test "however the script is cut into acts, the plan or the refusal is the plain planner's" {
-  has_resets = each(false, true)
+  (has_resets, has_glass) = (each(false, true), each(false, true))
   for seed in 0..600 {
     var rng = random.new(seed)
-    setup = plain.random_setup(edit rng, 4 + seed % 5)
+    setup = plain.random_setup(edit rng, 4 + seed % 5, has_glass)
     trick = script.parse(plain.random_script(edit rng, setup, 1 + seed % 40, has_resets))
     expected = described(() => plain_planner.plan(trick))
     for act_size in [1, 3, 20] {
@@ -53,7 +53,8 @@ fn after_gesture(state: Plain, gesture: Gesture, setup: Setup) -> Plain? {
   var cups = copy state.cups
   if gesture.reveals().any(shown => cups[shown.spot] != shown.balls.colors()) { return none }
   if gesture.exchange() is some((a, b)) { cups.swap(a, b) }
-  Plain { cups, pockets: state.pockets }
+  glass = state.glass.map(spot => plain_planner.spot_after(gesture, spot))
+  Plain { cups, pockets: state.pockets, glass }
 }
 
 // Follows every state that the machine could be in, through the whole script.
@@ -74,9 +75,9 @@ fn is_possible(trick: Script) -> Bool {
   not states.is_empty()
 }
 
-fn check_against_full_search(seed: Int, has_resets: Bool) -> Bool {
+fn check_against_full_search(seed: Int, has_resets: Bool, has_glass: Bool) -> Bool {
   var rng = random.new(seed)
-  setup = plain.random_setup(edit rng, 4)
+  setup = plain.random_setup(edit rng, 4, has_glass)
   trick = script.parse(plain.random_script(edit rng, setup, 1 + seed % 7, has_resets))
   steps = plan_in_acts(trick, 3) catch _ {
     expect not is_possible(trick)
@@ -97,9 +98,12 @@ fn check_against_full_search(seed: Int, has_resets: Bool) -> Bool {
 }
 
 test "a plan works, and there is one whenever a full search finds one" {
-  has_resets = each(false, true)
+  (has_resets, has_glass) = (each(false, true), each(false, true))
   var planned = 0
-  for seed in 0..2000 { planned += Int(check_against_full_search(seed, has_resets)) }
+  for seed in 0..2000 {
+    planned += Int(check_against_full_search(seed, has_resets, has_glass))
+  }
+
   expect 500 < planned < 1500  // Both answers have to be common, or this would show little.
 }
 
@@ -207,6 +211,26 @@ test "if a reset has no cup on a trapdoor, the pockets are put in order before t
   expect is_in_order == [true, false, false, false, false, false, true, true, true]
 }
 
+test "the glass cup is no help in ordering the pockets, and isn't the last cup to leave" {
+  head = "table trap solid solid trap\nturntable red blue empty empty\ncup 2 empty"
+  (glass, ending) = each(
+    ("cup 4 glass green", "tap 4"),
+    ("cup 4 glass green", "slide 4 3\nslide 3 4"),
+    ("cup 3 glass green", "slide 3 1\nslide 1 3"),
+  )
+
+  mixing = "slide 2 1\nlift 1 red blue\nlift 1 empty\nslide 1 2"
+  steps = plan_in_acts(script.parse("{head}\n{glass}\n{mixing}\n{ending}\nreset"), each(1, 20))
+  expect not steps[3].moves.is_empty() and steps[4..].all(step => step.moves.is_empty())
+}
+
+test "a crossing cup lends its ball, since the glass cup can't" {
+  head = "table trap trap trap solid\nturntable empty empty empty empty"
+  start = "{head}\ncup 1 red\ncup 2 glass red\ncup 3 empty\nslide 1 4"
+  expect leaving_with([start, "lift 3 red"]) == ["empty"]
+  expect leaving_with([start, "lift 2 red"]) == ["red"]
+}
+
 test "an act may begin with a wrong guess at pockets that no cup can reach" {
   trick = script.parse("table solid solid\nturntable blue red empty\ncup 1 empty\ntap 1\nreset")
   expect plan_in_acts(trick, 1).all(step => step.moves.is_empty())
@@ -247,7 +271,8 @@ fn mostly_honest(
   has_resets: Bool,
 ) -> Script {
   var text = plain.setup_lines(setup), cups = Plain.of(setup).cups
-  for next in script.parse(plain.random_script(edit rng, setup, size, has_resets)).gestures {
+  drawn = script.parse(plain.random_script(edit rng, setup, size, has_resets))
+  for index, next in drawn.gestures {
     if next.kind == :reset {
       if trick_chance == 0 and cups != Plain.of(setup).cups { continue }
       cups = Plain.of(setup).cups
@@ -256,7 +281,9 @@ fn mostly_honest(
     if next.exchange() is some((a, b)) { cups.swap(a, b) }
     var lifts = List<Text>()
     for shown in next.reveals() {
-      if setup.stations[shown.spot].has_trapdoor and rng.chance(trick_chance) {
+      if setup.stations[shown.spot].has_trapdoor
+          and plain_planner.glass_spot(drawn, index) != Int(shown.spot)
+          and rng.chance(trick_chance) {
         cups[shown.spot] = shown.balls.colors()
       }
 
@@ -271,10 +298,10 @@ fn mostly_honest(
 }
 
 test "a script that needs no trickery has no hidden move and no wait" {
-  has_resets = each(false, true)
+  (has_resets, has_glass) = (each(false, true), each(false, true))
   for seed in 0..1500 {
     var rng = random.new(seed)
-    setup = plain.random_setup(edit rng, 8)
+    setup = plain.random_setup(edit rng, 8, has_glass)
     performance =
       Show.of(mostly_honest(edit rng, setup, 1 + seed % 40, 0, has_resets), 1 + seed % 50)
     expect performance.tape.hidden.all(orders => orders == 0)

@@ -49,8 +49,8 @@ spec fn is_still(now: Rig) -> Bool { now.orders == Orders {} }
 
 // The cups, the balls and the arms are in the same places. Nothing's in tow in a still tick.
 fn is_arranged_like(now: Rig, other: Rig) -> Bool {
-  (now.has_cup, now.cups, now.pockets, now.near_place, now.far_place)
-    == (other.has_cup, other.cups, other.pockets, other.near_place, other.far_place)
+  (now.has_cup, now.glass, now.cups, now.pockets, now.near_place, now.far_place)
+    == (other.has_cup, other.glass, other.cups, other.pockets, other.near_place, other.far_place)
 }
 
 spec fn acts(now: Rig, side: Side) -> Bool { now.motion(side) is :raise | :push | :tap }

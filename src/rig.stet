@@ -3,7 +3,7 @@
 // search or the scheduler.
 part rig_rules, rig_orders, rig_checks, rig_moves
 
-import ./machine { Color, Direction, Pocket, PocketCount, Setup, Spot, SpotCount }
+import ./machine { Color, Direction, Pocket, PocketCount, Setup, Spot, SpotByte, SpotCount }
 import ./motion { Door, Grip, Motion, Side }
 import ./packed { Balls, byte, with_byte }
 import ./tape { Orders }
@@ -75,6 +75,7 @@ pub type Rig {
   pub readonly cups: u64,
   pub readonly pockets: u64,
   pub readonly has_cup: u64,
+  pub readonly glass: Glass,
   pub readonly near_tows: Balls = Balls {},
   pub readonly far_tows: Balls = Balls {},
   pub readonly near_place: Place = 0,
@@ -104,6 +105,9 @@ pub type Rig {
 
 pub type Place = Int where 0 <= it < 64
 
+// Where the glass cup is.
+pub type Glass = absent | on_spot(SpotByte) | towed(Side)
+
 // Returns the machine as it waits to begin, with an arm at each end of the row.
 pub fn Rig.new(setup: Setup) -> Rig {
   // It has the setup's cups and balls, each where the setup says, and no others.
@@ -116,6 +120,8 @@ pub fn Rig.new(setup: Setup) -> Rig {
     result.in_pocket(pocket).count(color) == Int(setup.in_pocket(pocket) == color)
   }
 
+  claim every spot in 0..8 { result.has_glass(spot) == (setup.glass == spot) }
+  claim result.glass is not :towed(_)
   claim result.near_tows.size() == 0 and result.far_tows.size() == 0
   claim result.column(:near) == 0 and result.column(:far) == setup.stations.size - 1
   claim every color: Color { result.total(color) == setup.total(color) }
@@ -154,7 +160,8 @@ pub fn Rig.new(setup: Setup) -> Rig {
       == range_list(0, 8).sum(pocket => Int(setup.in_pocket(pocket) == color))
   }
 
-  Rig { cups, pockets, has_cup, far_place: 8 * (setup.stations.size - 1) }
+  glass = setup.glass.map(spot => Glass.on_spot(u8(spot))) else Glass.absent
+  Rig { cups, pockets, has_cup, glass, far_place: 8 * (setup.stations.size - 1) }
 }
 
 // Whether these orders would break no rule.
@@ -170,7 +177,12 @@ pub inline fn Rig.allows(self, frame: Frame, next: Orders) -> Bool {
   doors = door_flags(next)
   hazards = jerks(@orders, next)
     | arm_hazards(near, far, frame.spots, @has_cup)
-    | door_hazards(doors, frame.trapdoors & @has_cup, near | far, next.hidden >= tape.turn_left)
+    | door_hazards(
+      doors,
+      frame.trapdoors & @opaque_cups(),
+      near | far,
+      next.hidden >= tape.turn_left,
+    )
     | ball_hazards(doors, @cups, @pockets)
 
   proof if @fits(frame) and next.has_motions() {
@@ -277,6 +289,7 @@ pub inline fn Rig.after(self, frame: Frame, next: Orders) -> Rig {
     cups: above.cups,
     pockets: turned,
     has_cup: above.has_cup,
+    glass: @glass_after(next, near_place, far_place),
     near_tows: above.near_tows,
     far_tows: above.far_tows,
     near_place,
@@ -325,6 +338,15 @@ pub inline fn Rig.lifted(self) -> u64 {
   } by bits
 
   byte_masks(near | far, holds_aloft)
+}
+
+// Returns a mask of the cups that are on spots, but for the glass cup.
+pub inline fn Rig.opaque_cups(self) -> u64 {
+  claim every spot in 0..8 {
+    byte(result, spot) == if @is_covered(spot) and not @has_glass(spot) { 0xff } else { 0 }
+  }
+
+  if @glass is :on_spot(spot) { with_byte(@has_cup, spot, 0) } else { @has_cup }
 }
 
 // An arm that runs off the left of its rail comes round to the last byte, which is no spot's.

@@ -16,6 +16,12 @@ fn expect_same(now: Rig, expected: Stage) {
     expect byte_at(now.pockets, pocket).colors() == expected.colors_at(:in_pocket(pocket))
   }
 
+  expect expected.glass == match now.glass {
+    :absent => none
+    :on_spot(spot) => some(stage.Place.on_spot(spot))
+    :towed(side) => some(stage.Place.towed(side))
+  }
+
   expect now.near_tows.colors() == expected.colors_at(:towed(:near))
   expect now.far_tows.colors() == expected.colors_at(:towed(:far))
   expect now.near_place == 8 * expected.arms.near.column
@@ -47,10 +53,11 @@ fn any_beat(edit rng: Rng, now: Stage) -> Beat {
 }
 
 test "it allows just what a Stage does, and leaves every ball in the same place" {
+  has_glass = each(false, true)
   var allowed = 0, hazards = Set<stage.Hazard>()
   for seed in 0..200 {
     var rng = random.new(seed)
-    setup = plain.random_setup(edit rng, 8)
+    setup = plain.random_setup(edit rng, 8, has_glass)
     frame = Frame.new(setup)
     var now = Rig.new(setup), expected = Stage.new(setup)
     for _ in 0..500 {

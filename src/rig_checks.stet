@@ -34,7 +34,8 @@ inline fn arm_hazards(near: u64, far: u64, spots: u64, has_cup: u64) -> u64 {
   (near & far & at_all(is_over)) | ((near | far) & forbidden)
 }
 
-// `covered` is a mask of the trapdoors that have a cup, and `arms` has the flags of both arms.
+// `covered` is a mask of the trapdoors that have an opaque cup, and `arms` has the flags of both
+// arms.
 inline fn door_hazards(doors: u64, covered: u64, arms: u64, is_turning: Bool) -> u64 {
   claim (result == 0) == every k in 0..8 {
     door_fits(byte(doors, k), byte(covered, k), byte(arms, k), is_turning)
@@ -190,17 +191,18 @@ proof fn doors_are_judged(now: Rig, frame: Frame, next: Orders, near: u64, far: 
   require is_arm_word(near, now, next, :near), is_arm_word(far, now, next, :far)
   require is_door_word(doors, next), now.arms_are_safe(frame, next)
 
-  spec covered = frame.trapdoors & now.has_cup
+  spec covered = frame.trapdoors & now.opaque_cups()
   spec is_turning = next.hidden >= tape.turn_left
   claim (door_hazards(doors, covered, near | far, is_turning) == 0)
     == now.doors_are_safe(frame, next)
 
   (a, b) = (now.next_column(next, :near), now.next_column(next, :far))
   (x, y) = (next.motion(:near), next.motion(:far))
-  bytes_combine(frame.trapdoors, now.has_cup)
+  bytes_combine(frame.trapdoors, now.opaque_cups())
   bytes_combine(near, far)
   prove every k in 0..5 {
-    byte(covered, k) == flag_if(frame.has_trapdoor(k) and now.is_covered(k), 0xff)
+    byte(covered, k)
+      == flag_if(frame.has_trapdoor(k) and now.is_covered(k) and not now.has_glass(k), 0xff)
   }
 
   prove every k in 0..5 {
@@ -213,7 +215,7 @@ proof fn doors_are_judged(now: Rig, frame: Frame, next: Orders, near: u64, far: 
       k == a,
       y,
       k == b,
-      frame.has_trapdoor(k) and now.is_covered(k),
+      frame.has_trapdoor(k) and now.is_covered(k) and not now.has_glass(k),
       is_turning,
     )
   }

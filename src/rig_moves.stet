@@ -108,6 +108,19 @@ inline fn Rig.traded(self, cups: u64, next: Orders, near_place: Place, far_place
   Above { cups: row.cups, has_cup: row.has_cup, near_tows, far_tows }
 }
 
+// Returns where the glass cup is once the arms have pulled and pushed their cups.
+inline fn Rig.glass_after(self, next: Orders, near_place: Place, far_place: Place) -> Glass {
+  arms = moves_for(next)
+  match @glass {
+    :absent => :absent
+    :on_spot(spot) if arms.near_flags & pulls != 0 and near_place / 8 == spot => :towed(:near)
+    :on_spot(spot) if arms.far_flags & pulls != 0 and far_place / 8 == spot => :towed(:far)
+    :towed(:near) if arms.near_flags & pushes != 0 => :on_spot(u8(near_place / 8))
+    :towed(:far) if arms.far_flags & pushes != 0 => :on_spot(u8(far_place / 8))
+    else => @glass
+  }
+}
+
 // The cups that are on the spots, as in a Rig.
 data Row { cups: u64, has_cup: u64 }
 

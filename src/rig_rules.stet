@@ -13,6 +13,8 @@ spec fn is_mask(bytes: u64) -> Bool {
 
 pub spec fn Rig.is_covered(self, spot: Pocket) -> Bool { byte(@has_cup, spot) == 0xff }
 
+pub spec fn Rig.has_glass(self, spot: Int) -> Bool { @glass is :on_spot(at) and at == spot }
+
 pub spec fn Rig.under(self, spot: Pocket) -> Balls { balls_at(@cups, spot) }
 
 pub spec fn Rig.in_pocket(self, pocket: Pocket) -> Balls { balls_at(@pockets, pocket) }
@@ -71,6 +73,7 @@ pub spec fn Rig.fits(self, frame: Frame) -> Bool {
 // what they're held to.
 pub spec fn Rig.is_hidden(self, spot: Spot) -> Bool {
   @is_covered(spot)
+    and not @has_glass(spot)
     and (@column(:near) != spot or leaves_standing(@motion(:near)))
     and (@column(:far) != spot or leaves_standing(@motion(:far)))
 }
@@ -128,6 +131,7 @@ spec fn Rig.door_is_safe(self, frame: Frame, next: Orders, spot: Spot) -> Bool {
     or (frame.has_trapdoor(spot)
       and next.turn() is none
       and @is_covered(spot)
+      and not @has_glass(spot)
       and (@next_column(next, :near) != spot or leaves_standing(next.motion(:near)))
       and (@next_column(next, :far) != spot or leaves_standing(next.motion(:far))))
 }

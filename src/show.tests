@@ -44,13 +44,14 @@ fn as_scripted(gesture: Gesture) -> Text {
 }
 
 test "the audience sees every gesture of a random script, in order, and no rule is broken" {
+  has_glass = each(false, true)
   var performed = 0
   for seed in 0..1500 {
     var rng = random.new(seed)
-    setup = plain.random_setup(edit rng, 8)
+    setup = plain.random_setup(edit rng, 8, has_glass)
     trick = script.parse(plain.random_script(edit rng, setup, 1 + seed % 20))
     show = Show.of(trick) catch _ {
-      expect setup.stations.any(station => not station.has_trapdoor)
+      expect has_glass or setup.stations.any(station => not station.has_trapdoor)
       continue
     }
 
@@ -76,9 +77,10 @@ fn work_in(gesture: Gesture) -> List<Text> {
 
 // The rehearsal would pass a lift that's too quick to see, or one that lasts into the next gesture.
 test "each gesture starts at its caption, takes its time, and is over before the next" {
+  has_glass = each(false, true)
   for seed in 0..500 {
     var rng = random.new(seed)
-    setup = plain.random_setup(edit rng, 8)
+    setup = plain.random_setup(edit rng, 8, has_glass)
     show = Show.of(script.parse(plain.random_script(edit rng, setup, 12))) catch _ { continue }
     var due = List<Text>(), arms = 0
     show.each_tick((_, now, begun) => {
@@ -103,10 +105,10 @@ test "each gesture starts at its caption, takes its time, and is over before the
 }
 
 test "the show is the same however it's cut into acts, and passes a rehearsal from its start" {
-  has_resets = each(false, true)
+  (has_resets, has_glass) = (each(false, true), each(false, true))
   for seed in 0..300 {
     var rng = random.new(seed)
-    setup = plain.random_setup(edit rng, 8)
+    setup = plain.random_setup(edit rng, 8, has_glass)
     trick = script.parse(plain.random_script(edit rng, setup, 40, has_resets))
     whole = Show.of(trick) catch _ {
       expect Show.of(trick, 3) fails script.Mistake { .. }
@@ -208,6 +210,13 @@ test "the rehearsal holds a reset against the machine at tick 0" {
   expect flaw_in(turned, Tape { arms: [0, 0], hidden: [tape.turn_left, 0] }) == astray
 }
 
+test "the rehearsal tells the glass cup from another" {
+  head = "table trap trap\nturntable empty empty\ncup 2 empty"
+  lift = script.parse("{head}\ncup 1 red\nlift 1 empty")
+  expect flaw_in(script.parse("{head}\ncup 1 glass red\nlift 1 empty"), Show.of(lift).tape)
+    == "a trapdoor is open in view"
+}
+
 fn tapping(count: Int) -> List<Motion> {
   [Motion.reach] + List.filled(count, Motion.tap) + [Motion.withdraw]
 }
@@ -254,13 +263,14 @@ fn show_of(setup: Setup, gestures: Str) -> Show {
 // The balls of one color are interchangeable.
 fn arrangement(now: Stage) -> Text {
   balls = now.balls.map(ball => "{ball}").sorted()
-  "{now.has_cup} {now.arms} {now.doors} {now.turn is none} {balls}"
+  "{now.has_cup} {now.glass.map(place => "{place}") else "none"} {now.arms} {now.doors} {now.turn is none} {balls}"
 }
 
 test "at a reset the machine is as at tick 0, and routines can be played in any order" {
+  has_glass = each(false, true)
   for seed in 0..500 {
     var rng = random.new(seed), text = "", rows = List<Text>(), resets = 0
-    setup = plain.random_setup(edit rng, 8)
+    setup = plain.random_setup(edit rng, 8, has_glass)
     for _ in 0..3 {
       routine = "{random_routine(edit rng, setup)}reset\n"
       text.add(routine)
@@ -280,12 +290,12 @@ test "at a reset the machine is as at tick 0, and routines can be played in any 
 }
 
 test "a reset that loads no cup delays no gesture, and adds nothing to the states explored" {
+  has_glass = each(false, true)
   for seed in 0..1000 {
     var rng = random.new(seed)
-    setup = plain.random_setup(edit rng, 8)
-    if setup.stations.any(station => station.cup is not none and not station.has_trapdoor) {
-      continue
-    }
+    setup = plain.random_setup(edit rng, 8, has_glass)
+    cups = setup.stations.count(station => station.cup is not none)
+    if setup.covered_doors().size < cups - Int(has_glass) { continue }
 
     routine = random_routine(edit rng, setup)
     (alone, with_reset) = (show_of(setup, routine), show_of(setup, "{routine}reset"))

@@ -14,11 +14,13 @@ pub data Arms { near: Arm, far: Arm }
 type Flags = [Bool; machine.max_spots]
 
 // The machine in one tick: what each motor did, and where that left the cups and the balls.
+// `glass` is where the glass cup is, if there is one.
 pub type Stage {
   pub readonly spot_count: SpotCount,
   pub readonly pocket_count: PocketCount,
   pub readonly has_trapdoor: Flags,
   pub readonly has_cup: Flags,
+  pub readonly glass: Place?,
   pub readonly arms: Arms,
   pub readonly doors: [Door; machine.max_spots],
   pub readonly turn: Direction?,
@@ -31,7 +33,7 @@ pub type Stage {
   // A trapdoor is open only while a cup hides it, and the turntable is still.
   claim every spot: Spot {
     if @doors[spot] != :shut {
-      @has_trapdoor[spot] and is_hidden(spot, @has_cup, @arms) and @turn is none
+      @has_trapdoor[spot] and is_hidden(spot, @has_cup, @glass, @arms) and @turn is none
     }
   }
   // The arms are level with one spot only while one of them keeps to its own lane.
@@ -78,6 +80,7 @@ pub fn Stage.new(setup: Setup) -> Stage {
   }
 
   claim every ball in result.balls { ball.place is not :towed(_) }
+  claim every spot: Spot { (result.glass == :on_spot(spot)) == (setup.glass == spot) }
 
   var has_trapdoor = [false; machine.max_spots], has_cup = [false; machine.max_spots]
   var balls = List<Ball>()
@@ -119,6 +122,7 @@ pub fn Stage.new(setup: Setup) -> Stage {
     pocket_count: setup.pockets.size,
     has_trapdoor,
     has_cup,
+    glass: setup.glass.map(spot => Place.on_spot(spot)),
     arms: Arms {
       near: Arm { column: 0, motion: :idle },
       far: Arm { column: setup.stations.size - 1, motion: :idle },
@@ -142,7 +146,8 @@ pub fn Stage.after(self, beat: Beat) -> Stage {
     every i in 0..@balls.size, spot: Spot {
       (before, now) = (@balls[i].place, result.balls[i].place)
       if (before == :on_spot(spot)) != (now == :on_spot(spot)) {
-        is_hidden(spot, result.has_cup, result.arms) or result.has_cup[spot] != @has_cup[spot]
+        is_hidden(spot, result.has_cup, result.glass, result.arms)
+          or result.has_cup[spot] != @has_cup[spot]
       }
     }
   }
@@ -168,7 +173,8 @@ pub fn Stage.after(self, beat: Beat) -> Stage {
   }
 
   has_cup = arms.far.cups_after(arms.near.cups_after(@has_cup))
-  Stage { ..self, has_cup, arms, doors: beat.doors, turn: beat.turn, balls }
+  glass = @glass.map(place => arms.carry(place))
+  Stage { ..self, has_cup, glass, arms, doors: beat.doors, turn: beat.turn, balls }
 }
 
 // Returns the colors of the balls in one place, in the order of Color's cases.
@@ -221,7 +227,10 @@ fn Stage.check_door(self, spot: Spot, beat: Beat, arms: Arms) {
   if door.starts_open() != @doors[spot].ends_open() { fail Hazard.jerk }
   if door == :shut { return }
   if not @has_trapdoor[spot] { fail Hazard.no_trapdoor }
-  if not @has_cup[spot] or arms.near.uncovers(spot) or arms.far.uncovers(spot) {
+  if not @has_cup[spot]
+      or @glass == :on_spot(spot)
+      or arms.near.uncovers(spot)
+      or arms.far.uncovers(spot) {
     fail Hazard.door_in_view
   }
 
@@ -241,11 +250,8 @@ fn Stage.place_after(self, index: Int, beat: Beat, arms: Arms) -> Place {
       if beat.doors[spot] is :sinking(color) and @first_under_cup(spot, color) == index {
         return :in_pocket(spot)
       }
-
-      if arms.near == (Arm { column: spot, motion: :pull }) { return :towed(:near) }
-      if arms.far == (Arm { column: spot, motion: :pull }) { return :towed(:far) }
     }
-    :towed(side) => if arms.on(side).motion == :push { return :on_spot(arms.on(side).column) }
+    :towed(_) => {}
     :in_pocket(pocket) => match beat.turn {
       some(:right) => return :in_pocket(if pocket + 1 < @pocket_count { pocket + 1 } else { 0 })
       some(:left) => return :in_pocket(if pocket > 0 { pocket - 1 } else { @pocket_count - 1 })
@@ -253,7 +259,17 @@ fn Stage.place_after(self, index: Int, beat: Beat, arms: Arms) -> Place {
     }
   }
 
-  place
+  arms.carry(place)
+}
+
+// Returns where the arms leave a cup, or a ball that stays under one.
+fn Arms.carry(self, place: Place) -> Place {
+  match place {
+    :on_spot(spot) if @near == (Arm { column: spot, motion: :pull }) => :towed(:near)
+    :on_spot(spot) if @far == (Arm { column: spot, motion: :pull }) => :towed(:far)
+    :towed(side) if @on(side).motion == :push => :on_spot(@on(side).column)
+    else => place
+  }
 }
 
 fn Place.capacity(self) -> Int {
@@ -264,8 +280,11 @@ fn count_at(balls: [Ball], place: Place) -> Int { balls.count(ball => ball.place
 
 // The claims' own words for the rules. They list the motions, so that a slip in Motion's table
 // can't change both the checks and what they're held to.
-spec fn is_hidden(spot: Spot, has_cup: Flags, arms: Arms) -> Bool {
-  has_cup[spot] and leaves_standing(arms.near, spot) and leaves_standing(arms.far, spot)
+spec fn is_hidden(spot: Spot, has_cup: Flags, glass: Place?, arms: Arms) -> Bool {
+  has_cup[spot]
+    and glass != :on_spot(spot)
+    and leaves_standing(arms.near, spot)
+    and leaves_standing(arms.far, spot)
 }
 
 spec fn leaves_standing(arm: Arm, spot: Spot) -> Bool {

@@ -1,7 +1,7 @@
 import ./machine { Station }
 
 // The near arm starts at spot 0, and the far arm at spot 3.
-fn start() -> Stage {
+fn start(glass: Spot?) -> Stage {
   Stage.new(Setup {
     stations: [
       Station { has_trapdoor: true, cup: some([:red, :red, :blue]) },
@@ -10,11 +10,12 @@ fn start() -> Stage {
       Station { has_trapdoor: false, cup: some([]) },
     ],
     pockets: [:yellow, none, none, none, none],
+    glass,
   })
 }
 
-fn perform(beats: [Beat]) -> Stage {
-  var stage = start()
+fn perform(beats: [Beat], glass: Spot? = none) -> Stage {
+  var stage = start(glass)
   for beat in beats { stage = stage.after(beat) }
   stage
 }
@@ -68,6 +69,17 @@ test "a trapdoor can work under a hand, but not under a cup that moves" {
   ) fails :door_in_view
   expect perform(near([:reach, :pull]) + door(0, [:opening], :push)) fails :door_in_view
   expect perform(door(0, [:opening], :reach) + door(0, [:closing], :raise)) fails :door_in_view
+}
+
+test "no trapdoor opens under the glass cup, wherever it's taken" {
+  expect perform(door(0, [:opening]), glass: 0) fails :door_in_view
+  expect perform(near([:reach, :pull]), glass: 0).glass == :towed(:near)
+  slide = near([:reach, :pull, :tow_right, :push, :withdraw])
+  expect perform(slide + door(1, [:opening]), glass: 0) fails :door_in_view
+
+  // Another cup takes its place.
+  other = far([:go_left, :reach, :pull, :tow_left, :tow_left, :push, :withdraw])
+  expect perform(slide + other + door(0, [:opening]), glass: 0).glass == :on_spot(1)
 }
 
 test "the arms refuse what they can't do" {

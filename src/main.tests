@@ -9,6 +9,7 @@ const vanish_score: [u8] = embed "../test/vanish.score"
 const vanish_picture: [u8] = embed "../test/vanish.picture"
 const crossings = embed "../test/crossing/"
 const resets = embed "../test/reset/"
+const glasses = embed "../test/glass/"
 
 fn with_tool(scene: fn()) {
   scenarios.run(
@@ -101,6 +102,40 @@ test "a reset is refused as a lift of its solid spots would be" with scenarios {
     reason = "this needs 1 red ball, but the machine has 1, with 1 stuck on solid spots for line 8"
     expect run_command("", input: "{head}\nslide 2 1\nslide 1 2\nlift 3 red\nreset\n")
       == CommandResult { exit_code: 1, stderr: "cups: line 7: {reason}\n" }
+  })
+}
+
+fn glass_file(name: Str) -> Text {
+  (glasses.first_where(file => file.0 == name) else panic("no such file")).1.utf8_lossy()
+}
+
+test "the score shows what's in the glass cup whenever it's on a spot" with scenarios {
+  name = each("shuffle", "beside", "empty")
+  with_tool(() => {
+    expect run_command("", input: glass_file("{name}.cups"))
+      == CommandResult { stdout: glass_file("{name}.score") }
+  })
+}
+
+test "a script that misuses the glass cup prints no part of a show" with scenarios {
+  head = "table trap solid trap\nturntable empty empty empty"
+  (lines, message) = each(
+    ("cup 1 glass red\ncup 3 glass empty\ntap 1", "4: there's only one glass cup"),
+    ("cup 1 glass empty\ncup 3 empty\nswap 1 3\nreset", "6: a reset needs the glass cup on spot 1"),
+    (
+      "cup 1 glass empty\ncup 3 empty\nswap 1 3\nslide 3 2\nreset",
+      "7: a reset needs a cup on spot 3",
+    ),
+    ("cup 1 glass red\nlift 1 glass red", "4: a ball is red, blue, green or yellow, not `glass`"),
+    (
+      "cup 1 glass red\nlift 1 empty",
+      "4: the glass cup on spot 1 can't hide a trapdoor, so it can't change from `red`",
+    ),
+  )
+
+  with_tool(() => {
+    expect run_command("", input: "{head}\n{lines}\n")
+      == CommandResult { exit_code: 1, stderr: "cups: line {message}\n" }
   })
 }
 

@@ -69,7 +69,12 @@ fn arm_text(arm: Arm) -> Text {
 }
 
 fn seen_text(now: Stage, spot: Spot) -> Text {
-  if now.has_cup[spot] and not now.is_lifted(spot) { "/#\\" } else { contents_text(now, spot) }
+  is_glass = now.glass == :on_spot(spot)
+  if now.has_cup[spot] and not now.is_lifted(spot) and not is_glass {
+    "/#\\"
+  } else {
+    contents_text(now, spot)
+  }
 }
 
 fn contents_text(now: Stage, spot: Spot) -> Text {

@@ -317,8 +317,19 @@ pub proof fn lifted_cup_keeps_its_balls(before: Rig, frame: Frame, next: Orders,
   packed.same_counts_are_equal(now.under(spot), before.under(spot))
 }
 
-// Returns a mask of the cups that the audience can see under when the tick ends.
-pub inline fn Rig.lifted(self) -> u64 {
+// Returns a mask of the cups whose balls the audience can't see when the tick ends.
+pub inline fn Rig.concealed(self) -> u64 {
+  // It sees into the glass cup wherever it stands, and under another cup only when that's lifted.
+  claim every spot in 0..8 {
+    is_in_view = @has_glass(spot) or @does(:raise, spot) or @does(:show, spot)
+    byte(result, spot) == if @is_covered(spot) and not is_in_view { 0xff } else { 0 }
+  }
+
+  @opaque_cups() & ~@lifted()
+}
+
+// Returns a mask of the cups that are off the table when the tick ends.
+inline fn Rig.lifted(self) -> u64 {
   claim every spot in 0..8 {
     byte(result, spot) == if @does(:raise, spot) or @does(:show, spot) { 0xff } else { 0 }
   }
@@ -341,7 +352,7 @@ pub inline fn Rig.lifted(self) -> u64 {
 }
 
 // Returns a mask of the cups that are on spots, but for the glass cup.
-pub inline fn Rig.opaque_cups(self) -> u64 {
+inline fn Rig.opaque_cups(self) -> u64 {
   claim every spot in 0..8 {
     byte(result, spot) == if @is_covered(spot) and not @has_glass(spot) { 0xff } else { 0 }
   }

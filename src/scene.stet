@@ -82,8 +82,8 @@ fn Scene.add_text(edit self, text: Str) {
 // Returns the text, with spaces after it.
 pub inline fn Scene.text(self, now: Rig) -> [u8; max_width] {
   under = now.cups | ~now.has_cup
-  standing = now.has_cup & ~now.lifted()
-  seen = (under & ~standing) | (standing & (u64(covered) * 0x0101_0101_0101_0101))
+  concealed = now.concealed()
+  seen = (under & ~concealed) | (concealed & (u64(covered) * 0x0101_0101_0101_0101))
   words = [seen, under, now.pockets, 0]
   var sources = [u8(0); 32], text = [u8(0); max_width]
   for k in 0..32 { sources[k] = u8.wrap(words[k / 8] >> (8 * (k % 8))) }

@@ -117,6 +117,13 @@ test "the score shows what's in the glass cup whenever it's on a spot" with scen
   })
 }
 
+test "the pictures and the film show the audience what's in the glass cup" with scenarios {
+  with_tool(() => {
+    expect run_command(each("--pictures", "--play"), input: glass_file("slide.cups"))
+      == CommandResult { stdout: glass_file("slide.pictures") }
+  })
+}
+
 test "a script that misuses the glass cup prints no part of a show" with scenarios {
   head = "table trap solid trap\nturntable empty empty empty"
   (lines, message) = each(

@@ -3,9 +3,14 @@
 // to the left.
 import ./machine { Color, Spot }
 import ./motion { Door, Side }
-import ./stage { Arm, Stage }
+import ./stage { Arm, Place, Stage }
 
 type View = audience | workings
+
+// Whether the cup in this place is drawn so that its balls show.
+fn View.sees_into(self, now: Stage, place: Place) -> Bool {
+  self == :workings or now.glass == place
+}
 
 // The rows of a panel.
 const title_row = 0
@@ -72,7 +77,9 @@ fn panel(now: Stage, view: View) -> Canvas {
   canvas.draw_arm(now, :far, view)
   for spot in 0..now.spot_count {
     row = if now.is_lifted(spot) { lifted_row } else { standing_row }
-    if now.has_cup[spot] { canvas.draw_cup(x_of(now, spot), row, view) }
+    if now.has_cup[spot] {
+      canvas.draw_cup(x_of(now, spot), row, view.sees_into(now, :on_spot(spot)))
+    }
   }
 
   canvas.draw_arm(now, :near, view)
@@ -139,24 +146,22 @@ fn Canvas.draw_turntable(edit self, now: Stage) {
 // The balls come last, so that the workings never hide one behind an arm or another cup.
 fn Canvas.draw_table_balls(edit self, now: Stage, view: View) {
   for spot in 0..now.spot_count {
-    if view == :workings or now.is_lifted(spot) {
+    if view.sees_into(now, :on_spot(spot)) or now.is_lifted(spot) {
       @draw_balls(x_of(now, spot), standing_row, now.colors_at(:on_spot(spot)))
     }
   }
 
-  if view == :audience { return }
   for side in Side.all {
-    @draw_balls(hand_x(now, side), towed_row(side), now.colors_at(:towed(side)))
+    if view.sees_into(now, :towed(side)) {
+      @draw_balls(hand_x(now, side), towed_row(side), now.colors_at(:towed(side)))
+    }
   }
 }
 
 // A cup's mouth is on `row`, and its base is on the row above.
-fn Canvas.draw_cup(edit self, x: Int, row: Int, view: View) {
+fn Canvas.draw_cup(edit self, x: Int, row: Int, is_clear: Bool) {
   @center(x, row - 1, "___")
-  @center(x, row, match view {
-    :audience => "/###\\"
-    :workings => "/   \\"
-  })
+  @center(x, row, if is_clear { "/   \\" } else { "/###\\" })
 }
 
 fn Canvas.draw_arm(edit self, now: Stage, side: Side, view: View) {
@@ -178,7 +183,9 @@ fn Canvas.draw_arm(edit self, now: Stage, side: Side, view: View) {
   @center(x, rail_row, "╤")
   for row in rail_row + 1..hand_row { @center(x, row, "│") }
   @center(x, hand_row, if arm.motion == :tap { "*┴*" } else { "╭┴╮" })
-  if arm.motion.to == :towing { @draw_cup(x, towed_row(side), view) }
+  if arm.motion.to == :towing {
+    @draw_cup(x, towed_row(side), view.sees_into(now, :towed(side)))
+  }
 }
 
 fn Canvas.draw_balls(edit self, x: Int, row: Int, colors: [Color]) {

@@ -108,6 +108,21 @@ pub proof fn each_reset_restores_the_setup(trick: Script, orders: Tape, cue: Int
   no_gesture_is_skipped(trick, orders, cue)
 }
 
+// The harm that the glass cup could do: the audience sees a ball come or go in it.
+pub proof fn glass_cup_never_changes(setup: Setup, orders: Tape, tick: Int, color: Color) {
+  claim if setup.glass is some(spot) {
+    rig_at(setup, orders, tick).in_glass(color) == setup.in_cup(spot, color)
+  }
+
+  if tick > 0 and setup.glass is not none {
+    glass_cup_never_changes(setup, orders, tick - 1, color)
+    (before, next) = (rig_at(setup, orders, tick - 1), orders_for(orders, tick))
+    if before.is_safe(Frame.new(setup), next) {
+      rig.glass_cup_keeps_its_balls(before, Frame.new(setup), next, color)
+    }
+  }
+}
+
 // Nothing moves, the arms are at the ends of the row, and each cup and ball is where the setup
 // says.
 spec fn is_set_up(now: Rig, setup: Setup) -> Bool {
@@ -116,6 +131,7 @@ spec fn is_set_up(now: Rig, setup: Setup) -> Bool {
     and now.column(:far) == setup.stations.size - 1
     and every place in 0..8, color: Color {
       now.is_covered(place) == setup.has_cup(place)
+        and now.has_glass(place) == (setup.glass == place)
         and now.under(place).count(color) == setup.in_cup(place, color)
         and now.in_pocket(place).count(color) == Int(setup.in_pocket(place) == color)
     }

@@ -122,6 +122,10 @@ pub fn Rig.new(setup: Setup) -> Rig {
 
   claim every spot in 0..8 { result.has_glass(spot) == (setup.glass == spot) }
   claim result.glass is not :towed(_)
+  claim if setup.glass is some(spot) {
+    every color: Color { result.in_glass(color) == setup.in_cup(spot, color) }
+  }
+
   claim result.near_tows.size() == 0 and result.far_tows.size() == 0
   claim result.column(:near) == 0 and result.column(:far) == setup.stations.size - 1
   claim every color: Color { result.total(color) == setup.total(color) }
@@ -221,6 +225,7 @@ pub inline fn Rig.after(self, frame: Frame, next: Orders) -> Rig {
       == (result.does(:push, spot) or (@is_covered(spot) and not result.does(:pull, spot)))
   }
 
+  claim result.glass == @next_glass(next)
   claim every spot in 0..5, color: Color {
     result.under(spot).count(color)
       == if result.does(:pull, spot) {
@@ -317,6 +322,43 @@ pub proof fn lifted_cup_keeps_its_balls(before: Rig, frame: Frame, next: Orders,
   packed.same_counts_are_equal(now.under(spot), before.under(spot))
 }
 
+// No ball comes to the glass cup or leaves it, whether it's standing, raised or in tow.
+pub proof fn glass_cup_keeps_its_balls(before: Rig, frame: Frame, next: Orders, color: Color) {
+  spec now = before.after(frame, next)
+
+  require before.fits(frame), before.is_safe(frame, next), before.in_glass(color) is not none
+
+  claim now.in_glass(color) == before.in_glass(color)
+
+  match before.glass {
+    :absent => {}
+    :on_spot(spot) => {
+      prove next.door(spot) == :shut and not now.does(:push, spot)
+      if now.arm_does(:near, :pull, spot) {
+        prove now.glass == :towed(:near)
+          and now.towed(:near).count(color) == before.under(spot).count(color)
+      } else if now.arm_does(:far, :pull, spot) {
+        prove now.glass == :towed(:far)
+          and now.towed(:far).count(color) == before.under(spot).count(color)
+      } else {
+        prove now.glass == before.glass and now.is_covered(spot)
+        prove now.under(spot).count(color) == before.under(spot).count(color)
+      }
+    }
+    :towed(side) => {
+      prove next.motion(side) is :push | :tow_left | :tow_right
+      if next.motion(side) == :push {
+        spot = now.column(side)
+        prove now.has_glass(spot) and now.is_covered(spot) and not now.does(:pull, spot)
+        prove now.under(spot).count(color) == before.towed(side).count(color)
+      } else {
+        prove now.glass == before.glass
+          and now.towed(side).count(color) == before.towed(side).count(color)
+      }
+    }
+  }
+}
+
 // Returns a mask of the cups whose balls the audience can't see when the tick ends.
 pub inline fn Rig.concealed(self) -> u64 {
   // It sees into the glass cup wherever it stands, and under another cup only when that's lifted.
@@ -325,7 +367,12 @@ pub inline fn Rig.concealed(self) -> u64 {
     byte(result, spot) == if @is_covered(spot) and not is_in_view { 0xff } else { 0 }
   }
 
-  @opaque_cups() & ~@lifted()
+  (opaque, lifted) = (@opaque_cups(), @lifted())
+  prove every k in 0..8 {
+    byte(opaque & ~lifted, k) == byte(opaque, k) & ~byte(lifted, k)
+  } by bits
+
+  opaque & ~lifted
 }
 
 // Returns a mask of the cups that are off the table when the tick ends.

@@ -110,6 +110,11 @@ inline fn Rig.traded(self, cups: u64, next: Orders, near_place: Place, far_place
 
 // Returns where the glass cup is once the arms have pulled and pushed their cups.
 inline fn Rig.glass_after(self, next: Orders, near_place: Place, far_place: Place) -> Glass {
+  proved require next.has_motions(), near_place < 40, far_place < 40
+  proved require near_place == 8 * @next_column(next, :near),
+    far_place == 8 * @next_column(next, :far)
+  claim result == @next_glass(next)
+
   arms = moves_for(next)
   match @glass {
     :absent => :absent

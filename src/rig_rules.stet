@@ -41,6 +41,15 @@ pub spec fn Rig.does(self, wanted: Motion, spot: Int) -> Bool {
   @arm_does(:near, wanted, spot) or @arm_does(:far, wanted, spot)
 }
 
+// Counts the balls of one color in the glass cup, or returns none if there's no cup where that is.
+pub spec fn Rig.in_glass(self, color: Color) -> Int? {
+  match @glass {
+    :on_spot(spot) if @is_covered(spot) => @under(spot).count(color)
+    :towed(side) if @motion(side) is :pull | :tow_left | :tow_right => @towed(side).count(color)
+    else => none
+  }
+}
+
 // Counts the balls of one color, wherever they are.
 pub spec fn Rig.total(self, color: Color) -> Int {
   in_bytes(@cups, color)
@@ -106,6 +115,16 @@ spec fn follows_on(last: Orders, next: Orders) -> Bool {
 
 spec fn Rig.next_column(self, next: Orders, side: Side) -> Int {
   @column(side) + next.motion(side).travel
+}
+
+// The glass cup goes with the arm that pulls it, to the spot that it's pushed onto.
+pub spec fn Rig.next_glass(self, next: Orders) -> Glass {
+  match @glass {
+    :on_spot(spot) if next.motion(:near) == :pull and @column(:near) == spot => :towed(:near)
+    :on_spot(spot) if next.motion(:far) == :pull and @column(:far) == spot => :towed(:far)
+    :towed(side) if next.motion(side) == :push and @column(side) < 5 => :on_spot(u8(@column(side)))
+    else => @glass
+  }
 }
 
 spec fn Rig.arms_are_safe(self, frame: Frame, next: Orders) -> Bool {

@@ -330,31 +330,17 @@ pub proof fn glass_cup_keeps_its_balls(before: Rig, frame: Frame, next: Orders, 
 
   claim now.in_glass(color) == before.in_glass(color)
 
-  match before.glass {
-    :absent => {}
-    :on_spot(spot) => {
-      prove next.door(spot) == :shut and not now.does(:push, spot)
-      if now.arm_does(:near, :pull, spot) {
-        prove now.glass == :towed(:near)
-          and now.towed(:near).count(color) == before.under(spot).count(color)
-      } else if now.arm_does(:far, :pull, spot) {
-        prove now.glass == :towed(:far)
-          and now.towed(:far).count(color) == before.under(spot).count(color)
-      } else {
-        prove now.glass == before.glass and now.is_covered(spot)
-        prove now.under(spot).count(color) == before.under(spot).count(color)
-      }
-    }
-    :towed(side) => {
-      prove next.motion(side) is :push | :tow_left | :tow_right
-      if next.motion(side) == :push {
-        spot = now.column(side)
-        prove now.has_glass(spot) and now.is_covered(spot) and not now.does(:pull, spot)
-        prove now.under(spot).count(color) == before.towed(side).count(color)
-      } else {
-        prove now.glass == before.glass
-          and now.towed(side).count(color) == before.towed(side).count(color)
-      }
+  // Its trapdoor is shut, so a cup that stays on its spot keeps its balls.
+  if before.glass is :on_spot(spot) and not now.does(:pull, spot) {
+    prove now.under(spot).count(color) == before.under(spot).count(color)
+  }
+
+  // An arm that has it in tow goes on towing, or puts it on a spot.
+  if before.glass is :towed(side) {
+    prove next.motion(side) is :push | :tow_left | :tow_right
+    if next.motion(side) == :push {
+      spot = now.column(side)
+      prove now.has_glass(spot) and now.is_covered(spot) and not now.does(:pull, spot)
     }
   }
 }

@@ -3,7 +3,7 @@
 // search or the scheduler.
 part rig_rules, rig_orders, rig_checks, rig_moves
 
-import ./machine { Color, Direction, Pocket, PocketCount, Setup, Spot, SpotByte, SpotCount }
+import ./machine { Color, Direction, Pocket, PocketCount, Setup, Spot, SpotCount }
 import ./motion { Door, Grip, Motion, Side }
 import ./packed { Balls, byte, with_byte }
 import ./tape { Orders }
@@ -105,8 +105,12 @@ pub type Rig {
 
 pub type Place = Int where 0 <= it < 64
 
-// Where the glass cup is.
-pub type Glass = absent | on_spot(SpotByte) | towed(Side)
+// Where the glass cup is: its spot, or one of the numbers that are past the last. It's copied in
+// every tick, which took 5% more instructions in all when it was a variant.
+pub type Glass = Int where 0 <= it < 8
+const no_glass = 5
+const near_lane = 6
+const far_lane = 7
 
 // Returns the machine as it waits to begin, with an arm at each end of the row.
 pub fn Rig.new(setup: Setup) -> Rig {
@@ -121,7 +125,7 @@ pub fn Rig.new(setup: Setup) -> Rig {
   }
 
   claim every spot in 0..8 { result.has_glass(spot) == (setup.glass == spot) }
-  claim result.glass is not :towed(_)
+  claim every side: Side { not result.tows_glass(side) }
   claim if setup.glass is some(spot) {
     every color: Color { result.in_glass(color) == setup.in_cup(spot, color) }
   }
@@ -164,7 +168,7 @@ pub fn Rig.new(setup: Setup) -> Rig {
       == range_list(0, 8).sum(pocket => Int(setup.in_pocket(pocket) == color))
   }
 
-  glass = setup.glass.map(spot => Glass.on_spot(u8(spot))) else Glass.absent
+  glass: Glass = setup.glass else no_glass
   Rig { cups, pockets, has_cup, glass, far_place: 8 * (setup.stations.size - 1) }
 }
 
@@ -331,12 +335,13 @@ pub proof fn glass_cup_keeps_its_balls(before: Rig, frame: Frame, next: Orders, 
   claim now.in_glass(color) == before.in_glass(color)
 
   // Its trapdoor is shut, so a cup that stays on its spot keeps its balls.
-  if before.glass is :on_spot(spot) and not now.does(:pull, spot) {
-    prove now.under(spot).count(color) == before.under(spot).count(color)
+  if before.glass < no_glass and not now.does(:pull, before.glass) {
+    prove now.under(before.glass).count(color) == before.under(before.glass).count(color)
   }
 
   // An arm that has it in tow goes on towing, or puts it on a spot.
-  if before.glass is :towed(side) {
+  if before.glass > no_glass {
+    side = if before.glass == near_lane { Side.near } else { Side.far }
     prove next.motion(side) is :push | :tow_left | :tow_right
     if next.motion(side) == :push {
       spot = now.column(side)
@@ -348,7 +353,7 @@ pub proof fn glass_cup_keeps_its_balls(before: Rig, frame: Frame, next: Orders, 
 // Returns a mask of the cups whose balls the audience can't see when the tick ends.
 pub inline fn Rig.concealed(self) -> u64 {
   // It sees into the glass cup wherever it stands, and under another cup only when that's lifted.
-  claim every spot in 0..8 {
+  claim every spot in 0..5 {
     is_in_view = @has_glass(spot) or @does(:raise, spot) or @does(:show, spot)
     byte(result, spot) == if @is_covered(spot) and not is_in_view { 0xff } else { 0 }
   }
@@ -386,11 +391,11 @@ inline fn Rig.lifted(self) -> u64 {
 
 // Returns a mask of the cups that are on spots, but for the glass cup.
 inline fn Rig.opaque_cups(self) -> u64 {
-  claim every spot in 0..8 {
+  claim every spot in 0..5 {
     byte(result, spot) == if @is_covered(spot) and not @has_glass(spot) { 0xff } else { 0 }
   }
 
-  if @glass is :on_spot(spot) { with_byte(@has_cup, spot, 0) } else { @has_cup }
+  with_byte(@has_cup, @glass, 0)
 }
 
 // An arm that runs off the left of its rail comes round to the last byte, which is no spot's.

@@ -16,10 +16,12 @@ fn expect_same(now: Rig, expected: Stage) {
     expect byte_at(now.pockets, pocket).colors() == expected.colors_at(:in_pocket(pocket))
   }
 
-  expect expected.glass == match now.glass {
-    :absent => none
-    :on_spot(spot) => some(stage.Place.on_spot(spot))
-    :towed(side) => some(stage.Place.towed(side))
+  expect now.glass == match expected.glass {
+    none => no_glass
+    some(:on_spot(spot)) => spot
+    some(:towed(:near)) => near_lane
+    some(:towed(:far)) => far_lane
+    some(:in_pocket(_)) => panic("a cup is never in a pocket")
   }
 
   expect now.near_tows.colors() == expected.colors_at(:towed(:near))

@@ -115,15 +115,13 @@ inline fn Rig.glass_after(self, next: Orders, near_place: Place, far_place: Plac
     far_place == 8 * @next_column(next, :far)
   claim result == @next_glass(next)
 
+  if @glass == no_glass { return no_glass }
   arms = moves_for(next)
-  match @glass {
-    :absent => :absent
-    :on_spot(spot) if arms.near_flags & pulls != 0 and near_place / 8 == spot => :towed(:near)
-    :on_spot(spot) if arms.far_flags & pulls != 0 and far_place / 8 == spot => :towed(:far)
-    :towed(:near) if arms.near_flags & pushes != 0 => :on_spot(u8(near_place / 8))
-    :towed(:far) if arms.far_flags & pushes != 0 => :on_spot(u8(far_place / 8))
-    else => @glass
-  }
+  if arms.near_flags & pulls != 0 and @glass == near_place / 8 { return near_lane }
+  if arms.far_flags & pulls != 0 and @glass == far_place / 8 { return far_lane }
+  if arms.near_flags & pushes != 0 and @glass == near_lane { return near_place / 8 }
+  if arms.far_flags & pushes != 0 and @glass == far_lane { return far_place / 8 }
+  @glass
 }
 
 // The cups that are on the spots, as in a Rig.

@@ -13,7 +13,11 @@ spec fn is_mask(bytes: u64) -> Bool {
 
 pub spec fn Rig.is_covered(self, spot: Pocket) -> Bool { byte(@has_cup, spot) == 0xff }
 
-pub spec fn Rig.has_glass(self, spot: Int) -> Bool { @glass is :on_spot(at) and at == spot }
+pub spec fn Rig.has_glass(self, spot: Int) -> Bool { spot < 5 and @glass == spot }
+
+pub spec fn Rig.tows_glass(self, side: Side) -> Bool {
+  @glass == if side == :near { near_lane } else { far_lane }
+}
 
 pub spec fn Rig.under(self, spot: Pocket) -> Balls { balls_at(@cups, spot) }
 
@@ -43,10 +47,12 @@ pub spec fn Rig.does(self, wanted: Motion, spot: Int) -> Bool {
 
 // Counts the balls of one color in the glass cup, or returns none if there's no cup where that is.
 pub spec fn Rig.in_glass(self, color: Color) -> Int? {
-  match @glass {
-    :on_spot(spot) if @is_covered(spot) => @under(spot).count(color)
-    :towed(side) if @motion(side) is :pull | :tow_left | :tow_right => @towed(side).count(color)
-    else => none
+  if @has_glass(@glass) and @is_covered(@glass) { return @under(@glass).count(color) }
+  side = if @tows_glass(:near) { Side.near } else { Side.far }
+  if @tows_glass(side) and @motion(side) is :pull | :tow_left | :tow_right {
+    @towed(side).count(color)
+  } else {
+    none
   }
 }
 
@@ -119,12 +125,11 @@ spec fn Rig.next_column(self, next: Orders, side: Side) -> Int {
 
 // The glass cup goes with the arm that pulls it, to the spot that it's pushed onto.
 pub spec fn Rig.next_glass(self, next: Orders) -> Glass {
-  match @glass {
-    :on_spot(spot) if next.motion(:near) == :pull and @column(:near) == spot => :towed(:near)
-    :on_spot(spot) if next.motion(:far) == :pull and @column(:far) == spot => :towed(:far)
-    :towed(side) if next.motion(side) == :push and @column(side) < 5 => :on_spot(u8(@column(side)))
-    else => @glass
-  }
+  if next.motion(:near) == :pull and @has_glass(@column(:near)) { return near_lane }
+  if next.motion(:far) == :pull and @has_glass(@column(:far)) { return far_lane }
+  if next.motion(:near) == :push and @tows_glass(:near) { return @column(:near) }
+  if next.motion(:far) == :push and @tows_glass(:far) { return @column(:far) }
+  @glass
 }
 
 spec fn Rig.arms_are_safe(self, frame: Frame, next: Orders) -> Bool {

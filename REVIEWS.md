@@ -1,5 +1,61 @@
 # Reviews
 
+## 2027-01-09, a second review, of commit 8578f63
+I looked where the review below didn't, and found no new bug. Its one bug, the exit with 101, is still
+there.
+
+### For the owner to decide
+**1. A reset can delay a cup that's only crossing, which rule 12 of NOTES.md doesn't allow for.**
+
+    table trap solid
+    turntable red empty
+    cup 2 empty
+    slide 2 1
+    lift 1 red
+    slide 1 2
+    slide 2 1
+    tap 1
+    slide 1 2
+    reset
+
+- Line 6 waits 3 ticks for the red ball to sink. Without the `reset` it doesn't wait.
+- Rule 12, like the reset's ticket, lets a reset delay a gesture only to load a cup or to order the
+  pockets. Here that's line 9, and the ball could have sunk during the tap, with no wait at all.
+- But README.md has a reset count as a lift, and a crossing cup sink what its next lift won't show.
+  That gives this wait, and a test asks for the early sinking, so I don't count it as a bug. Either
+  rule 12 needs another exception, or the cup should keep its ball.
+- In about 11,000 random short routines that end in a reset, 280 had a crossing as their first delayed
+  gesture. One had a lift, which waited a tick longer for a ball that had been sunk in this way.
+
+**2. An invisible character is refused with a reason that the author can't see.** The line is right.
+- A byte order mark is skipped only on line 1. So joining a setup and a routine that was saved with
+  one is refused on the routine's first line, even if that's a comment, and the word that's blamed
+  looks empty.
+- A no-break space after `lift 1 red` gives "a ball is red, blue, green or yellow, not `red `".
+
+### What I tried
+- **The reasons for refusals, and what cups take along.** I wrote a model of README.md's and NOTES.md's
+  rules, and ran 40,000 short scripts and 800 of 2,049 to 22,000 gestures. All of about 5,500 refusals
+  had its line and its words. In 530,000 crossings, no cup gained a ball, kept one that it shouldn't,
+  or gave up one that no other cup wanted.
+- **The pictures,** 610,000 of them, against the score: captions, arms, trapdoors, pockets and balls in
+  tow. The audience's side never depended on anything hidden. 400 shows had the right colors on a
+  terminal. The pictures of a day of 150,000 gestures take 14 s, for 1.9 GB.
+- **Full machines:** 12,000 scripts of 20,000 gestures, with a reset after every few, and a third with
+  no cup on a trapdoor at the reset. None panicked or was refused, and no gesture explored more than
+  2,483 states. In 35,000 first lifts on machines of any size, the transfers were the fewest.
+- 4,200 waits, each of which went away when taps were put before it.
+- 400 long scripts written again with comments, blank lines and CRLF, half of them refused. Only the
+  line numbers changed, and those were right.
+- 100 long scripts with AVX2 in place of AVX-512, under valgrind. The output was the same.
+- Input that breaks off with an error, which exits with 2 and prints no show. Also nonblocking pipes,
+  a reader that stalls for 70 s, a script typed at a terminal, a FIFO, odd file names and signals.
+- README.md's picture, and its counts of states and ticks.
+
+Two things that I don't count as bugs. A carriage return alone doesn't end a comment, so gestures after
+`# note` and a bare CR are dropped without a word, as far as the next line feed. And the pictures are
+drawn from the front, so the near hand sometimes covers the far one, though they're in different lanes.
+
 ## 2027-01-09, of commit 30986af
 One small bug, in how lost output is reported. I found no wrong show and no wrong refusal.
 

@@ -7,6 +7,7 @@ const vanish_bytes: [u8] = embed "../tricks/vanish.cups"
 const fair_bytes: [u8] = embed "../tricks/fair.cups"
 const vanish_score: [u8] = embed "../test/vanish.score"
 const vanish_picture: [u8] = embed "../test/vanish.picture"
+const loose_returns_score: [u8] = embed "../test/loose_returns.score"
 const crossings = embed "../test/crossing/"
 const resets = embed "../test/reset/"
 const glasses = embed "../test/glass/"
@@ -228,5 +229,28 @@ test "a reader that goes away ends the tool with 141" with scenarios {
     process = start_command("fair")
     process.close_output()
     expect process.wait_for_exit(1m) == 141
+  })
+}
+
+const one_cup = "table trap trap\nturntable empty empty\ncup 1 red\n"
+
+test "a line that a carriage return splits is refused, even in a comment" with scenarios {
+  (input, line) = each(
+    ("{one_cup}tap 1 # note\rlift 1 empty\n", 4),
+    ("table trap trap\rturntable empty empty\rcup 1 red\rtap 1\r", 1),
+  )
+
+  reason = "a carriage return splits this line; end each line with a line feed"
+  with_tool(() => {
+    expect run_command("", input)
+      == CommandResult { exit_code: 1, stderr: "cups: line {line}: {reason}\n" }
+  })
+}
+
+test "a carriage return at either end of a line is harmless" with scenarios {
+  head = "table trap trap\r\nturntable empty empty # two\r\r\ncup 1 red\n"
+  with_tool(() => {
+    expect run_command("", input: "{head}\rtap 1 # note\r \nlift 1 empty\r")
+      == CommandResult { stdout: loose_returns_score.utf8_lossy() }
   })
 }

@@ -188,3 +188,45 @@ test "a reset needs the glass cup on its own spot, but a missing cup is reported
   expect complaint("{head}swap 3 1\nslide 3 2\nswap 1 2\nslide 2 3\n{reset}") == "accepted"
   expect complaint("{head}tap 1\nlift 1 empty and 3 empty\n{reset}") == "accepted"
 }
+
+const split_reason = "a carriage return splits this line; end each line with a line feed"
+
+fn any_of(edit rng: random.Rng, choices: [Str]) -> Text { choices[rng.below(choices.size)] }
+
+// An editor breaks a line at a lone carriage return too.
+test "every gesture that an editor shows is read, or the first line that's split is refused" {
+  margins = ["", "", " ", "\t", "\u{c}", "\r", "\r\r", " \r\t"]
+  comments = ["", "", "#", " # note", "\n# Første nummer"]
+  for seed in 0..3000 {
+    var rng = random.new(seed), text = "", first_split: Int? = none
+    setup = plain.random_setup(edit rng, 8)
+    written = plain.random_script(edit rng, setup, 6, has_resets: true)
+    for index, line in written.lines() {
+      is_split = index > 0 and rng.chance(0.05)
+      if is_split and first_split is none { first_split = text.count("\n") + 1 }
+      if index > 0 {
+        text.add(if is_split { "\r" } else { "\n" })
+      }
+
+      text.add(any_of(edit rng, margins) + line)
+      text.add(any_of(edit rng, comments) + any_of(edit rng, margins))
+    }
+
+    if first_split is some(number) {
+      expect complaint(text) == "{number}: {split_reason}"
+    } else {
+      (read, meant) = (parse(text), parse(written))
+      expect read.setup == meant.setup and read.gestures == meant.gestures
+    }
+  }
+}
+
+test "a split is reported before any other fault on its line, but after an earlier line's" {
+  line = each("tap 1 # a note", "# a note", "tap 2", "wave 1", "table trap trap")
+  for at in 1..line.size {
+    split = "{line[..at]}\r{line[at..]}"
+    expect complaint(split) == "1: {split_reason}"
+    expect complaint("{setup_lines}tap 1\n{split}\nwave") == "6: {split_reason}"
+    expect complaint("{setup_lines}tap 2\n{split}") == "5: there's no cup on spot 2"
+  }
+}

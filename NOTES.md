@@ -17,8 +17,10 @@ None.
 11. What follows a reset has the same rows as if the script began there, apart from tick and line numbers.
 12. A reset delays no earlier gesture, except to load a cup for a solid spot, or to order the pockets before the last cup that can hide a trapdoor leaves them.
 13. The audience sees into the glass cup wherever it stands, and under another cup only when that's lifted.
+14. No gesture is dropped without a word: a script with a line that's split by a carriage return is refused.
 
 ## Other rules that a user would notice
+- Blanks are spaces, tabs and form feeds. Anything else but a carriage return is text, so a carriage return between it and other text splits the line. That's reported before any other fault on the same line.
 - Every motion lasts one tick.
 - The show as a whole needn't be the shortest possible.
 - Every ball needs a pocket. A setup with too few is refused as malformed, even if its script would never move one. That goes for the glass cup's balls too.

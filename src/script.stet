@@ -98,9 +98,7 @@ pub fn Parser.add_lines(edit self, skimmed: Skimmed) {
   for other in skimmed.other_lines {
     @add_gestures(skimmed.gestures[done..other.position])
     done = other.position
-
-    // A byte that isn't UTF-8 is harmless in a comment, and anywhere else it makes an unknown word.
-    @add_line(skimmed.text[other.start..other.end].cut('#').0.utf8_lossy())
+    @add_line(skimmed.text[other.start..other.end])
   }
 
   @add_gestures(skimmed.gestures[done..])
@@ -129,11 +127,20 @@ fn Parser.add_gestures(edit self, run: [Gesture]) {
   @last_line = @line_count
 }
 
-// `text` has no comment.
-fn Parser.add_line(edit self, text: Str) {
+// `bytes` is a whole line, without its line feed.
+fn Parser.add_line(edit self, bytes: [u8]) {
   @line_count += 1
-  unmarked = if @line_count == 1 { text.trim_prefix("\u{feff}") } else { text }
-  words = unmarked.words().list()
+  unmarked = if @line_count == 1 { bytes.strip_prefix("\u{feff}") else bytes } else { bytes }
+
+  // An editor would show two lines, and a comment on the first would swallow the second.
+  if unmarked.trim().has('\r') {
+    reason = "a carriage return splits this line; end each line with a line feed"
+    fail Mistake { line: @line_count, reason }
+  }
+
+  // A byte that isn't UTF-8 is harmless in a comment, and anywhere else it makes an unknown word.
+  text = unmarked.cut('#').0.utf8_lossy()
+  words = text.words().list()
   keyword = words.first() else return
   line = Line { number: @line_count, keyword, words: words[1..] }
   if @required_keyword() is some(required) and keyword != required {

@@ -81,7 +81,7 @@ test "a bad gesture is refused, with its line" {
 // The plain version gives every line to the full parser.
 fn plain_parse(text: Str) -> Script {
   var parser = Parser.new()
-  for line in text.lines() { parser.add_line(line.cut('#').0) }
+  for line in text.split('\n') { parser.add_line(line) }
   parser.finish()
 }
 

@@ -74,6 +74,10 @@ fn play_show(performance: Show) {
 }
 
 fn main() -> u8 {
+  // A show is printed only by calls that fail if they can't write, and any failure exits with 3.
+  claim never uses Stdout except [io.with_stdout, io.write_stdout, cli.read, cli.report]
+  claim if result != 3 { io.with_stdout never failed and io.write_stdout never failed }
+
   options = cli.read<Options>("cups") catch e { return cli.report(e) }
   performance = Show.of(input.read_script(io.reader_or_stdin(options.script?.path()))) catch e {
     return match e {

@@ -18,6 +18,7 @@ None.
 12. A reset delays no earlier gesture, except to load a cup for a solid spot, or to order the pockets before the last cup that can hide a trapdoor leaves them.
 13. The audience sees into the glass cup wherever it stands, and under another cup only when that's lifted.
 14. No gesture is dropped without a word: a script with a line that's split by a carriage return is refused.
+15. Output that can't be written, other than to a closed pipe, ends the tool with 3 and the reason, however long the show is.
 
 ## Other rules that a user would notice
 - Blanks are spaces, tabs and form feeds. Anything else but a carriage return is text, so a carriage return between it and other text splits the line. That's reported before any other fault on the same line.

@@ -73,12 +73,25 @@ fn play_show(performance: Show) {
   io.write_stdout(score.summary(performance))
 }
 
+fn report_lost_output(problem: io.Error) -> u8 {
+  io.report(3, "cups: the output is incomplete: {problem}")
+}
+
+// Prints the help, or what's wrong with the command line.
+fn report_usage(stop: cli.Error) -> u8 {
+  code = cli.report(stop)
+
+  // `cli.report` doesn't say whether the help could be written, but this fails if it wasn't.
+  io.with_stdout(_ => {}) catch e { return report_lost_output(e) }
+  code
+}
+
 fn main() -> u8 {
   // A show is printed only by calls that fail if they can't write, and any failure exits with 3.
   claim never uses Stdout except [io.with_stdout, io.write_stdout, cli.read, cli.report]
   claim if result != 3 { io.with_stdout never failed and io.write_stdout never failed }
 
-  options = cli.read<Options>("cups") catch e { return cli.report(e) }
+  options = cli.read<Options>("cups", prints_help: false) catch e { return report_usage(e) }
   performance = Show.of(input.read_script(io.reader_or_stdin(options.script?.path()))) catch e {
     return match e {
       io.Error(problem) => io.report(2, "cups: {problem}")
@@ -90,7 +103,7 @@ fn main() -> u8 {
   {
     if options.play { play_show(performance) } else { print_show(performance, options) }
   } catch e {
-    return io.report(3, "cups: the output is incomplete: {e}")
+    return report_lost_output(e)
   }
 
   0

@@ -1,5 +1,6 @@
 // Prints a long text in blocks of one size. A file takes whole, aligned blocks about a fifth
 // faster than pieces that end anywhere.
+import io
 
 const block_size = 1 << 16
 
@@ -14,11 +15,15 @@ pub fn Spool.add(edit self, text: [u8]) {
   if @held.size < block_size { return }
   @flush()
   end = room + (text.size - room).round_down(block_size)
-  if end > room { Stdout.write(text[room..end]) }
+  if end > room { print_now(text[room..end]) }
   @held.extend(text[end..])
 }
 
 pub fn Spool.flush(edit self) {
-  Stdout.write(@held)
+  print_now(@held)
   @held.clear()
 }
+
+// Fails with an io.Error if the bytes can't be written. Unlike `io.write_stdout`, it lets a closed
+// pipe end the tool quietly.
+fn print_now(bytes: [u8]) { io.with_stdout(add => add(bytes)) }

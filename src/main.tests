@@ -254,3 +254,12 @@ test "a carriage return at either end of a line is harmless" with scenarios {
       == CommandResult { stdout: loose_returns_score.utf8_lossy() }
   })
 }
+
+test "routines that were saved with a byte order mark can be joined" with scenarios {
+  routines =
+    "\u{feff}# Første nummer\r\ntap 1\r\nlift 1 empty\r\nreset\r\n\u{feff}lift 1 red\nreset\n"
+  with_tool(() => {
+    expect run_command("", input: "\u{feff}{one_cup}{routines}")
+      == CommandResult { stdout: reset_file("joined.score") }
+  })
+}

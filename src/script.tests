@@ -230,3 +230,16 @@ test "a split is reported before any other fault on its line, but after an earli
     expect complaint("{setup_lines}tap 2\n{split}") == "5: there's no cup on spot 2"
   }
 }
+
+test "a byte order mark at the start of any line changes nothing, even in a refusal" {
+  extra_lines = ["", "# Æsken", "\r", "\rtap 1", " tap 1", "tap 9", "tap\u{a0}1", "tap 1 #\rtap 1"]
+  for seed in 0..3000 {
+    var rng = random.new(seed)
+    setup = plain.random_setup(edit rng, 8)
+    var lines =
+      plain.random_script(edit rng, setup, 6, has_resets: true).lines().map(line => "{line}")
+    lines.insert(rng.below(lines.size + 1), any_of(edit rng, extra_lines))
+    marked = lines.map(line => any_of(edit rng, ["", "\u{feff}"]) + line)
+    expect outcome(() => parse(marked.join("\n"))) == outcome(() => parse(lines.join("\n")))
+  }
+}

@@ -22,6 +22,7 @@ None.
 
 ## Other rules that a user would notice
 - Blanks are spaces, tabs and form feeds. Anything else but a carriage return is text, so a carriage return between it and other text splits the line. That's reported before any other fault on the same line.
+- A byte order mark is skipped only as a line's very first character, and then isn't text. A second one, or one after a blank or a carriage return, is text.
 - Every motion lasts one tick.
 - The show as a whole needn't be the shortest possible.
 - Every ball needs a pocket. A setup with too few is refused as malformed, even if its script would never move one. That goes for the glass cup's balls too.

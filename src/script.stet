@@ -130,7 +130,9 @@ fn Parser.add_gestures(edit self, run: [Gesture]) {
 // `bytes` is a whole line, without its line feed.
 fn Parser.add_line(edit self, bytes: [u8]) {
   @line_count += 1
-  unmarked = if @line_count == 1 { bytes.strip_prefix("\u{feff}") else bytes } else { bytes }
+
+  // Files that are joined may each begin with a byte order mark.
+  unmarked = bytes.strip_prefix("\u{feff}") else bytes
 
   // An editor would show two lines, and a comment on the first would swallow the second.
   if unmarked.trim().has('\r') {

@@ -263,3 +263,18 @@ test "routines that were saved with a byte order mark can be joined" with scenar
       == CommandResult { stdout: reset_file("joined.score") }
   })
 }
+
+test "a malformed line's first character outside ASCII is named" with scenarios {
+  not_a_gesture = "a gesture is `lift`, `slide`, `swap`, `tap` or `reset`, not"
+  (line, reason, code) = each(
+    ("lift 1 red\u{a0}", "a ball is red, blue, green or yellow, not `red\u{a0}`", "00A0"),
+    ("lift 1\u{a0}red", "expected a spot, and then colors or `empty`", "00A0"),
+    ("\u{feff}tap\u{200b} 1\u{a0}# æske", "{not_a_gesture} `tap\u{200b}`", "200B"),
+    ("reset\u{feff}lift 1 red", "{not_a_gesture} `reset\u{feff}lift`", "FEFF"),
+  )
+
+  with_tool(() => {
+    expect run_command("", input: "{one_cup}{line}\n")
+      == CommandResult { exit_code: 1, stderr: "cups: line 4: {reason} (the line has U+{code})\n" }
+  })
+}

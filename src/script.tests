@@ -243,3 +243,39 @@ test "a byte order mark at the start of any line changes nothing, even in a refu
     expect outcome(() => parse(marked.join("\n"))) == outcome(() => parse(lines.join("\n")))
   }
 }
+
+fn complaint_of_bytes(take bytes: List<u8>) -> Text {
+  var parser = Parser.new()
+  parser.add_lines(skim.lines(bytes)) catch mistake { return "{mistake.line}: {mistake.reason}" }
+  "accepted"
+}
+
+// A `?` is just as wrong, and gives the rest of the reason.
+test "a character outside ASCII is named wherever it is, unless it's in a comment" {
+  (odd, code) = each(
+    (copy "\u{80}".bytes, "0080"),
+    (copy "\u{a0}".bytes, "00A0"),
+    (copy "\u{200b}æ".bytes, "200B"),
+    (copy "\u{1f3a9}".bytes, "1F3A9"),
+    ([0xa0], "FFFD"),
+    ([0xe2, 0x80], "FFFD"),
+  )
+
+  gestures = "lift 1 red and 3 empty\n\nslide 1 2\nswap 2 3 # a note\ntap 3\r\nslide 2 1\nreset"
+  text = setup_lines + gestures
+  for at in 0..=text.size {
+    (before, after) = (text[..at], text[at..])
+    visible = complaint("{before}?{after}")
+    is_named = visible != "accepted" and not visible.ends_with(split_reason)
+    ending = if is_named { " (the line has U+{code})" } else { "" }
+    expect complaint_of_bytes(concat([before, odd, after]))
+      == visible.replace("?", odd.utf8_lossy()) + ending
+  }
+}
+
+test "a skipped mark, a comment and another line aren't blamed, but any other mark is" {
+  expect complaint("\u{feff}{setup_lines}# Æsken\n\u{feff}tap 2 # æske\ntap\u{a0}1")
+    == "6: there's no cup on spot 2"
+  start = each("\u{feff}", " ", "\r")
+  expect complaint("{setup_lines}{start}\u{feff}tap 1").ends_with("` (the line has U+FEFF)")
+}

@@ -32,9 +32,14 @@ pub fn Script.cue(self, index: Int) -> Cue {
 pub data Mistake { line: Int, reason: Text }
 
 // A line that isn't blank, without its comment.
-type Line { number: Int, keyword: Str, words: [Str] }
+type Line { number: Int, text: Str, keyword: Str, words: [Str] }
 
-fn Line.mistake(self, reason: Str) -> Mistake { Mistake { line: @number, reason } }
+// It names the first character outside ASCII, which the author may not be able to see.
+fn Line.mistake(self, reason: Str) -> Mistake {
+  odd = @text.chars.first_where(char => Int(char) > 0x7f)
+  ending = odd.map(char => " (the line has U+{Int(char).hex(4).upper_ascii()})") else ""
+  Mistake { line: @number, reason: "{reason}{ending}" }
+}
 
 pub fn parse(text: Str) -> Script {
   var parser = Parser.new()
@@ -144,7 +149,7 @@ fn Parser.add_line(edit self, bytes: [u8]) {
   text = unmarked.cut('#').0.utf8_lossy()
   words = text.words().list()
   keyword = words.first() else return
-  line = Line { number: @line_count, keyword, words: words[1..] }
+  line = Line { number: @line_count, text, keyword, words: words[1..] }
   if @required_keyword() is some(required) and keyword != required {
     fail line.mistake("expected a `{required}` line")
   }

@@ -15,7 +15,7 @@ None.
 9. The balls that a cup keeps as it crosses solid spots never cause a refusal, and never count as stuck in one.
 10. At a reset's tick the machine is exactly as it was at tick 0, with the glass cup on its own spot.
 11. What follows a reset has the same rows as if the script began there, apart from tick and line numbers.
-12. A reset delays no earlier gesture, except to load a cup for a solid spot, or to order the pockets before the last cup that can hide a trapdoor leaves them.
+12. A reset delays no earlier gesture, except to load a cup for a solid spot, or to order the pockets before the last cup that can hide a trapdoor leaves them. A cup that's on a solid spot at the reset may sink, at an earlier crossing, the balls that the reset won't find under it. That's part of loading it, and so is any wait that follows from it.
 13. The audience sees into the glass cup wherever it stands, and under another cup only when that's lifted.
 14. No gesture is dropped without a word: a script with a line that's split by a carriage return is refused.
 15. Output that can't be written, other than to a closed pipe, ends the tool with 3 and the reason, however long the show is.

@@ -63,7 +63,7 @@ fn reset_file(name: Str) -> Text {
 }
 
 test "a reset brings the arms home and the balls back" with scenarios {
-  name = each("honest", "one_passage", "one_turn", "loaded", "crossing")
+  name = each("honest", "one_passage", "one_turn", "loaded", "crossing", "sunk_early")
   with_tool(() => {
     expect run_command("", input: reset_file("{name}.cups"))
       == CommandResult { stdout: reset_file("{name}.score") }

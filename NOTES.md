@@ -21,7 +21,7 @@ None.
 15. Output that can't be written, other than to a closed pipe, ends the tool with 3 and the reason, however long the show is.
 
 ## Other rules that a user would notice
-- Blanks are spaces, tabs and form feeds. Anything else but a carriage return is text, so a carriage return between it and other text splits the line. That's reported before any other fault on the same line, and the reason names no character outside ASCII.
+- For a carriage return that splits a line, text is anything but carriage returns and blanks, which are spaces, tabs and form feeds. A split is reported before any other fault on the same line, and its reason names no character outside ASCII.
 - A byte order mark is skipped only as a line's very first character, and then isn't text. A second one, or one after a blank or a carriage return, is text.
 - Every motion lasts one tick.
 - The show as a whole needn't be the shortest possible.

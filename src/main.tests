@@ -21,6 +21,20 @@ fn with_tool(scene: fn()) {
   )
 }
 
+type Folder = [(Str, [u8])]
+
+fn file_in(folder: Folder, name: Str) -> Text {
+  (folder.first_where(file => file.0 == name) else panic("no such file")).1.utf8_lossy()
+}
+
+// Expects the script NAME.cups to print NAME.score.
+fn expect_score(folder: Folder, name: Str) {
+  with_tool(() => {
+    expect run_command("", input: file_in(folder, "{name}.cups"))
+      == CommandResult { stdout: file_in(folder, "{name}.score") }
+  })
+}
+
 test "it prints the score of a file, or of standard input" with scenarios {
   with_tool(() => {
     expected = CommandResult { stdout: vanish_score.utf8_lossy() }
@@ -46,33 +60,23 @@ test "the fair routine ends with a reset, which waits 25 ticks at most" {
   expect performance.timings.last() is some(timing) and timing.wait <= 25
 }
 
-fn crossing_file(name: Str) -> Text {
-  (crossings.first_where(file => file.0 == name) else panic("no such file")).1.utf8_lossy()
-}
-
 test "a cup that crosses solid spots keeps the balls that it can" with scenarios {
-  name = each("shuffle", "enough_for_both", "other_color", "lent", "vanished", "loaded")
-  with_tool(() => {
-    expect run_command("", input: crossing_file("{name}.cups"))
-      == CommandResult { stdout: crossing_file("{name}.score") }
-  })
-}
-
-fn reset_file(name: Str) -> Text {
-  (resets.first_where(file => file.0 == name) else panic("no such file")).1.utf8_lossy()
+  expect_score(
+    crossings,
+    each("shuffle", "enough_for_both", "other_color", "lent", "vanished", "loaded"),
+  )
 }
 
 test "a reset brings the arms home and the balls back" with scenarios {
-  name = each("honest", "one_passage", "one_turn", "loaded", "crossing", "sunk_early")
-  with_tool(() => {
-    expect run_command("", input: reset_file("{name}.cups"))
-      == CommandResult { stdout: reset_file("{name}.score") }
-  })
+  expect_score(
+    resets,
+    each("honest", "one_passage", "one_turn", "loaded", "crossing", "sunk_early"),
+  )
 }
 
 test "a reset has a caption in the pictures, and may be the whole show" with scenarios {
   with_tool(() => {
-    expect run_command("--pictures", input: reset_file("one_passage.cups")).stdout
+    expect run_command("--pictures", input: file_in(resets, "one_passage.cups")).stdout
       .contains("tick 16 -- line 7: reset (after a wait of 2 ticks)\n")
     expect run_command("", input: "table trap trap\nturntable red empty\ncup 1 empty\nreset").stdout
       .contains("\n1 gesture in 1 tick.\n")
@@ -106,22 +110,14 @@ test "a reset is refused as a lift of its solid spots would be" with scenarios {
   })
 }
 
-fn glass_file(name: Str) -> Text {
-  (glasses.first_where(file => file.0 == name) else panic("no such file")).1.utf8_lossy()
-}
-
 test "the score shows what's in the glass cup whenever it's on a spot" with scenarios {
-  name = each("shuffle", "beside", "empty")
-  with_tool(() => {
-    expect run_command("", input: glass_file("{name}.cups"))
-      == CommandResult { stdout: glass_file("{name}.score") }
-  })
+  expect_score(glasses, each("shuffle", "beside", "empty"))
 }
 
 test "the pictures and the film show the audience what's in the glass cup" with scenarios {
   with_tool(() => {
-    expect run_command(each("--pictures", "--play"), input: glass_file("slide.cups"))
-      == CommandResult { stdout: glass_file("slide.pictures") }
+    expect run_command(each("--pictures", "--play"), input: file_in(glasses, "slide.cups"))
+      == CommandResult { stdout: file_in(glasses, "slide.pictures") }
   })
 }
 
@@ -260,7 +256,7 @@ test "routines that were saved with a byte order mark can be joined" with scenar
     "\u{feff}# Første nummer\r\ntap 1\r\nlift 1 empty\r\nreset\r\n\u{feff}lift 1 red\nreset\n"
   with_tool(() => {
     expect run_command("", input: "\u{feff}{one_cup}{routines}")
-      == CommandResult { stdout: reset_file("joined.score") }
+      == CommandResult { stdout: file_in(resets, "joined.score") }
   })
 }
 

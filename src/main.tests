@@ -35,6 +35,8 @@ fn expect_score(folder: Folder, name: Str) {
   })
 }
 
+// The score.
+
 test "it prints the score of a file, or of standard input" with scenarios {
   with_tool(() => {
     expected = CommandResult { stdout: vanish_score.utf8_lossy() }
@@ -53,11 +55,16 @@ test "the score tells of waits, and of balls in tow" with scenarios {
   })
 }
 
-test "the fair routine ends with a reset, which waits 25 ticks at most" {
-  performance = Show.of(script.parse(fair_bytes.utf8_lossy()))
-  expect performance.trick.gestures.last_items(2).map(next => next.wording())
-    == ["slide 4 5", "reset"]
-  expect performance.timings.last() is some(timing) and timing.wait <= 25
+test "a score of many pages and blocks is printed whole and in order" with scenarios {
+  with_tool(() => {
+    input = vanish_bytes.utf8_lossy() + "lift 1 red\nswap 1 2\nlift 2 empty\n".repeat(700)
+    performance = Show.of(script.parse(input))
+    var expected = ""
+    plain_score.write(performance, line => expected.add(line.utf8_lossy()))
+    expect expected.size > 1 << 19
+    expect run_command("", input)
+      == CommandResult { stdout: "{expected}\n{score.summary(performance)}" }
+  })
 }
 
 test "a cup that crosses solid spots keeps the balls that it can" with scenarios {
@@ -74,74 +81,18 @@ test "a reset brings the arms home and the balls back" with scenarios {
   )
 }
 
-test "a reset has a caption in the pictures, and may be the whole show" with scenarios {
-  with_tool(() => {
-    expect run_command("--pictures", input: file_in(resets, "one_passage.cups")).stdout
-      .contains("tick 16 -- line 7: reset (after a wait of 2 ticks)\n")
-    expect run_command("", input: "table trap trap\nturntable red empty\ncup 1 empty\nreset").stdout
-      .contains("\n1 gesture in 1 tick.\n")
-  })
-}
-
-test "a reset is malformed unless the cups are back" with scenarios {
-  with_tool(() => {
-    head = "table trap trap trap trap\nturntable empty empty empty empty\ncup 2 empty\ncup 1 red"
-    expect run_command("", input: "{head}\nslide 2 4\nslide 1 3\nreset\n")
-      == CommandResult { exit_code: 1, stderr: "cups: line 7: a reset needs a cup on spot 1\n" }
-  })
-}
-
-test "a reset is refused as a lift of its solid spots would be" with scenarios {
-  with_tool(() => {
-    away = "cup 2 red\nslide 2 1\nslide 1 2"
-    expect run_command(
-      "",
-      input: "table trap solid\nturntable empty empty\n{away}\nlift 2 empty\nreset\n",
-    )
-      == CommandResult {
-        exit_code: 1,
-        stderr: "cups: line 7: spot 2 is solid, so its cup can't change from `empty`\n",
-      }
-
-    head = "table trap solid trap\nturntable empty empty empty\ncup 2 red\ncup 3 empty"
-    reason = "this needs 1 red ball, but the machine has 1, with 1 stuck on solid spots for line 8"
-    expect run_command("", input: "{head}\nslide 2 1\nslide 1 2\nlift 3 red\nreset\n")
-      == CommandResult { exit_code: 1, stderr: "cups: line 7: {reason}\n" }
-  })
+test "the fair routine ends with a reset, which waits 25 ticks at most" {
+  performance = Show.of(script.parse(fair_bytes.utf8_lossy()))
+  expect performance.trick.gestures.last_items(2).map(next => next.wording())
+    == ["slide 4 5", "reset"]
+  expect performance.timings.last() is some(timing) and timing.wait <= 25
 }
 
 test "the score shows what's in the glass cup whenever it's on a spot" with scenarios {
   expect_score(glasses, each("shuffle", "beside", "empty"))
 }
 
-test "the pictures and the film show the audience what's in the glass cup" with scenarios {
-  with_tool(() => {
-    expect run_command(each("--pictures", "--play"), input: file_in(glasses, "slide.cups"))
-      == CommandResult { stdout: file_in(glasses, "slide.pictures") }
-  })
-}
-
-test "a script that misuses the glass cup prints no part of a show" with scenarios {
-  head = "table trap solid trap\nturntable empty empty empty"
-  (lines, message) = each(
-    ("cup 1 glass red\ncup 3 glass empty\ntap 1", "4: there's only one glass cup"),
-    ("cup 1 glass empty\ncup 3 empty\nswap 1 3\nreset", "6: a reset needs the glass cup on spot 1"),
-    (
-      "cup 1 glass empty\ncup 3 empty\nswap 1 3\nslide 3 2\nreset",
-      "7: a reset needs a cup on spot 3",
-    ),
-    ("cup 1 glass red\nlift 1 glass red", "4: a ball is red, blue, green or yellow, not `glass`"),
-    (
-      "cup 1 glass red\nlift 1 empty",
-      "4: the glass cup on spot 1 can't hide a trapdoor, so it can't change from `red`",
-    ),
-  )
-
-  with_tool(() => {
-    expect run_command("", input: "{head}\n{lines}\n")
-      == CommandResult { exit_code: 1, stderr: "cups: line {message}\n" }
-  })
-}
+// The pictures and the film.
 
 test "--pictures draws every tick" with scenarios {
   with_tool(() => {
@@ -162,18 +113,23 @@ test "--play shows the same pictures, four to a second" with scenarios {
   })
 }
 
-test "a script that can't be performed prints no part of a show" with scenarios {
+test "a reset has a caption in the pictures, and may be the whole show" with scenarios {
   with_tool(() => {
-    expect run_command("", input: vanish_bytes.utf8_lossy() + "lift 2 blue") == CommandResult {
-      exit_code: 1,
-      stderr: "cups: line 11: this needs 1 blue ball, but the machine has 0\n",
-    }
-
-    expect run_command("", input: "")
-      == CommandResult { exit_code: 1, stderr: "cups: line 1: expected a `table` line\n" }
-    expect not run_command("", input: "table trap \u{1b}[2J").stderr.contains("\u{1b}")
+    expect run_command("--pictures", input: file_in(resets, "one_passage.cups")).stdout
+      .contains("tick 16 -- line 7: reset (after a wait of 2 ticks)\n")
+    expect run_command("", input: "table trap trap\nturntable red empty\ncup 1 empty\nreset").stdout
+      .contains("\n1 gesture in 1 tick.\n")
   })
 }
+
+test "the pictures and the film show the audience what's in the glass cup" with scenarios {
+  with_tool(() => {
+    expect run_command(each("--pictures", "--play"), input: file_in(glasses, "slide.cups"))
+      == CommandResult { stdout: file_in(glasses, "slide.pictures") }
+  })
+}
+
+// Reading the input.
 
 test "a long input is read in batches, whatever the length of its lines" with scenarios {
   with_tool(() => {
@@ -186,45 +142,6 @@ test "a long input is read in batches, whatever the length of its lines" with sc
 
     expect run_command("", input: "{padded}lift 2 blue").stderr
       .starts_with("cups: line 18012: this needs")
-  })
-}
-
-test "a score of many pages and blocks is printed whole and in order" with scenarios {
-  with_tool(() => {
-    input = vanish_bytes.utf8_lossy() + "lift 1 red\nswap 1 2\nlift 2 empty\n".repeat(700)
-    performance = Show.of(script.parse(input))
-    var expected = ""
-    plain_score.write(performance, line => expected.add(line.utf8_lossy()))
-    expect expected.size > 1 << 19
-    expect run_command("", input)
-      == CommandResult { stdout: "{expected}\n{score.summary(performance)}" }
-  })
-}
-
-test "a missing file or a wrong option exits with 2" with scenarios {
-  with_tool(() => {
-    expect run_command("x")
-      == CommandResult { exit_code: 2, stderr: "cups: \"x\": no such file or folder\n" }
-    expect run_command("--louder").exit_code == 2
-    expect run_command("--help").stdout.contains("usage")
-  })
-}
-
-test "a damaged script is staged or refused, without a panic" (position: u16, new_byte: u8?) {
-  var input = copy fair_bytes
-  index = Int(position) % input.size
-  if new_byte is some(byte) { input[index] = byte } else { input.truncate(index) }
-  _ = tasks.isolated(limits: tasks.Limits { cpu: :total(5s), memory: 1 << 28 }, () => {
-    performance = Show.of(script.parse(input.utf8_lossy())) catch _ { return 0 }
-    performance.tape.size()
-  })
-}
-
-test "a reader that goes away ends the tool with 141" with scenarios {
-  with_tool(() => {
-    process = start_command("fair")
-    process.close_output()
-    expect process.wait_for_exit(1m) == 141
   })
 }
 
@@ -272,5 +189,98 @@ test "a malformed line's first character outside ASCII is named" with scenarios 
   with_tool(() => {
     expect run_command("", input: "{one_cup}{line}\n")
       == CommandResult { exit_code: 1, stderr: "cups: line 4: {reason} (the line has U+{code})\n" }
+  })
+}
+
+test "a damaged script is staged or refused, without a panic" (position: u16, new_byte: u8?) {
+  var input = copy fair_bytes
+  index = Int(position) % input.size
+  if new_byte is some(byte) { input[index] = byte } else { input.truncate(index) }
+  _ = tasks.isolated(limits: tasks.Limits { cpu: :total(5s), memory: 1 << 28 }, () => {
+    performance = Show.of(script.parse(input.utf8_lossy())) catch _ { return 0 }
+    performance.tape.size()
+  })
+}
+
+// Scripts that are refused.
+
+test "a script that can't be performed prints no part of a show" with scenarios {
+  with_tool(() => {
+    expect run_command("", input: vanish_bytes.utf8_lossy() + "lift 2 blue") == CommandResult {
+      exit_code: 1,
+      stderr: "cups: line 11: this needs 1 blue ball, but the machine has 0\n",
+    }
+
+    expect run_command("", input: "")
+      == CommandResult { exit_code: 1, stderr: "cups: line 1: expected a `table` line\n" }
+    expect not run_command("", input: "table trap \u{1b}[2J").stderr.contains("\u{1b}")
+  })
+}
+
+test "a reset is malformed unless the cups are back" with scenarios {
+  with_tool(() => {
+    head = "table trap trap trap trap\nturntable empty empty empty empty\ncup 2 empty\ncup 1 red"
+    expect run_command("", input: "{head}\nslide 2 4\nslide 1 3\nreset\n")
+      == CommandResult { exit_code: 1, stderr: "cups: line 7: a reset needs a cup on spot 1\n" }
+  })
+}
+
+test "a reset is refused as a lift of its solid spots would be" with scenarios {
+  with_tool(() => {
+    away = "cup 2 red\nslide 2 1\nslide 1 2"
+    expect run_command(
+      "",
+      input: "table trap solid\nturntable empty empty\n{away}\nlift 2 empty\nreset\n",
+    )
+      == CommandResult {
+        exit_code: 1,
+        stderr: "cups: line 7: spot 2 is solid, so its cup can't change from `empty`\n",
+      }
+
+    head = "table trap solid trap\nturntable empty empty empty\ncup 2 red\ncup 3 empty"
+    reason = "this needs 1 red ball, but the machine has 1, with 1 stuck on solid spots for line 8"
+    expect run_command("", input: "{head}\nslide 2 1\nslide 1 2\nlift 3 red\nreset\n")
+      == CommandResult { exit_code: 1, stderr: "cups: line 7: {reason}\n" }
+  })
+}
+
+test "a script that misuses the glass cup prints no part of a show" with scenarios {
+  head = "table trap solid trap\nturntable empty empty empty"
+  (lines, message) = each(
+    ("cup 1 glass red\ncup 3 glass empty\ntap 1", "4: there's only one glass cup"),
+    ("cup 1 glass empty\ncup 3 empty\nswap 1 3\nreset", "6: a reset needs the glass cup on spot 1"),
+    (
+      "cup 1 glass empty\ncup 3 empty\nswap 1 3\nslide 3 2\nreset",
+      "7: a reset needs a cup on spot 3",
+    ),
+    ("cup 1 glass red\nlift 1 glass red", "4: a ball is red, blue, green or yellow, not `glass`"),
+    (
+      "cup 1 glass red\nlift 1 empty",
+      "4: the glass cup on spot 1 can't hide a trapdoor, so it can't change from `red`",
+    ),
+  )
+
+  with_tool(() => {
+    expect run_command("", input: "{head}\n{lines}\n")
+      == CommandResult { exit_code: 1, stderr: "cups: line {message}\n" }
+  })
+}
+
+// The command line, and lost output.
+
+test "a missing file or a wrong option exits with 2" with scenarios {
+  with_tool(() => {
+    expect run_command("x")
+      == CommandResult { exit_code: 2, stderr: "cups: \"x\": no such file or folder\n" }
+    expect run_command("--louder").exit_code == 2
+    expect run_command("--help").stdout.contains("usage")
+  })
+}
+
+test "a reader that goes away ends the tool with 141" with scenarios {
+  with_tool(() => {
+    process = start_command("fair")
+    process.close_output()
+    expect process.wait_for_exit(1m) == 141
   })
 }

@@ -8,6 +8,22 @@ fn complaint(text: Str) -> Text {
   "accepted"
 }
 
+fn complaint_of_bytes(take bytes: List<u8>) -> Text {
+  var parser = Parser.new()
+  parser.add_lines(skim.lines(bytes)) catch mistake { return "{mistake.line}: {mistake.reason}" }
+  "accepted"
+}
+
+fn outcome(read: fn() -> Script fails Mistake) -> Text {
+  script = read() catch mistake { return "{mistake.line}: {mistake.reason}" }
+  cues = List.filled_by(script.gestures.size, index => script.cue(index))
+  "{script.setup} {cues.map(cue => "{cue.line} {cue.gesture.wording()}")}"
+}
+
+fn any_of(edit rng: random.Rng, choices: [Str]) -> Text { choices[rng.below(choices.size)] }
+
+// What's read.
+
 test "it reads a setup and each kind of gesture" {
   gestures = ["lift 1 red blue", "slide 1 2", "swap 3 2", "tap 2", "lift 3 empty and 2 red"]
   script = parse(setup_lines + gestures.join("\n"))
@@ -32,63 +48,11 @@ test "each gesture knows its line" {
   expect List.filled_by(5, index => script.line_of(index)) == [5, 6, 9, 10, 12]
 }
 
-test "a bad setup is refused, with its line" {
-  head = "table trap trap\nturntable red empty\n"
-  expect complaint("") == "1: expected a `table` line"
-  expect complaint("cup 1 red") == "1: expected a `table` line"
-  expect complaint("table trap") == "1: a table has from 2 to 5 spots"
-  expect complaint("table" + " trap".repeat(6)) == "1: a table has from 2 to 5 spots"
-  expect complaint("table trap hole") == "1: a spot is `trap` or `solid`, not `hole`"
-  expect complaint("table trap trap") == "2: expected a `turntable` line"
-  expect complaint("table trap trap trap\nturntable red red")
-    == "2: this table needs from 3 to 8 pockets"
-  expect complaint("table trap trap\nturntable" + " red".repeat(9))
-    == "2: this table needs from 2 to 8 pockets"
-  expect complaint(head + "tap 1") == "3: expected a `cup` line"
-  expect complaint(head + "cup 1 red\ncup 1 empty") == "4: spot 1 already has a cup"
-  expect complaint(head + "cup 1 red\ncup 2 red")
-    == "4: the turntable needs a pocket for each ball, and has only 2"
-  expect complaint(head + "cup 1 red") == "3: expected a gesture after this line"
-}
-
-test "a bad gesture is refused, with its line" {
-  for (gesture, reason) in [
-    ("wave 1", "a gesture is `lift`, `slide`, `swap`, `tap` or `reset`, not `wave`"),
-    ("lift 1", "expected a spot, and then colors or `empty`"),
-    ("lift 1 red and", "expected a spot, and then colors or `empty`"),
-    ("lift 2 red", "there's no cup on spot 2"),
-    ("lift 1 pink", "a ball is red, blue, green or yellow, not `pink`"),
-    ("lift 1 red empty", "a ball is red, blue, green or yellow, not `empty`"),
-    ("lift 1 red red red red", "a cup hides at most 3 balls"),
-    ("lift 1 red and 1 red", "the arms can't both take the cup on spot 1"),
-    ("lift 1 red and 3 red and 2 red", "two arms can lift only two cups"),
-    ("slide 1 3", "spot 3 already has a cup"),
-    ("slide 2 1", "there's no cup on spot 2"),
-    ("slide 1", "`slide` takes two spots"),
-    ("swap 1 2", "there's no cup on spot 2"),
-    ("swap 3 3", "the arms can't both take the cup on spot 3"),
-    ("tap", "`tap` takes one spot"),
-    ("reset 1", "`reset` stands alone on its line"),
-    ("reset reset", "`reset` stands alone on its line"),
-    ("resets", "a gesture is `lift`, `slide`, `swap`, `tap` or `reset`, not `resets`"),
-    ("tap 0", "a spot is a number from 1 to 3, not `0`"),
-    ("tap 4", "a spot is a number from 1 to 3, not `4`"),
-  ] {
-    expect complaint(setup_lines + gesture) == "5: {reason}"
-  }
-}
-
 // The plain version gives every line to the full parser.
 fn plain_parse(text: Str) -> Script {
   var parser = Parser.new()
   for line in text.split('\n') { parser.add_line(line) }
   parser.finish()
-}
-
-fn outcome(read: fn() -> Script fails Mistake) -> Text {
-  script = read() catch mistake { return "{mistake.line}: {mistake.reason}" }
-  cues = List.filled_by(script.gestures.size, index => script.cue(index))
-  "{script.setup} {cues.map(cue => "{cue.line} {cue.gesture.wording()}")}"
 }
 
 test "skimming changes nothing, even in a damaged script" {
@@ -138,17 +102,25 @@ test "skimming changes nothing, even in a damaged script" {
   }
 }
 
-test "a reset needs the cups on the setup's spots, in any order" {
-  reset = each("reset", "  reset # again")
-  expect complaint(setup_lines + reset) == "accepted"
-  expect complaint("{setup_lines}slide 1 2\nslide 3 1\nslide 2 3\n{reset}\n{reset}") == "accepted"
-  expect complaint("{setup_lines}slide 3 2\n{reset}\n") == "6: a reset needs a cup on spot 3"
-  expect complaint("table trap trap\nturntable red red\n{reset}\n") == "3: expected a `cup` line"
-  expect complaint("{setup_lines}{reset}\ncup 2 red").starts_with("6: a gesture is")
-}
+// The setup.
 
-test "a cup is no longer where it slid from" {
-  expect complaint(setup_lines + "slide 1 2\ntap 1") == "6: there's no cup on spot 1"
+test "a bad setup is refused, with its line" {
+  head = "table trap trap\nturntable red empty\n"
+  expect complaint("") == "1: expected a `table` line"
+  expect complaint("cup 1 red") == "1: expected a `table` line"
+  expect complaint("table trap") == "1: a table has from 2 to 5 spots"
+  expect complaint("table" + " trap".repeat(6)) == "1: a table has from 2 to 5 spots"
+  expect complaint("table trap hole") == "1: a spot is `trap` or `solid`, not `hole`"
+  expect complaint("table trap trap") == "2: expected a `turntable` line"
+  expect complaint("table trap trap trap\nturntable red red")
+    == "2: this table needs from 3 to 8 pockets"
+  expect complaint("table trap trap\nturntable" + " red".repeat(9))
+    == "2: this table needs from 2 to 8 pockets"
+  expect complaint(head + "tap 1") == "3: expected a `cup` line"
+  expect complaint(head + "cup 1 red\ncup 1 empty") == "4: spot 1 already has a cup"
+  expect complaint(head + "cup 1 red\ncup 2 red")
+    == "4: the turntable needs a pocket for each ball, and has only 2"
+  expect complaint(head + "cup 1 red") == "3: expected a gesture after this line"
 }
 
 const bare_table = "table trap solid trap\nturntable empty empty empty\n"
@@ -178,6 +150,48 @@ test "a second glass cup is malformed, and so is `glass` anywhere else" {
   }
 }
 
+// The gestures.
+
+test "a bad gesture is refused, with its line" {
+  for (gesture, reason) in [
+    ("wave 1", "a gesture is `lift`, `slide`, `swap`, `tap` or `reset`, not `wave`"),
+    ("lift 1", "expected a spot, and then colors or `empty`"),
+    ("lift 1 red and", "expected a spot, and then colors or `empty`"),
+    ("lift 2 red", "there's no cup on spot 2"),
+    ("lift 1 pink", "a ball is red, blue, green or yellow, not `pink`"),
+    ("lift 1 red empty", "a ball is red, blue, green or yellow, not `empty`"),
+    ("lift 1 red red red red", "a cup hides at most 3 balls"),
+    ("lift 1 red and 1 red", "the arms can't both take the cup on spot 1"),
+    ("lift 1 red and 3 red and 2 red", "two arms can lift only two cups"),
+    ("slide 1 3", "spot 3 already has a cup"),
+    ("slide 2 1", "there's no cup on spot 2"),
+    ("slide 1", "`slide` takes two spots"),
+    ("swap 1 2", "there's no cup on spot 2"),
+    ("swap 3 3", "the arms can't both take the cup on spot 3"),
+    ("tap", "`tap` takes one spot"),
+    ("reset 1", "`reset` stands alone on its line"),
+    ("reset reset", "`reset` stands alone on its line"),
+    ("resets", "a gesture is `lift`, `slide`, `swap`, `tap` or `reset`, not `resets`"),
+    ("tap 0", "a spot is a number from 1 to 3, not `0`"),
+    ("tap 4", "a spot is a number from 1 to 3, not `4`"),
+  ] {
+    expect complaint(setup_lines + gesture) == "5: {reason}"
+  }
+}
+
+test "a cup is no longer where it slid from" {
+  expect complaint(setup_lines + "slide 1 2\ntap 1") == "6: there's no cup on spot 1"
+}
+
+test "a reset needs the cups on the setup's spots, in any order" {
+  reset = each("reset", "  reset # again")
+  expect complaint(setup_lines + reset) == "accepted"
+  expect complaint("{setup_lines}slide 1 2\nslide 3 1\nslide 2 3\n{reset}\n{reset}") == "accepted"
+  expect complaint("{setup_lines}slide 3 2\n{reset}\n") == "6: a reset needs a cup on spot 3"
+  expect complaint("table trap trap\nturntable red red\n{reset}\n") == "3: expected a `cup` line"
+  expect complaint("{setup_lines}{reset}\ncup 2 red").starts_with("6: a gesture is")
+}
+
 test "a reset needs the glass cup on its own spot, but a missing cup is reported first" {
   head = "{bare_table}cup 1 glass empty\ncup 3 empty\n"
   reset = each("reset\n", "  reset # again")
@@ -189,9 +203,9 @@ test "a reset needs the glass cup on its own spot, but a missing cup is reported
   expect complaint("{head}tap 1\nlift 1 empty and 3 empty\n{reset}") == "accepted"
 }
 
-const split_reason = "a carriage return splits this line; end each line with a line feed"
+// Carriage returns.
 
-fn any_of(edit rng: random.Rng, choices: [Str]) -> Text { choices[rng.below(choices.size)] }
+const split_reason = "a carriage return splits this line; end each line with a line feed"
 
 // An editor breaks a line at a lone carriage return too.
 test "every gesture that an editor shows is read, or the first line that's split is refused" {
@@ -231,6 +245,8 @@ test "a split is reported before any other fault on its line, but after an earli
   }
 }
 
+// Byte order marks, and other characters outside ASCII.
+
 test "a byte order mark at the start of any line changes nothing, even in a refusal" {
   extra_lines = ["", "# Æsken", "\r", "\rtap 1", " tap 1", "tap 9", "tap\u{a0}1", "tap 1 #\rtap 1"]
   for seed in 0..3000 {
@@ -242,12 +258,6 @@ test "a byte order mark at the start of any line changes nothing, even in a refu
     marked = lines.map(line => any_of(edit rng, ["", "\u{feff}"]) + line)
     expect outcome(() => parse(marked.join("\n"))) == outcome(() => parse(lines.join("\n")))
   }
-}
-
-fn complaint_of_bytes(take bytes: List<u8>) -> Text {
-  var parser = Parser.new()
-  parser.add_lines(skim.lines(bytes)) catch mistake { return "{mistake.line}: {mistake.reason}" }
-  "accepted"
 }
 
 // A `?` is just as wrong, and gives the rest of the reason.

@@ -8,6 +8,7 @@ const fair_bytes: [u8] = embed "../tricks/fair.cups"
 const vanish_score: [u8] = embed "../test/vanish.score"
 const vanish_picture: [u8] = embed "../test/vanish.picture"
 const loose_returns_score: [u8] = embed "../test/loose_returns.score"
+const lifts = embed "../test/lift/"
 const crossings = embed "../test/crossing/"
 const resets = embed "../test/reset/"
 const glasses = embed "../test/glass/"
@@ -67,17 +68,29 @@ test "a score of many pages and blocks is printed whole and in order" with scena
   })
 }
 
+test "two trapdoors work at once for a lift of two cups" with scenarios {
+  expect_score(lifts, "two_at_once")
+}
+
 test "a cup that crosses solid spots keeps the balls that it can" with scenarios {
   expect_score(
     crossings,
-    each("shuffle", "enough_for_both", "other_color", "lent", "vanished", "loaded"),
+    each(
+      "shuffle",
+      "enough_for_both",
+      "other_color",
+      "lent",
+      "vanished",
+      "loaded",
+      "first_to_leave",
+    ),
   )
 }
 
 test "a reset brings the arms home and the balls back" with scenarios {
   expect_score(
     resets,
-    each("honest", "one_passage", "one_turn", "loaded", "crossing", "sunk_early"),
+    each("honest", "one_passage", "one_turn", "loaded", "crossing", "sunk_early", "beside_glass"),
   )
 }
 
@@ -100,6 +113,13 @@ test "--pictures draws every tick" with scenarios {
     expect output.count("the workings") == 18
     expect output.contains(vanish_picture.utf8_lossy())
     expect not output.contains("\u{1b}")
+  })
+}
+
+test "the pictures follow a ball from its pocket to the cup that's lifted" with scenarios {
+  with_tool(() => {
+    expect run_command("--pictures", input: file_in(lifts, "from_pocket.cups"))
+      == CommandResult { stdout: file_in(lifts, "from_pocket.pictures") }
   })
 }
 
@@ -258,11 +278,26 @@ test "a script that misuses the glass cup prints no part of a show" with scenari
       "cup 1 glass red\nlift 1 empty",
       "4: the glass cup on spot 1 can't hide a trapdoor, so it can't change from `red`",
     ),
+    (
+      "cup 1 glass red\nslide 1 2\nlift 2 empty",
+      "5: the glass cup on spot 2 can't hide a trapdoor, so it can't change from `red`",
+    ),
   )
 
   with_tool(() => {
     expect run_command("", input: "{head}\n{lines}\n")
       == CommandResult { exit_code: 1, stderr: "cups: line {message}\n" }
+  })
+}
+
+test "a refusal names the load, the glass cup's balls and the stuck ones together" with scenarios {
+  head = "table trap trap trap solid solid\nturntable red empty empty empty empty"
+  cups = "cup 1 glass red\ncup 2 empty\ncup 3 empty"
+  need = "this needs 1 red ball loaded before line 7"
+  supply = "the machine has 2, with 1 in the glass cup and 1 stuck on solid spots for line 8"
+  with_tool(() => {
+    expect run_command("", input: "{head}\n{cups}\nslide 3 4\nslide 2 5\nlift 4 red\nlift 5 red\n")
+      == CommandResult { exit_code: 1, stderr: "cups: line 9: {need}, but {supply}\n" }
   })
 }
 
@@ -272,6 +307,11 @@ test "a missing file or a wrong option exits with 2" with scenarios {
   with_tool(() => {
     expect run_command("x")
       == CommandResult { exit_code: 2, stderr: "cups: \"x\": no such file or folder\n" }
+    expect run_command("--pictures --play") == CommandResult {
+      exit_code: 2,
+      stderr: "cups: choose either --pictures or --play (see --help)\n",
+    }
+
     expect run_command("--louder").exit_code == 2
     expect run_command("--help").stdout.contains("usage")
   })

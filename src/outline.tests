@@ -130,6 +130,14 @@ test "a refusal names no line for a ball that has been stuck since the setup" {
     == "9: this needs 1 red ball, but the machine has 2, with 2 stuck on solid spots for line 10"
 }
 
+test "of two cups that are both wrong, a refusal takes the one that the script names first" {
+  head = "table trap solid\nturntable empty empty\ncup 1 empty\ncup 2 empty"
+  expect refusal([head, "lift 1 red and 2 blue"])
+    == "5: this needs 1 red ball, but the machine has 0"
+  expect refusal([head, "lift 2 blue and 1 red"])
+    == "5: spot 2 is solid, so its cup can't change from `empty`"
+}
+
 test "a refusal names the line of a lift of two cups" {
   head = "table solid trap\nturntable empty blue empty red\ncup 2 empty\ncup 1 empty"
   expect refusal([head, "swap 1 2", "lift 2 red blue", "lift 1 blue red and 2 empty"])

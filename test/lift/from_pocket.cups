@@ -1,0 +1,4 @@
+table trap trap
+turntable empty red empty
+cup 1 empty
+lift 1 red

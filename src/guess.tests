@@ -1,7 +1,7 @@
 import random
 import ./outline { Outline }
-import ./plain
 import ./planner
+import ./samples
 import ./script
 import ./search { Searcher }
 import ./show { Show }
@@ -38,7 +38,7 @@ fn routine(opening: Str, refrain: Str = "") -> Script {
   for _ in 0..4000 {
     var pile: List<Color> = [:red, :red, :blue, :blue, :yellow]
     text.add(
-      "lift {1 + rng.below(3)} {plain.words_for(plain.random_handful(edit rng, edit pile))}\n"
+      "lift {1 + rng.below(3)} {samples.words_for(samples.random_handful(edit rng, edit pile))}\n"
     )
     text.add(refrain)
   }

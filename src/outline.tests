@@ -3,6 +3,7 @@
 import random
 import ./machine { Setup }
 import ./plain
+import ./samples
 import ./script
 
 // The line that runs short, its color, and any words about when the cup is loaded.
@@ -31,7 +32,7 @@ fn Shortage.read(mistake: Mistake) -> Shortage? {
 }
 
 fn shortage_in(setup: Setup, gestures: Str) -> Shortage? {
-  trick = script.parse(plain.setup_lines(setup) + gestures)
+  trick = script.parse(samples.setup_lines(setup) + gestures)
   _ = Outline.new(trick).next_act(trick, trick.gestures.size) catch mistake {
     return Shortage.read(mistake)
   }
@@ -60,8 +61,8 @@ test "the balls that a refusal asks for get its author past it, and no fewer do"
   var met = 0
   for seed in 0..1500 {
     var rng = random.new(seed)
-    full = plain.random_setup(edit rng, 8, has_glass)
-    gestures = plain.random_gestures(edit rng, full, 1 + seed % 10)
+    full = samples.random_setup(edit rng, 8, has_glass)
+    gestures = samples.random_gestures(edit rng, full, 1 + seed % 10)
 
     // The author adds a ball at a time, of whichever color is asked for.
     var setup = stripped(full)

@@ -1,5 +1,6 @@
 import random
 import ./plain
+import ./samples
 import ./script
 import ./show { Show }
 
@@ -14,8 +15,8 @@ test "the workings show every ball once, and the audience only those of a lifted
   has_glass = each(false, true)
   for seed in 0..120 {
     var rng = random.new(seed)
-    setup = plain.random_setup(edit rng, 8, has_glass)
-    performance = Show.of(script.parse(plain.random_script(edit rng, setup, 6))) catch _ {
+    setup = samples.random_setup(edit rng, 8, has_glass)
+    performance = Show.of(script.parse(samples.random_script(edit rng, setup, 6))) catch _ {
       continue
     }
 

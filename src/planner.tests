@@ -4,6 +4,7 @@ import ./machine { Color, Setup, Spot }
 import ./outline { Outline }
 import ./plain { Plain }
 import ./plain_planner
+import ./samples
 import ./script { Mistake }
 import ./show { Show }
 
@@ -37,8 +38,8 @@ test "however the script is cut into acts, the plan or the refusal is the plain 
   (has_resets, has_glass) = (each(false, true), each(false, true))
   for seed in 0..600 {
     var rng = random.new(seed)
-    setup = plain.random_setup(edit rng, 4 + seed % 5, has_glass)
-    trick = script.parse(plain.random_script(edit rng, setup, 1 + seed % 40, has_resets))
+    setup = samples.random_setup(edit rng, 4 + seed % 5, has_glass)
+    trick = script.parse(samples.random_script(edit rng, setup, 1 + seed % 40, has_resets))
     expected = described(() => plain_planner.plan(trick))
     for act_size in [1, 3, 20] {
       expect described(() => plan_in_acts(trick, act_size)) == expected
@@ -77,8 +78,8 @@ fn is_possible(trick: Script) -> Bool {
 
 fn check_against_full_search(seed: Int, has_resets: Bool, has_glass: Bool) -> Bool {
   var rng = random.new(seed)
-  setup = plain.random_setup(edit rng, 4, has_glass)
-  trick = script.parse(plain.random_script(edit rng, setup, 1 + seed % 7, has_resets))
+  setup = samples.random_setup(edit rng, 4, has_glass)
+  trick = script.parse(samples.random_script(edit rng, setup, 1 + seed % 7, has_resets))
   steps = plan_in_acts(trick, 3) catch _ {
     expect not is_possible(trick)
     return false
@@ -137,7 +138,7 @@ fn leaving_with(lines: [Str]) -> List<Text> {
     for from, cup in state.cups {
       to = plain_planner.spot_after(step.cue.gesture, from)
       if stations[from].has_trapdoor and not stations[to].has_trapdoor and cup is some(balls) {
-        held.push(plain.words_for(balls))
+        held.push(samples.words_for(balls))
       }
     }
 
@@ -270,8 +271,8 @@ fn mostly_honest(
   trick_chance: F64,
   has_resets: Bool,
 ) -> Script {
-  var text = plain.setup_lines(setup), cups = Plain.of(setup).cups
-  drawn = script.parse(plain.random_script(edit rng, setup, size, has_resets))
+  var text = samples.setup_lines(setup), cups = Plain.of(setup).cups
+  drawn = script.parse(samples.random_script(edit rng, setup, size, has_resets))
   for index, next in drawn.gestures {
     if next.kind == :reset {
       if trick_chance == 0 and cups != Plain.of(setup).cups { continue }
@@ -288,7 +289,7 @@ fn mostly_honest(
       }
 
       balls = cups[shown.spot] else panic("a lift has a cup")
-      lifts.push("{shown.spot + 1} {plain.words_for(balls)}")
+      lifts.push("{shown.spot + 1} {samples.words_for(balls)}")
     }
 
     text.add(if lifts.is_empty() { "{next.wording()}\n" } else { "lift {lifts.join(" and ")}\n" })
@@ -301,7 +302,7 @@ test "a script that needs no trickery has no hidden move and no wait" {
   (has_resets, has_glass) = (each(false, true), each(false, true))
   for seed in 0..1500 {
     var rng = random.new(seed)
-    setup = plain.random_setup(edit rng, 8, has_glass)
+    setup = samples.random_setup(edit rng, 8, has_glass)
     performance =
       Show.of(mostly_honest(edit rng, setup, 1 + seed % 40, 0, has_resets), 1 + seed % 50)
     expect performance.tape.hidden.all(orders => orders == 0)
@@ -348,7 +349,7 @@ test "a crossing cup gains no ball, and loses one that it could show only if non
   var kept = 0, lent = 0
   for seed in 0..8000 {
     var rng = random.new(seed)
-    setup = plain.random_setup(edit rng, 8)
+    setup = samples.random_setup(edit rng, 8)
     trick = mostly_honest(edit rng, setup, 20, 0.4, has_resets)
     steps = plan_in_acts(trick, 7) catch _ { continue }
 

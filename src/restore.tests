@@ -1,6 +1,7 @@
 import random { Rng }
 import ./machine { Direction, Station }
 import ./plain { Plain }
+import ./samples
 
 fn packed_form(setup: Setup, state: Plain) -> State {
   var stations = List<Station>()
@@ -33,7 +34,7 @@ fn transfers_in(moves: [HiddenMove]) -> Int { moves.count(move => move is not :t
 test "on a small machine, it gets home from every state that can be reached" {
   for seed in 0..200 {
     var rng = random.new(seed)
-    setup = plain.random_setup(edit rng, 5)
+    setup = samples.random_setup(edit rng, 5)
     var states: List<Plain> = [Plain.of(setup)], reached = Set.of(states)
     while states.pop() is some(state) {
       _ = route_home(setup, state)
@@ -72,7 +73,7 @@ test "on the largest machine it gets home though the cups are full, and far with
 test "if one move is enough, there's no other" {
   for seed in 0..2000 {
     var rng = random.new(seed)
-    setup = plain.random_setup(edit rng, 8)
+    setup = samples.random_setup(edit rng, 8)
     expect route_home(setup, Plain.of(setup)).is_empty()
     for move in plain.every_move(setup) {
       start = Plain.of(setup).after(move, setup) else continue
@@ -96,7 +97,7 @@ fn shortest_turning(setup: Setup, start: Plain) -> List<HiddenMove> {
 test "if turning is enough, no ball moves, and it turns the shorter way, or right on a tie" {
   for seed in 0..2000 {
     var rng = random.new(seed)
-    setup = plain.random_setup(edit rng, 8)
+    setup = samples.random_setup(edit rng, 8)
     for count in 0..setup.pockets.size {
       start = after_all(setup, Plain.of(setup), List.filled(count, HiddenMove.turn(:left)))
       expect route_home(setup, start) == shortest_turning(setup, start)

@@ -1,6 +1,6 @@
 import random { Rng }
 import ./motion { Beat }
-import ./plain
+import ./samples
 import ./stage { Stage }
 
 fn byte_at(bytes: u64, index: Int) -> Balls { Balls { counts: u8.wrap(bytes >> (8 * index)) } }
@@ -59,7 +59,7 @@ test "it allows just what a Stage does, and leaves every ball in the same place"
   var allowed = 0, hazards = Set<stage.Hazard>()
   for seed in 0..200 {
     var rng = random.new(seed)
-    setup = plain.random_setup(edit rng, 8, has_glass)
+    setup = samples.random_setup(edit rng, 8, has_glass)
     frame = Frame.new(setup)
     var now = Rig.new(setup), expected = Stage.new(setup)
     for _ in 0..500 {
@@ -83,6 +83,6 @@ test "it allows just what a Stage does, and leaves every ball in the same place"
 
 test "it refuses a code that's no motion's" {
   var rng = random.new(1)
-  setup = plain.random_setup(edit rng, 8)
+  setup = samples.random_setup(edit rng, 8)
   expect not Rig.new(setup).allows(Frame.new(setup), Orders { arms: each(0x0e, 0x0f, 0xe0, 0xff) })
 }

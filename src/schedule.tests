@@ -1,7 +1,7 @@
 import random
-import ./plain
 import ./plain_planner
 import ./plain_schedule
+import ./samples
 import ./script { Script }
 
 // Returns the plain scheduler's answer, once the real one has given the same.
@@ -29,9 +29,9 @@ test "it agrees with the plain scheduler on random scripts" {
   has_resets = each(false, true)
   for seed in 0..1000 {
     var rng = random.new(seed)
-    setup = plain.random_setup(edit rng, 8)
+    setup = samples.random_setup(edit rng, 8)
     _ = checked_schedule(
-      script.parse(plain.random_script(edit rng, setup, 1 + seed % 30, has_resets))
+      script.parse(samples.random_script(edit rng, setup, 1 + seed % 30, has_resets))
     ) catch _ {
       continue
     }

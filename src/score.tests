@@ -1,6 +1,6 @@
 import random
-import ./plain
 import ./plain_score
+import ./samples
 import ./script
 
 fn expect_plain_score(performance: Show) {
@@ -19,9 +19,9 @@ test "it writes the plain version's score for any machine" {
   (has_resets, has_glass) = (each(false, true), each(false, true))
   for seed in 0..400 {
     var rng = random.new(seed)
-    setup = plain.random_setup(edit rng, 8, has_glass)
+    setup = samples.random_setup(edit rng, 8, has_glass)
     expect_plain_score(
-      Show.of(script.parse(plain.random_script(edit rng, setup, 12, has_resets))) catch _ {
+      Show.of(script.parse(samples.random_script(edit rng, setup, 12, has_resets))) catch _ {
         continue
       }
     )

@@ -1,5 +1,5 @@
 import random
-import ./plain
+import ./samples
 
 const setup_lines = "table trap solid trap\nturntable red empty empty\ncup 1 blue\ncup 3 empty\n"
 
@@ -88,8 +88,8 @@ test "skimming changes nothing, even in a damaged script" {
   has_glass = each(false, true)
   for seed in 0..3000 {
     var rng = random.new(seed)
-    setup = plain.random_setup(edit rng, 8, has_glass)
-    var bytes = plain.random_script(edit rng, setup, 6, has_resets: has_glass).into_bytes()
+    setup = samples.random_setup(edit rng, 8, has_glass)
+    var bytes = samples.random_script(edit rng, setup, 6, has_resets: has_glass).into_bytes()
     for _ in 0..seed % 3 {
       start = rng.below(bytes.size)
       at = if rng.chance(0.5) { start } else { start + bytes[start..].find_or_end('\n') }
@@ -213,8 +213,8 @@ test "every gesture that an editor shows is read, or the first line that's split
   comments = ["", "", "#", " # note", "\n# Første nummer"]
   for seed in 0..3000 {
     var rng = random.new(seed), text = "", first_split: Int? = none
-    setup = plain.random_setup(edit rng, 8)
-    written = plain.random_script(edit rng, setup, 6, has_resets: true)
+    setup = samples.random_setup(edit rng, 8)
+    written = samples.random_script(edit rng, setup, 6, has_resets: true)
     for index, line in written.lines() {
       is_split = index > 0 and rng.chance(0.05)
       if is_split and first_split is none { first_split = text.count("\n") + 1 }
@@ -251,9 +251,9 @@ test "a byte order mark at the start of any line changes nothing, even in a refu
   extra_lines = ["", "# Æsken", "\r", "\rtap 1", " tap 1", "tap 9", "tap\u{a0}1", "tap 1 #\rtap 1"]
   for seed in 0..3000 {
     var rng = random.new(seed)
-    setup = plain.random_setup(edit rng, 8)
+    setup = samples.random_setup(edit rng, 8)
     var lines =
-      plain.random_script(edit rng, setup, 6, has_resets: true).lines().map(line => "{line}")
+      samples.random_script(edit rng, setup, 6, has_resets: true).lines().map(line => "{line}")
     lines.insert(rng.below(lines.size + 1), any_of(edit rng, extra_lines))
     marked = lines.map(line => any_of(edit rng, ["", "\u{feff}"]) + line)
     expect outcome(() => parse(marked.join("\n"))) == outcome(() => parse(lines.join("\n")))

@@ -4,6 +4,7 @@ import ./machine { Color, Handful, Spot, Station }
 import ./packed { Balls }
 import ./plain { Plain }
 import ./plain_search { PlainRoute }
+import ./samples
 
 type Wanted = List<(Spot, List<Color>)>
 
@@ -65,12 +66,12 @@ fn plain_cheapest(setup: Setup, wanted: Wanted) -> Int? {
 
 fn random_case(seed: u32, max_pockets: Int) -> (Setup, Wanted) {
   var rng = random.new(seed), wanted = Wanted()
-  setup = plain.random_setup(edit rng, max_pockets)
+  setup = samples.random_setup(edit rng, max_pockets)
   var pile = plain.balls_of(setup)
   if rng.chance(0.2) { pile.push(:red) }  // This ball doesn't exist.
   for spot, station in setup.stations {
     if station.cup is not none and rng.chance(0.6) {
-      wanted.push((spot, plain.random_handful(edit rng, edit pile)))
+      wanted.push((spot, samples.random_handful(edit rng, edit pile)))
     }
   }
 

@@ -2,8 +2,8 @@ import random
 import ./gesture { Gesture }
 import ./motion { Motion }
 import ./machine { Setup }
-import ./plain
 import ./plain_score
+import ./samples
 
 // Watches the cups and nothing else, and writes down each gesture as a script would.
 fn as_watched(show: Show) -> List<Text> {
@@ -48,8 +48,8 @@ test "the audience sees every gesture of a random script, in order, and no rule 
   var performed = 0
   for seed in 0..1500 {
     var rng = random.new(seed)
-    setup = plain.random_setup(edit rng, 8, has_glass)
-    trick = script.parse(plain.random_script(edit rng, setup, 1 + seed % 20))
+    setup = samples.random_setup(edit rng, 8, has_glass)
+    trick = script.parse(samples.random_script(edit rng, setup, 1 + seed % 20))
     show = Show.of(trick) catch _ {
       expect has_glass or setup.stations.any(station => not station.has_trapdoor)
       continue
@@ -80,8 +80,8 @@ test "each gesture starts at its caption, takes its time, and is over before the
   has_glass = each(false, true)
   for seed in 0..500 {
     var rng = random.new(seed)
-    setup = plain.random_setup(edit rng, 8, has_glass)
-    show = Show.of(script.parse(plain.random_script(edit rng, setup, 12))) catch _ { continue }
+    setup = samples.random_setup(edit rng, 8, has_glass)
+    show = Show.of(script.parse(samples.random_script(edit rng, setup, 12))) catch _ { continue }
     var due = List<Text>(), arms = 0
     show.each_tick((_, now, begun) => {
       if begun is some(entrance) {
@@ -108,8 +108,8 @@ test "the show is the same however it's cut into acts, and passes a rehearsal fr
   (has_resets, has_glass) = (each(false, true), each(false, true))
   for seed in 0..300 {
     var rng = random.new(seed)
-    setup = plain.random_setup(edit rng, 8, has_glass)
-    trick = script.parse(plain.random_script(edit rng, setup, 40, has_resets))
+    setup = samples.random_setup(edit rng, 8, has_glass)
+    trick = script.parse(samples.random_script(edit rng, setup, 40, has_resets))
     whole = Show.of(trick) catch _ {
       expect Show.of(trick, 3) fails script.Mistake { .. }
       continue
@@ -126,8 +126,9 @@ test "a show passes another script's rehearsal only if the audience couldn't tel
   var alike = 0, unlike = 0
   for seed in 0..60 {
     var rng = random.new(seed)
-    setup = plain.random_setup(edit rng, 4)
-    tricks = List.filled_by(20, k => script.parse(plain.random_script(edit rng, setup, 1 + k % 2)))
+    setup = samples.random_setup(edit rng, 4)
+    tricks =
+      List.filled_by(20, k => script.parse(samples.random_script(edit rng, setup, 1 + k % 2)))
     for index, trick in tricks {
       show = Show.of(trick) catch _ { continue }
       for other in tricks[..index] {
@@ -247,8 +248,8 @@ fn rows_of(show: Show) -> List<Text> {
 // Some gestures that the machine can perform, and the slides that a reset would then need.
 fn random_routine(edit rng: random.Rng, setup: Setup) -> Text {
   for _ in 0..20 {
-    gestures = plain.random_gestures(edit rng, setup, 1 + rng.below(10))
-    routine = gestures + plain.slides_back(setup, gestures)
+    gestures = samples.random_gestures(edit rng, setup, 1 + rng.below(10))
+    routine = gestures + samples.slides_back(setup, gestures)
     _ = show_of(setup, "{routine}reset") catch _ { continue }
     return routine
   }
@@ -257,7 +258,7 @@ fn random_routine(edit rng: random.Rng, setup: Setup) -> Text {
 }
 
 fn show_of(setup: Setup, gestures: Str) -> Show {
-  Show.of(script.parse(plain.setup_lines(setup) + gestures), 5)
+  Show.of(script.parse(samples.setup_lines(setup) + gestures), 5)
 }
 
 // The balls of one color are interchangeable.
@@ -270,7 +271,7 @@ test "at a reset the machine is as at tick 0, and routines can be played in any 
   has_glass = each(false, true)
   for seed in 0..500 {
     var rng = random.new(seed), text = "", rows = List<Text>(), resets = 0
-    setup = plain.random_setup(edit rng, 8, has_glass)
+    setup = samples.random_setup(edit rng, 8, has_glass)
     for _ in 0..3 {
       routine = "{random_routine(edit rng, setup)}reset\n"
       text.add(routine)
@@ -293,7 +294,7 @@ test "a reset that loads no cup delays no gesture, and adds nothing to the state
   has_glass = each(false, true)
   for seed in 0..1000 {
     var rng = random.new(seed)
-    setup = plain.random_setup(edit rng, 8, has_glass)
+    setup = samples.random_setup(edit rng, 8, has_glass)
     cups = setup.stations.count(station => station.cup is not none)
     if setup.covered_doors().size < cups - Int(has_glass) { continue }
 

@@ -1,9 +1,8 @@
 // These tests read a refusal as its author would. They don't use the plain planner, which words its
 // refusals in the same way as the outline, and so could share a mistake.
-import random
 import ./machine { Setup }
 import ./plain
-import ./samples
+import ./samples { Sampler }
 import ./script
 
 // The line that runs short, its color, and any words about when the cup is loaded.
@@ -60,12 +59,11 @@ test "the balls that a refusal asks for get its author past it, and no fewer do"
   has_glass = each(false, true)
   var met = 0
   for seed in 0..1500 {
-    var rng = random.new(seed)
-    full = samples.random_setup(edit rng, 8, has_glass)
-    gestures = samples.random_gestures(edit rng, full, 1 + seed % 10)
+    var sampler = Sampler(seed, has_glass)
+    gestures = sampler.gestures(1 + seed % 10)
 
     // The author adds a ball at a time, of whichever color is asked for.
-    var setup = stripped(full)
+    var setup = stripped(sampler.setup)
     while shortage_in(setup, gestures) is some(said) {
       expect said.has == plain.balls_of(setup).count(ball => ball == said.subject.color)
       setup = with_ball(setup, said.subject.color) else break

@@ -1,6 +1,5 @@
-import random
 import ./plain
-import ./samples
+import ./samples { Sampler }
 import ./script
 import ./show { Show }
 
@@ -14,14 +13,11 @@ fn balls_in(canvas: Canvas) -> List<Color> {
 test "the workings show every ball once, and the audience only those of a lifted or glass cup" {
   has_glass = each(false, true)
   for seed in 0..120 {
-    var rng = random.new(seed)
-    setup = samples.random_setup(edit rng, 8, has_glass)
-    performance = Show.of(script.parse(samples.random_script(edit rng, setup, 6))) catch _ {
-      continue
-    }
-
+    trick = Sampler(seed, has_glass).trick(6)
+    performance = Show.of(trick) catch _ { continue }
     performance.each_tick((_, now, _) => {
-      expect balls_in(panel(now, :workings)) == plain.balls_of(setup).sorted_by(color => Int(color))
+      expect balls_in(panel(now, :workings))
+        == plain.balls_of(trick.setup).sorted_by(color => Int(color))
       exposed = now.balls.filter(
         ball => now.glass == ball.place
           or [now.arms.near, now.arms.far].any(

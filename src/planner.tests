@@ -1,10 +1,9 @@
-import random
 import ./gesture { Gesture }
 import ./machine { Color, Setup, Spot }
 import ./outline { Outline }
 import ./plain { Plain }
 import ./plain_planner
-import ./samples
+import ./samples { Sampler }
 import ./script { Mistake }
 import ./show { Show }
 
@@ -37,9 +36,7 @@ fn described(make_plan: fn() -> List<plain_planner.Step> fails Mistake) -> Text 
 test "however the script is cut into acts, the plan or the refusal is the plain planner's" {
   (has_resets, has_glass) = (each(false, true), each(false, true))
   for seed in 0..600 {
-    var rng = random.new(seed)
-    setup = samples.random_setup(edit rng, 4 + seed % 5, has_glass)
-    trick = script.parse(samples.random_script(edit rng, setup, 1 + seed % 40, has_resets))
+    trick = Sampler(seed, has_glass, max_pockets: 4 + seed % 5).trick(1 + seed % 40, has_resets)
     expected = described(() => plain_planner.plan(trick))
     for act_size in [1, 3, 20] {
       expect described(() => plan_in_acts(trick, act_size)) == expected
@@ -77,9 +74,8 @@ fn is_possible(trick: Script) -> Bool {
 }
 
 fn check_against_full_search(seed: Int, has_resets: Bool, has_glass: Bool) -> Bool {
-  var rng = random.new(seed)
-  setup = samples.random_setup(edit rng, 4, has_glass)
-  trick = script.parse(samples.random_script(edit rng, setup, 1 + seed % 7, has_resets))
+  trick = Sampler(seed, has_glass, max_pockets: 4).trick(1 + seed % 7, has_resets)
+  setup = trick.setup
   steps = plan_in_acts(trick, 3) catch _ {
     expect not is_possible(trick)
     return false
@@ -264,15 +260,10 @@ test "a refusal counts the balls under both of the cups that are lifted" {
 
 // Writes a script whose lifts show what the cups hold anyway, but for some that are drawn afresh.
 // If none are, it has only those resets that find every ball in place.
-fn mostly_honest(
-  edit rng: random.Rng,
-  setup: Setup,
-  size: Int,
-  trick_chance: F64,
-  has_resets: Bool,
-) -> Script {
+fn mostly_honest(take sampler: Sampler, size: Int, trick_chance: F64, has_resets: Bool) -> Script {
+  drawn = sampler.trick(size, has_resets)
+  setup = drawn.setup
   var text = samples.setup_lines(setup), cups = Plain.of(setup).cups
-  drawn = script.parse(samples.random_script(edit rng, setup, size, has_resets))
   for index, next in drawn.gestures {
     if next.kind == :reset {
       if trick_chance == 0 and cups != Plain.of(setup).cups { continue }
@@ -284,7 +275,7 @@ fn mostly_honest(
     for shown in next.reveals() {
       if setup.stations[shown.spot].has_trapdoor
           and plain_planner.glass_spot(drawn, index) != Int(shown.spot)
-          and rng.chance(trick_chance) {
+          and sampler.rng.chance(trick_chance) {
         cups[shown.spot] = shown.balls.colors()
       }
 
@@ -301,10 +292,8 @@ fn mostly_honest(
 test "a script that needs no trickery has no hidden move and no wait" {
   (has_resets, has_glass) = (each(false, true), each(false, true))
   for seed in 0..1500 {
-    var rng = random.new(seed)
-    setup = samples.random_setup(edit rng, 8, has_glass)
-    performance =
-      Show.of(mostly_honest(edit rng, setup, 1 + seed % 40, 0, has_resets), 1 + seed % 50)
+    trick = mostly_honest(Sampler(seed, has_glass), 1 + seed % 40, 0, has_resets)
+    performance = Show.of(trick, 1 + seed % 50)
     expect performance.tape.hidden.all(orders => orders == 0)
     expect performance.timings.all(timing => timing.wait == 0)
   }
@@ -348,9 +337,8 @@ test "a crossing cup gains no ball, and loses one that it could show only if non
   has_resets = each(false, true)
   var kept = 0, lent = 0
   for seed in 0..8000 {
-    var rng = random.new(seed)
-    setup = samples.random_setup(edit rng, 8)
-    trick = mostly_honest(edit rng, setup, 20, 0.4, has_resets)
+    trick = mostly_honest(Sampler(seed), 20, 0.4, has_resets)
+    setup = trick.setup
     steps = plan_in_acts(trick, 7) catch _ { continue }
 
     // The machine before and after each gesture's hidden moves.

@@ -1,7 +1,7 @@
 import random { Rng }
 import ./machine { Direction, Station }
 import ./plain { Plain }
-import ./samples
+import ./samples { Sampler }
 
 fn packed_form(setup: Setup, state: Plain) -> State {
   var stations = List<Station>()
@@ -33,8 +33,7 @@ fn transfers_in(moves: [HiddenMove]) -> Int { moves.count(move => move is not :t
 
 test "on a small machine, it gets home from every state that can be reached" {
   for seed in 0..200 {
-    var rng = random.new(seed)
-    setup = samples.random_setup(edit rng, 5)
+    setup = Sampler(seed, max_pockets: 5).setup
     var states: List<Plain> = [Plain.of(setup)], reached = Set.of(states)
     while states.pop() is some(state) {
       _ = route_home(setup, state)
@@ -72,8 +71,7 @@ test "on the largest machine it gets home though the cups are full, and far with
 
 test "if one move is enough, there's no other" {
   for seed in 0..2000 {
-    var rng = random.new(seed)
-    setup = samples.random_setup(edit rng, 8)
+    setup = Sampler(seed).setup
     expect route_home(setup, Plain.of(setup)).is_empty()
     for move in plain.every_move(setup) {
       start = Plain.of(setup).after(move, setup) else continue
@@ -96,8 +94,7 @@ fn shortest_turning(setup: Setup, start: Plain) -> List<HiddenMove> {
 
 test "if turning is enough, no ball moves, and it turns the shorter way, or right on a tie" {
   for seed in 0..2000 {
-    var rng = random.new(seed)
-    setup = samples.random_setup(edit rng, 8)
+    setup = Sampler(seed).setup
     for count in 0..setup.pockets.size {
       start = after_all(setup, Plain.of(setup), List.filled(count, HiddenMove.turn(:left)))
       expect route_home(setup, start) == shortest_turning(setup, start)

@@ -1,6 +1,6 @@
 import random { Rng }
 import ./motion { Beat }
-import ./samples
+import ./samples { Sampler }
 import ./stage { Stage }
 
 fn byte_at(bytes: u64, index: Int) -> Balls { Balls { counts: u8.wrap(bytes >> (8 * index)) } }
@@ -58,12 +58,12 @@ test "it allows just what a Stage does, and leaves every ball in the same place"
   has_glass = each(false, true)
   var allowed = 0, hazards = Set<stage.Hazard>()
   for seed in 0..200 {
-    var rng = random.new(seed)
-    setup = samples.random_setup(edit rng, 8, has_glass)
+    var sampler = Sampler(seed, has_glass)
+    setup = sampler.setup
     frame = Frame.new(setup)
     var now = Rig.new(setup), expected = Stage.new(setup)
     for _ in 0..500 {
-      beat = any_beat(edit rng, expected)
+      beat = any_beat(edit sampler.rng, expected)
       is_allowed = now.allows(frame, Orders.of(beat))
       expected = expected.after(beat) catch hazard {
         expect not is_allowed
@@ -82,7 +82,6 @@ test "it allows just what a Stage does, and leaves every ball in the same place"
 }
 
 test "it refuses a code that's no motion's" {
-  var rng = random.new(1)
-  setup = samples.random_setup(edit rng, 8)
+  setup = Sampler(1).setup
   expect not Rig.new(setup).allows(Frame.new(setup), Orders { arms: each(0x0e, 0x0f, 0xe0, 0xff) })
 }

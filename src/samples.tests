@@ -2,10 +2,48 @@
 import random { Rng }
 import ./machine { Color, Setup, Spot, Station }
 import ./plain
-import ./script
+import ./script { Script }
+
+// Draws a machine from a seed, and then scripts for it.
+pub data Sampler { rng: Rng, setup: Setup }
+
+pub fn Sampler.new(
+  seed: Int,
+  has_glass: Bool = false,
+  max_pockets: Int = machine.max_pockets,
+) -> Sampler {
+  var rng = random.new(seed)
+  setup = random_setup(edit rng, max_pockets, has_glass)
+  Sampler { rng, setup }
+}
+
+// Draws a script with `text`, and reads it.
+pub fn Sampler.trick(edit self, size: Int, has_resets: Bool = false) -> Script {
+  trick = script.parse(@text(size, has_resets)) catch _ { panic("a sample is well formed") }
+  expect trick.setup == @setup
+  trick
+}
+
+// Writes a well-formed script with this many gestures. If there's a solid spot or a glass cup, it
+// may be impossible to perform. Any resets, and the slides and swaps that they need, are extra.
+pub fn Sampler.text(edit self, size: Int, has_resets: Bool = false) -> Text {
+  var text = setup_lines(@setup), left = size
+  while has_resets and left > 0 {
+    routine_size = @rng.below(min(left, 12) + 1)
+    routine = @gestures(routine_size)
+    text.add("{routine}{slides_back(@setup, routine)}reset\n")
+    left -= routine_size
+    if @rng.chance(0.2) { break }
+  }
+
+  text + @gestures(left)
+}
+
+// Writes this many gestures, which begin with the cups where the setup has them.
+pub fn Sampler.gestures(edit self, size: Int) -> Text { random_gestures(edit @rng, @setup, size) }
 
 // Makes a machine with at most this many pockets, at least one cup, and the balls anywhere.
-pub fn random_setup(edit rng: Rng, max_pockets: Int, has_glass: Bool = false) -> Setup {
+fn random_setup(edit rng: Rng, max_pockets: Int, has_glass: Bool) -> Setup {
   pocket_count = 2 + rng.below(max_pockets - 1)
   spot_count = 2 + rng.below(min(pocket_count, 5) - 1)
   colors = Color.all[..1 + rng.below(4)]
@@ -53,23 +91,8 @@ pub fn words_for(balls: [Color]) -> Text {
   if balls.is_empty() { "empty" } else { balls.map(color => color.name).join(" ") }
 }
 
-// Writes a well-formed script with this many gestures. If there's a solid spot or a glass cup, it
-// may be impossible to perform. Any resets, and the slides and swaps that they need, are extra.
-pub fn random_script(edit rng: Rng, setup: Setup, gestures: Int, has_resets: Bool = false) -> Text {
-  var text = setup_lines(setup), left = gestures
-  while has_resets and left > 0 {
-    size = rng.below(min(left, 12) + 1)
-    routine = random_gestures(edit rng, setup, size)
-    text.add("{routine}{slides_back(setup, routine)}reset\n")
-    left -= size
-    if rng.chance(0.2) { break }
-  }
-
-  text + random_gestures(edit rng, setup, left)
-}
-
 // Returns where the glass cup is once the cups on two spots have traded places.
-pub fn glass_after(glass: Spot?, a: Spot, b: Spot) -> Spot? {
+fn glass_after(glass: Spot?, a: Spot, b: Spot) -> Spot? {
   if glass == a { b } else if glass == b { a } else { glass }
 }
 
@@ -127,7 +150,7 @@ fn random_reveal(
   "{spot} {words_for(random_handful(edit rng, edit pile))}"
 }
 
-pub fn random_gestures(edit rng: Rng, setup: Setup, gestures: Int) -> Text {
+fn random_gestures(edit rng: Rng, setup: Setup, gestures: Int) -> Text {
   var text = "", cups = List<Int>(), bare = List<Int>(), glass = setup.glass
   for spot, station in setup.stations {
     if station.cup is none { bare.push(spot + 1) } else { cups.push(spot + 1) }

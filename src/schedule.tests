@@ -1,7 +1,6 @@
-import random
 import ./plain_planner
 import ./plain_schedule
-import ./samples
+import ./samples { Sampler }
 import ./script { Script }
 
 // Returns the plain scheduler's answer, once the real one has given the same.
@@ -28,13 +27,7 @@ fn checked_schedule(trick: Script) -> plain_schedule.Schedule {
 test "it agrees with the plain scheduler on random scripts" {
   has_resets = each(false, true)
   for seed in 0..1000 {
-    var rng = random.new(seed)
-    setup = samples.random_setup(edit rng, 8)
-    _ = checked_schedule(
-      script.parse(samples.random_script(edit rng, setup, 1 + seed % 30, has_resets))
-    ) catch _ {
-      continue
-    }
+    _ = checked_schedule(Sampler(seed).trick(1 + seed % 30, has_resets)) catch _ { continue }
   }
 }
 

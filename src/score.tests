@@ -1,6 +1,5 @@
-import random
 import ./plain_score
-import ./samples
+import ./samples { Sampler }
 import ./script
 
 fn expect_plain_score(performance: Show) {
@@ -18,13 +17,8 @@ fn expect_plain_score(performance: Show) {
 test "it writes the plain version's score for any machine" {
   (has_resets, has_glass) = (each(false, true), each(false, true))
   for seed in 0..400 {
-    var rng = random.new(seed)
-    setup = samples.random_setup(edit rng, 8, has_glass)
-    expect_plain_score(
-      Show.of(script.parse(samples.random_script(edit rng, setup, 12, has_resets))) catch _ {
-        continue
-      }
-    )
+    performance = Show.of(Sampler(seed, has_glass).trick(12, has_resets)) catch _ { continue }
+    expect_plain_score(performance)
   }
 }
 

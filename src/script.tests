@@ -1,5 +1,5 @@
 import random
-import ./samples
+import ./samples { Sampler }
 
 const setup_lines = "table trap solid trap\nturntable red empty empty\ncup 1 blue\ncup 3 empty\n"
 
@@ -87,9 +87,9 @@ test "skimming changes nothing, even in a damaged script" {
 
   has_glass = each(false, true)
   for seed in 0..3000 {
-    var rng = random.new(seed)
-    setup = samples.random_setup(edit rng, 8, has_glass)
-    var bytes = samples.random_script(edit rng, setup, 6, has_resets: has_glass).into_bytes()
+    var sampler = Sampler(seed, has_glass)
+    var bytes = sampler.text(6, has_resets: has_glass).into_bytes()
+    edit rng = sampler.rng
     for _ in 0..seed % 3 {
       start = rng.below(bytes.size)
       at = if rng.chance(0.5) { start } else { start + bytes[start..].find_or_end('\n') }
@@ -212,9 +212,9 @@ test "every gesture that an editor shows is read, or the first line that's split
   margins = ["", "", " ", "\t", "\u{c}", "\r", "\r\r", " \r\t"]
   comments = ["", "", "#", " # note", "\n# Første nummer"]
   for seed in 0..3000 {
-    var rng = random.new(seed), text = "", first_split: Int? = none
-    setup = samples.random_setup(edit rng, 8)
-    written = samples.random_script(edit rng, setup, 6, has_resets: true)
+    var sampler = Sampler(seed), text = "", first_split: Int? = none
+    written = sampler.text(6, has_resets: true)
+    edit rng = sampler.rng
     for index, line in written.lines() {
       is_split = index > 0 and rng.chance(0.05)
       if is_split and first_split is none { first_split = text.count("\n") + 1 }
@@ -250,10 +250,9 @@ test "a split is reported before any other fault on its line, but after an earli
 test "a byte order mark at the start of any line changes nothing, even in a refusal" {
   extra_lines = ["", "# Æsken", "\r", "\rtap 1", " tap 1", "tap 9", "tap\u{a0}1", "tap 1 #\rtap 1"]
   for seed in 0..3000 {
-    var rng = random.new(seed)
-    setup = samples.random_setup(edit rng, 8)
-    var lines =
-      samples.random_script(edit rng, setup, 6, has_resets: true).lines().map(line => "{line}")
+    var sampler = Sampler(seed)
+    var lines = sampler.text(6, has_resets: true).lines().map(line => "{line}")
+    edit rng = sampler.rng
     lines.insert(rng.below(lines.size + 1), any_of(edit rng, extra_lines))
     marked = lines.map(line => any_of(edit rng, ["", "\u{feff}"]) + line)
     expect outcome(() => parse(marked.join("\n"))) == outcome(() => parse(lines.join("\n")))

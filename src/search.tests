@@ -4,7 +4,7 @@ import ./machine { Color, Handful, Spot, Station }
 import ./packed { Balls }
 import ./plain { Plain }
 import ./plain_search { PlainRoute }
-import ./samples
+import ./samples { Sampler }
 
 type Wanted = List<(Spot, List<Color>)>
 
@@ -65,8 +65,9 @@ fn plain_cheapest(setup: Setup, wanted: Wanted) -> Int? {
 }
 
 fn random_case(seed: u32, max_pockets: Int) -> (Setup, Wanted) {
-  var rng = random.new(seed), wanted = Wanted()
-  setup = samples.random_setup(edit rng, max_pockets)
+  var sampler = Sampler(seed, max_pockets: max_pockets), wanted = Wanted()
+  setup = sampler.setup
+  edit rng = sampler.rng
   var pile = plain.balls_of(setup)
   if rng.chance(0.2) { pile.push(:red) }  // This ball doesn't exist.
   for spot, station in setup.stations {

@@ -1,9 +1,8 @@
-import random
 import ./gesture { Gesture }
 import ./motion { Motion }
 import ./machine { Setup }
 import ./plain_score
-import ./samples
+import ./samples { Sampler }
 
 // Watches the cups and nothing else, and writes down each gesture as a script would.
 fn as_watched(show: Show) -> List<Text> {
@@ -47,11 +46,9 @@ test "the audience sees every gesture of a random script, in order, and no rule 
   has_glass = each(false, true)
   var performed = 0
   for seed in 0..1500 {
-    var rng = random.new(seed)
-    setup = samples.random_setup(edit rng, 8, has_glass)
-    trick = script.parse(samples.random_script(edit rng, setup, 1 + seed % 20))
+    trick = Sampler(seed, has_glass).trick(1 + seed % 20)
     show = Show.of(trick) catch _ {
-      expect has_glass or setup.stations.any(station => not station.has_trapdoor)
+      expect has_glass or trick.setup.stations.any(station => not station.has_trapdoor)
       continue
     }
 
@@ -79,9 +76,7 @@ fn work_in(gesture: Gesture) -> List<Text> {
 test "each gesture starts at its caption, takes its time, and is over before the next" {
   has_glass = each(false, true)
   for seed in 0..500 {
-    var rng = random.new(seed)
-    setup = samples.random_setup(edit rng, 8, has_glass)
-    show = Show.of(script.parse(samples.random_script(edit rng, setup, 12))) catch _ { continue }
+    show = Show.of(Sampler(seed, has_glass).trick(12)) catch _ { continue }
     var due = List<Text>(), arms = 0
     show.each_tick((_, now, begun) => {
       if begun is some(entrance) {
@@ -107,9 +102,7 @@ test "each gesture starts at its caption, takes its time, and is over before the
 test "the show is the same however it's cut into acts, and passes a rehearsal from its start" {
   (has_resets, has_glass) = (each(false, true), each(false, true))
   for seed in 0..300 {
-    var rng = random.new(seed)
-    setup = samples.random_setup(edit rng, 8, has_glass)
-    trick = script.parse(samples.random_script(edit rng, setup, 40, has_resets))
+    trick = Sampler(seed, has_glass).trick(40, has_resets)
     whole = Show.of(trick) catch _ {
       expect Show.of(trick, 3) fails script.Mistake { .. }
       continue
@@ -125,10 +118,8 @@ test "the show is the same however it's cut into acts, and passes a rehearsal fr
 test "a show passes another script's rehearsal only if the audience couldn't tell them apart" {
   var alike = 0, unlike = 0
   for seed in 0..60 {
-    var rng = random.new(seed)
-    setup = samples.random_setup(edit rng, 4)
-    tricks =
-      List.filled_by(20, k => script.parse(samples.random_script(edit rng, setup, 1 + k % 2)))
+    var sampler = Sampler(seed, max_pockets: 4)
+    tricks = List.filled_by(20, k => sampler.trick(1 + k % 2))
     for index, trick in tricks {
       show = Show.of(trick) catch _ { continue }
       for other in tricks[..index] {
@@ -246,11 +237,11 @@ fn rows_of(show: Show) -> List<Text> {
 }
 
 // Some gestures that the machine can perform, and the slides that a reset would then need.
-fn random_routine(edit rng: random.Rng, setup: Setup) -> Text {
+fn random_routine(edit sampler: Sampler) -> Text {
   for _ in 0..20 {
-    gestures = samples.random_gestures(edit rng, setup, 1 + rng.below(10))
-    routine = gestures + samples.slides_back(setup, gestures)
-    _ = show_of(setup, "{routine}reset") catch _ { continue }
+    gestures = sampler.gestures(1 + sampler.rng.below(10))
+    routine = gestures + samples.slides_back(sampler.setup, gestures)
+    _ = show_of(sampler.setup, "{routine}reset") catch _ { continue }
     return routine
   }
 
@@ -270,10 +261,10 @@ fn arrangement(now: Stage) -> Text {
 test "at a reset the machine is as at tick 0, and routines can be played in any order" {
   has_glass = each(false, true)
   for seed in 0..500 {
-    var rng = random.new(seed), text = "", rows = List<Text>(), resets = 0
-    setup = samples.random_setup(edit rng, 8, has_glass)
+    var sampler = Sampler(seed, has_glass), text = "", rows = List<Text>(), resets = 0
+    setup = sampler.setup
     for _ in 0..3 {
-      routine = "{random_routine(edit rng, setup)}reset\n"
+      routine = "{random_routine(edit sampler)}reset\n"
       text.add(routine)
       rows.extend(rows_of(show_of(setup, routine)))
     }
@@ -293,12 +284,12 @@ test "at a reset the machine is as at tick 0, and routines can be played in any 
 test "a reset that loads no cup delays no gesture, and adds nothing to the states explored" {
   has_glass = each(false, true)
   for seed in 0..1000 {
-    var rng = random.new(seed)
-    setup = samples.random_setup(edit rng, 8, has_glass)
+    var sampler = Sampler(seed, has_glass)
+    setup = sampler.setup
     cups = setup.stations.count(station => station.cup is not none)
     if setup.covered_doors().size < cups - Int(has_glass) { continue }
 
-    routine = random_routine(edit rng, setup)
+    routine = random_routine(edit sampler)
     (alone, with_reset) = (show_of(setup, routine), show_of(setup, "{routine}reset"))
     expect with_reset.timings[..alone.timings.size] == alone.timings
     expect with_reset.explored == alone.explored

@@ -33,6 +33,13 @@ pub fn Plain.after(self, move: HiddenMove, setup: Setup) -> Plain? {
   Plain { cups, pockets, glass: @glass }
 }
 
+// Makes these moves in order, or returns none if the machine can't make one of them.
+pub fn Plain.after_all(self, moves: [HiddenMove], setup: Setup) -> Plain? {
+  var state = copy self
+  for move in moves { state = try state.after(move, setup) }
+  state
+}
+
 pub fn every_move(setup: Setup) -> List<HiddenMove> {
   var moves = Direction.all.map(direction => HiddenMove.turn(direction))
   for spot in 0..setup.stations.size {

@@ -55,6 +55,21 @@ fn after_gesture(state: Plain, gesture: Gesture, setup: Setup) -> Plain? {
   Plain { cups, pockets: state.pockets, glass }
 }
 
+// The plain machine before and after one gesture's hidden moves.
+data Replayed { start: Plain, end: Plain }
+
+// Performs a plan on the plain machine, and panics at an impossible move or a wrong reveal.
+fn replay(setup: Setup, steps: [plain_planner.Step]) -> List<Replayed> {
+  var start = Plain.of(setup), replayed = List<Replayed>()
+  for step in steps {
+    end = start.after_all(step.moves, setup) else panic("an impossible move")
+    replayed.push(Replayed { start, end })
+    start = after_gesture(end, step.cue.gesture, setup) else panic("a wrong reveal")
+  }
+
+  replayed
+}
+
 // Follows every state that the machine could be in, through the whole script.
 fn is_possible(trick: Script) -> Bool {
   moves = plain.every_move(trick.setup)
@@ -75,22 +90,13 @@ fn is_possible(trick: Script) -> Bool {
 
 fn check_against_full_search(seed: Int, has_resets: Bool, has_glass: Bool) -> Bool {
   trick = Sampler(seed, has_glass, max_pockets: 4).trick(1 + seed % 7, has_resets)
-  setup = trick.setup
   steps = plan_in_acts(trick, 3) catch _ {
     expect not is_possible(trick)
     return false
   }
 
   expect steps.map(step => step.cue.gesture) == trick.gestures
-  var state = Plain.of(setup)
-  for step in steps {
-    for move in step.moves {
-      state = state.after(move, setup) else panic("an impossible move")
-    }
-
-    state = after_gesture(state, step.cue.gesture, trick.setup) else panic("a wrong reveal")
-  }
-
+  _ = replay(trick.setup, steps)
   true
 }
 
@@ -125,20 +131,14 @@ test "a cup leaves its ball behind if another will need it" {
 fn leaving_with(lines: [Str]) -> List<Text> {
   trick = script.parse(lines.join("\n"))
   stations = trick.setup.stations
-  var state = Plain.of(trick.setup), held = List<Text>()
-  for step in plan_in_acts(trick, 2) {
-    for move in step.moves {
-      state = state.after(move, trick.setup) else panic("an impossible move")
-    }
-
-    for from, cup in state.cups {
-      to = plain_planner.spot_after(step.cue.gesture, from)
+  var held = List<Text>()
+  for index, replayed in replay(trick.setup, plan_in_acts(trick, 2)) {
+    for from, cup in replayed.end.cups {
+      to = plain_planner.spot_after(trick.gestures[index], from)
       if stations[from].has_trapdoor and not stations[to].has_trapdoor and cup is some(balls) {
         held.push(samples.words_for(balls))
       }
     }
-
-    state = after_gesture(state, step.cue.gesture, trick.setup) else panic("a wrong reveal")
   }
 
   held
@@ -195,16 +195,8 @@ const cup_on_solid = "table trap solid\nturntable red blue empty\ncup 2 empty\ns
 test "if a reset has no cup on a trapdoor, the pockets are put in order before the last leaves" {
   mixing = "lift 1 red blue\nlift 1 blue\nlift 1 empty"
   trick = script.parse("{cup_on_solid}\n{mixing}\nslide 1 2\nslide 2 1\nslide 1 2\ntap 2\nreset")
-  var state = Plain.of(trick.setup), is_in_order = List<Bool>()
-  for step in plan_in_acts(trick, each(1, 20)) {
-    for move in step.moves {
-      state = state.after(move, trick.setup) else panic("an impossible move")
-    }
-
-    is_in_order.push(state.pockets == trick.setup.pockets)
-    state = after_gesture(state, step.cue.gesture, trick.setup) else panic("a wrong reveal")
-  }
-
+  is_in_order = replay(trick.setup, plan_in_acts(trick, each(1, 20)))
+    .map(replayed => replayed.end.pockets == trick.setup.pockets)
   expect is_in_order == [true, false, false, false, false, false, true, true, true]
 }
 
@@ -340,34 +332,23 @@ test "a crossing cup gains no ball, and loses one that it could show only if non
     trick = mostly_honest(Sampler(seed), 20, 0.4, has_resets)
     setup = trick.setup
     steps = plan_in_acts(trick, 7) catch _ { continue }
-
-    // The machine before and after each gesture's hidden moves.
-    var state = Plain.of(setup), starts = List<Plain>(), ends = List<Plain>()
-    for step in steps {
-      starts.push(state)
-      for move in step.moves {
-        state = state.after(move, setup) else panic("an impossible move")
-      }
-
-      ends.push(state)
-      state = after_gesture(state, step.cue.gesture, trick.setup) else panic("a wrong reveal")
-    }
-
+    replayed = replay(setup, steps)
     for index, step in steps {
+      Replayed { start, end } = replayed[index]
       for from in 0..setup.stations.size {
         away = crossing(trick, index, from) else continue
         expect step.moves.all(move => move is :turn(_) or (move is :sink(spot, _) and spot == from))
-        shown = plain_planner.next_shown(trick, index, from) else starts[index].cups[from] else []
+        shown = plain_planner.next_shown(trick, index, from) else start.cups[from] else []
         for color in Color.all {
-          most = min(count_in(starts[index].cups[from], color), count_in(shown, color))
-          taken = count_in(ends[index].cups[from], color)
+          most = min(count_in(start.cups[from], color), count_in(shown, color))
+          taken = count_in(end.cups[from], color)
           expect taken <= most
           kept += taken
           if taken == most { continue }
           lent += 1
           var is_missed = false
           for later in index + 1..=index + away {
-            is_missed |= is_all_in_use(setup, ends[later], trick.gestures[later], color)
+            is_missed |= is_all_in_use(setup, replayed[later].end, trick.gestures[later], color)
           }
 
           expect is_missed

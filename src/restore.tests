@@ -12,20 +12,11 @@ fn packed_form(setup: Setup, state: Plain) -> State {
   State.of(Setup { stations, pockets: state.pockets })
 }
 
-fn after_all(setup: Setup, start: Plain, moves: [HiddenMove]) -> Plain {
-  var state = copy start
-  for move in moves {
-    state = state.after(move, setup) else panic("an impossible move")
-  }
-
-  state
-}
-
 // Returns the route back to the setup, once the plain machine has got there by it.
 fn route_home(setup: Setup, start: Plain) -> List<HiddenMove> {
   var moves = List<HiddenMove>()
   add_route(setup, setup.covered_doors(), packed_form(setup, start), State.of(setup), edit moves)
-  expect after_all(setup, start, moves) == Plain.of(setup)
+  expect start.after_all(moves, setup) == Plain.of(setup)
   moves
 }
 
@@ -85,7 +76,7 @@ fn shortest_turning(setup: Setup, start: Plain) -> List<HiddenMove> {
   for count in 0..setup.pockets.size {
     for direction in [Direction.right, Direction.left] {
       turns = List.filled(count, HiddenMove.turn(direction))
-      if after_all(setup, start, turns) == Plain.of(setup) { return turns }
+      if start.after_all(turns, setup) == Plain.of(setup) { return turns }
     }
   }
 
@@ -96,7 +87,8 @@ test "if turning is enough, no ball moves, and it turns the shorter way, or righ
   for seed in 0..2000 {
     setup = Sampler(seed).setup
     for count in 0..setup.pockets.size {
-      start = after_all(setup, Plain.of(setup), List.filled(count, HiddenMove.turn(:left)))
+      turns = List.filled(count, HiddenMove.turn(:left))
+      start = Plain.of(setup).after_all(turns, setup) else panic("the turntable can always turn")
       expect route_home(setup, start) == shortest_turning(setup, start)
     }
   }

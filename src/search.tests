@@ -80,9 +80,7 @@ fn random_case(seed: u32, max_pockets: Int) -> (Setup, Wanted) {
 }
 
 fn works(route: PlainRoute, setup: Setup, wanted: Wanted) -> Bool {
-  var state = Plain.of(setup)
-  for move in route.moves { state = state.after(move, setup) else return false }
-  holds(state, wanted)
+  Plain.of(setup).after_all(route.moves, setup) is some(state) and holds(state, wanted)
 }
 
 fn transfers(route: PlainRoute) -> Int { route.moves.count(move => move is not :turn(_)) }

@@ -27,6 +27,19 @@ pub inline fn Goal.of_lifts(next: Gesture) -> Goal {
   }
 }
 
+// Whether the goal is about the cup on this spot.
+pub inline fn Goal.has(self, spot: Spot) -> Bool { @cups & packed.cup_mask(spot) != 0 }
+
+// Returns the spots that the goal is about, from the lowest.
+pub fn Goal.spots(self) -> List<Spot> {
+  var spots = List<Spot>()
+  for spot in 0..machine.max_spots {
+    if @has(spot) { spots.push(spot) }
+  }
+
+  spots
+}
+
 // Returns the part of the goal that's about these cups.
 pub inline fn Goal.within(self, cups: u64) -> Goal {
   Goal { cups: @cups & cups, wanted: State { bits: @wanted.bits & cups } }

@@ -9,7 +9,7 @@
 // The glass cup never changes, so it has nothing to take along, and doesn't count as leaving.
 import ./gesture { Gesture }
 import ./goal { Goal }
-import ./machine { Color, Spot, SpotByte }
+import ./machine { Color, Setup, Spot, SpotByte }
 import ./packed { Balls, State }
 import ./script { Script }
 
@@ -32,13 +32,27 @@ pub type Lookahead {
   pub readonly trapdoors: u64,
   pub readonly totals: packed.Tally,
   pub readonly in_glass: Balls,
-  departures: List<Departure>,
+  shown_by_reset: Goal,
+  departures: List<Departure> = [],
+}
+
+pub fn Lookahead.new(trick: Script) -> Lookahead {
+  start = State.of(trick.setup)
+  var ahead = Lookahead {
+    start,
+    trapdoors: packed.trapdoor_masks(trick.setup),
+    totals: start.totals(),
+    in_glass: Balls.of(trick.setup.in_glass()),
+    shown_by_reset: reset_reveals(trick.setup),
+  }
+
+  ahead.departures = ahead.find_departures(trick)
+  ahead
 }
 
 // Reads the script backward, so that it takes one pass however far off a cup's next lift is. A
 // slide is a swap with a bare spot, which counts as an empty cup that's never lifted.
-pub simd fn Lookahead.new(trick: Script) -> Lookahead {
-  (start, trapdoors) = (State.of(trick.setup), packed.trapdoor_masks(trick.setup))
+simd fn Lookahead.find_departures(self, trick: Script) -> List<Departure> {
   var departures = List.filled(trick.gestures.size, Departure.nobody)
 
   // `shown` has each cup's next lift, and `lifted_away` the masks of those that are on solid spots
@@ -55,10 +69,10 @@ pub simd fn Lookahead.new(trick: Script) -> Lookahead {
     }
 
     if next.kind == :reset { (shown, is_last) = (never_lifted, ends_on_solid) }
-    lifts = shown_by(next, start, trapdoors)
+    lifts = @shown_by(next)
     shown = lifts.applied_to(next.carry(shown))
-    lifted_away = next.carry(State { bits: lifted_away.bits & ~trapdoors })
-    if leaving(next, trapdoors) is some(from) and glass != from {
+    lifted_away = next.carry(State { bits: lifted_away.bits & ~@trapdoors })
+    if leaving(next, @trapdoors) is some(from) and glass != from {
       departures[index] = if replace(edit is_last, false) {
         :last(u8(from), shown.under(from))
       } else if lifted_away.bits & packed.cup_mask(from) != 0 {
@@ -71,8 +85,7 @@ pub simd fn Lookahead.new(trick: Script) -> Lookahead {
     lifted_away.bits |= lifts.cups
   }
 
-  in_glass = Balls.of(trick.setup.in_glass())
-  Lookahead { start, trapdoors, totals: start.totals(), in_glass, departures }
+  departures
 }
 
 // Returns where the script leaves the cup that starts on this spot.
@@ -82,13 +95,26 @@ fn last_spot(trick: Script, first: Spot) -> Spot {
   spot
 }
 
-// Returns what a gesture shows, or what a reset has to find on the solid spots.
-pub inline fn shown_by(next: Gesture, start: State, trapdoors: u64) -> Goal {
-  if next.kind == :reset {
-    Goal.as_in(start, packed.cups_mask & ~trapdoors)
-  } else {
-    Goal.of_lifts(next)
+// Returns what a reset counts as showing: the setup's balls, under its cups on solid spots. That
+// leaves out the glass cup, which a reset always finds as it was.
+fn reset_reveals(setup: Setup) -> Goal {
+  var cups: u64 = 0
+  for spot, station in setup.stations {
+    if not station.has_trapdoor and station.cup is not none and setup.glass != spot {
+      cups |= packed.cup_mask(spot)
+    }
   }
+
+  Goal.as_in(State.of(setup), cups)
+}
+
+// Returns what a lift shows, or what a reset counts as showing.
+pub inline fn Lookahead.shown_by(self, next: Gesture) -> Goal {
+  if next.kind == :reset { @shown_by_reset } else { Goal.of_lifts(next) }
+}
+
+pub inline fn Lookahead.has_trapdoor(self, spot: Spot) -> Bool {
+  @trapdoors & packed.cup_mask(spot) != 0
 }
 
 // Returns the trapdoor that this gesture takes a cup from, if it takes it to a solid spot.
@@ -139,7 +165,7 @@ fn Lookahead.kept(
     if needed.wanted.bits != 0 { kept = kept.at_most(@spare(needed.applied_to(others))) }
     others = @away_in(next.carry(needed.applied_to(others)))
     spot = next.moved(spot)
-    if @trapdoors & packed.cup_mask(spot) != 0 { break }
+    if @has_trapdoor(spot) { break }
   }
 
   kept

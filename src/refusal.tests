@@ -1,6 +1,7 @@
 // These tests read a refusal as its author would. They don't use the plain planner, which words its
-// refusals in the same way as the outline, and so could share a mistake.
+// refusals in the same way as the real code, and so could share a mistake.
 import ./machine { Setup }
+import ./outline { Outline }
 import ./plain
 import ./samples { Sampler }
 import ./script

@@ -6,34 +6,33 @@
 //
 // A reset counts as a lift of the cups on solid spots, and no cup looks past one.
 //
-// The glass cup never changes, so it has nothing to take along, and doesn't count as leaving.
+// The glass cup never changes, so it has nothing to take along, and makes no departure.
 import ./gesture { Gesture }
 import ./goal { Goal }
 import ./machine { Color, Setup, Spot, SpotByte }
 import ./packed { Balls, State }
 import ./script { Script }
 
-// Whether a gesture takes a cup from a trapdoor to a solid spot, and what its next lift shows. The
-// `last` is loaded too, and leaves no cup on a trapdoor from then until a reset. If the
-// gesture lifts the glass cup, nobody leaves, and this says where that is.
+// Whether a gesture takes a cup from a trapdoor to a solid spot, and what its next lift shows.
 type Departure =
   | nobody
-  | glass_lifted(spot: SpotByte)
   | loaded(from: SpotByte, shown: Balls)
-  | last(from: SpotByte, shown: Balls)
   | crossing(from: SpotByte, shown: Balls)
 
 // A cup that's never lifted again counts as showing three balls of every color, so it keeps any.
 const never_lifted = State { bits: packed.cups_mask }
 
-// There's a departure for each gesture. `start` is the setup's state, which a reset goes back to.
+// `start` is the setup's state, which a reset goes back to. Each list has an entry for each
+// gesture, or is empty if the machine has no use for it.
 pub type Lookahead {
   pub readonly start: State,
   pub readonly trapdoors: u64,
   pub readonly totals: packed.Tally,
   pub readonly in_glass: Balls,
   shown_by_reset: Goal,
+  glass_spots: List<SpotByte>,
   departures: List<Departure> = [],
+  is_last_departure: List<Bool> = [],
 }
 
 pub fn Lookahead.new(trick: Script) -> Lookahead {
@@ -44,10 +43,30 @@ pub fn Lookahead.new(trick: Script) -> Lookahead {
     totals: start.totals(),
     in_glass: Balls.of(trick.setup.in_glass()),
     shown_by_reset: reset_reveals(trick.setup),
+    glass_spots: follow_glass(trick),
   }
 
   ahead.departures = ahead.find_departures(trick)
+
+  // A reset orders the pockets through a cup on a trapdoor. If it will find none there, that has to
+  // be done before the last one leaves.
+  if trick.setup.covered_doors().is_empty() {
+    ahead.is_last_departure = ahead.find_last_departures(trick)
+  }
+
   ahead
+}
+
+// Returns where the glass cup is before each gesture, if there is one.
+fn follow_glass(trick: Script) -> List<SpotByte> {
+  var spot = trick.setup.glass else return []
+  var spots = List.filled(trick.gestures.size, SpotByte(0))
+  for index, next in trick.gestures {
+    spots[index] = u8(spot)
+    spot = next.moved(spot)
+  }
+
+  spots
 }
 
 // Reads the script backward, so that it takes one pass however far off a cup's next lift is. A
@@ -57,25 +76,14 @@ simd fn Lookahead.find_departures(self, trick: Script) -> List<Departure> {
 
   // `shown` has each cup's next lift, and `lifted_away` the masks of those that are on solid spots
   // until then.
-  var shown = never_lifted, lifted_away = State { bits: 0 }, is_last = false
-  var glass = trick.setup.glass.map(spot => last_spot(trick, spot))
-  ends_on_solid = trick.setup.covered_doors().is_empty()
+  var shown = never_lifted, lifted_away = State { bits: 0 }
   for index, next in reverse trick.gestures {
-    if glass is some(spot) {
-      glass = next.moved(spot)  // An exchange undoes itself.
-      if Goal.of_lifts(next).cups & packed.cup_mask(spot) != 0 {
-        departures[index] = :glass_lifted(u8(spot))
-      }
-    }
-
-    if next.kind == :reset { (shown, is_last) = (never_lifted, ends_on_solid) }
+    if next.kind == :reset { shown = never_lifted }
     lifts = @shown_by(next)
     shown = lifts.applied_to(next.carry(shown))
     lifted_away = next.carry(State { bits: lifted_away.bits & ~@trapdoors })
-    if leaving(next, @trapdoors) is some(from) and glass != from {
-      departures[index] = if replace(edit is_last, false) {
-        :last(u8(from), shown.under(from))
-      } else if lifted_away.bits & packed.cup_mask(from) != 0 {
+    if leaving(next, @trapdoors) is some(from) and @glass_spot(index) != from {
+      departures[index] = if lifted_away.bits & packed.cup_mask(from) != 0 {
         :loaded(u8(from), shown.under(from))
       } else {
         :crossing(u8(from), shown.under(from))
@@ -88,11 +96,15 @@ simd fn Lookahead.find_departures(self, trick: Script) -> List<Departure> {
   departures
 }
 
-// Returns where the script leaves the cup that starts on this spot.
-fn last_spot(trick: Script, first: Spot) -> Spot {
-  var spot = first
-  for next in trick.gestures { spot = next.moved(spot) }
-  spot
+// Marks the last departure before each reset.
+fn Lookahead.find_last_departures(self, trick: Script) -> List<Bool> {
+  var is_last = List.filled(trick.gestures.size, false), latest: Size? = none
+  for index, next in trick.gestures {
+    if @departures[index] is not :nobody { latest = index }
+    if next.kind == :reset and latest is some(departure) { is_last[departure] = true }
+  }
+
+  is_last
 }
 
 // Returns what a reset counts as showing: the setup's balls, under its cups on solid spots. That
@@ -174,23 +186,33 @@ fn Lookahead.kept(
 // Returns the goal that the script can't do without, in which a crossing cup keeps nothing.
 pub inline fn Lookahead.demand(self, trick: Script, index: Size) -> Goal {
   match @departures[index] {
-    :nobody => Goal.of_lifts(trick.gestures[index]).within(@trapdoors)
-    :glass_lifted(spot) =>
-      Goal.of_lifts(trick.gestures[index]).within(@trapdoors & ~packed.cup_mask(spot))
-    :loaded(from, shown) | :last(from, shown) => Goal.of(from, shown)
+    :nobody => Goal.of_lifts(trick.gestures[index]).within(@usable_doors(index))
+    :loaded(from, shown) => Goal.of(from, shown)
     :crossing(from, _) => Goal.of(from, Balls {})
   }
 }
 
-// Returns the trapdoor that this gesture takes a cup from, if it's the last chance to put the
-// pockets in order for a reset.
+// Returns the trapdoor that this gesture loads a cup at and takes it from, if that's the last
+// chance to put the pockets in order for a reset.
 pub inline fn Lookahead.last_door(self, index: Size) -> Spot? {
-  if @departures[index] is :last(from, _) { Int(from) } else { none }
+  if @is_last_departure.get(index) != true { return none }
+  :loaded(from, _) = @departures[index] else panic("a reset finds the last cup on a solid spot")
+  Int(from)
 }
 
-// Returns the glass cup's spot, if this gesture lifts it.
-pub inline fn Lookahead.glass_lifted(self, index: Size) -> Spot? {
-  if @departures[index] is :glass_lifted(spot) { Int(spot) } else { none }
+// Returns where the glass cup is before this gesture, if there is one.
+pub inline fn Lookahead.glass_spot(self, index: Size) -> Spot? {
+  @glass_spots.get(index).map(spot => Int(spot))
+}
+
+// Returns the cup masks of the trapdoors that the glass cup isn't on before this gesture.
+pub inline fn Lookahead.usable_doors(self, index: Size) -> u64 {
+  if @glass_spot(index) is some(spot) { @trapdoors & ~packed.cup_mask(spot) } else { @trapdoors }
+}
+
+// Adds the balls that a state leaves out, under the glass cup as it stands before this gesture.
+pub inline fn Lookahead.with_glass(self, index: Size, state: State) -> State {
+  if @glass_spot(index) is some(spot) { Goal.of(spot, @in_glass).applied_to(state) } else { state }
 }
 
 // Returns just the balls that are on solid spots.

@@ -6,7 +6,7 @@
 // choice, and why a refusal depends neither on its routes nor on what a crossing cup keeps.
 //
 // The glass cup can't be changed anywhere, and no other cup can have its balls.
-import ./goal { Goal }
+import ./gesture { Gesture }
 import ./guess { Guesser }
 import ./lookahead { Lookahead }
 import ./packed { State }
@@ -33,10 +33,7 @@ pub simd fn Outline.next_act(edit self, trick: Script, size: Size) -> Act? {
   for index in first..end {
     next = trick.gestures[index]
     needed = @ahead.demand(trick, index).applied_to(@stranded)
-    glass = @ahead.glass_lifted(index).map(spot => Goal.of(spot, @ahead.in_glass)) else Goal.new()
-    fixed = @ahead.shown_by(next).within(~@ahead.trapdoors | glass.cups)
-    if not (fixed.is_met(glass.applied_to(@stranded))
-        & @ahead.spare(needed).all(count => count >= 0)) {
+    if not (@fixed_cups_match(next, index) & @has_balls_for(needed)) {
       fail Refusal { trick, ahead: @ahead, index, stranded: @stranded }.mistake()
     }
 
@@ -47,6 +44,18 @@ pub simd fn Outline.next_act(edit self, trick: Script, size: Size) -> Act? {
   @next = end
   @guesser.end_act()
   Act { first, size: end - first, ahead: @ahead, guess: start }
+}
+
+// Whether the cups that no hidden move can change already hold what this gesture shows of them.
+// Those are the cups on solid spots, and the glass cup.
+inline fn Outline.fixed_cups_match(self, next: Gesture, index: Size) -> Bool {
+  shown = @ahead.shown_by(next).within(~@ahead.usable_doors(index))
+  shown.is_met(@ahead.with_glass(index, @stranded))
+}
+
+// Whether the machine has enough balls of each color to fill all of these cups at once.
+inline fn Outline.has_balls_for(self, cups: State) -> Bool {
+  @ahead.spare(cups).all(count => count >= 0)
 }
 
 pub fn Outline.is_over(self, trick: Script) -> Bool { @next == trick.gestures.size }

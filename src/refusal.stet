@@ -22,7 +22,7 @@ fn Refusal.wrong_reveal(self) -> Mistake? {
   if next.first.spot > next.second.spot { spots.reverse() }
   for spot in spots {
     balls = shown.wanted.under(spot)
-    if @ahead.glass_lifted(@index) == spot {
+    if @ahead.glass_spot(@index) == spot {
       if balls != @ahead.in_glass {
         return @cannot_change(
           "the glass cup on spot {spot + 1} can't hide a trapdoor, so it",

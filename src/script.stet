@@ -47,21 +47,14 @@ pub fn parse(text: Str) -> Script {
   parser.finish()
 }
 
-// Which spots have cups, as a bit for each, and which had them in the setup. `glass` and
-// `setup_glass` have just the glass cup's bit, if there is one.
-type Cups {
-  spot_count: Size = 0,
-  bits: Int = 0,
-  setup_bits: Int = 0,
-  glass: Int = 0,
-  setup_glass: Int = 0,
-}
+// Where the cups are at one point of a script. `bits` has one for each spot that has a cup.
+type Cups { spot_count: Size = 0, bits: Int = 0, glass: Spot? = none }
 
 inline fn Cups.has(self, spot: Spot) -> Bool { (@bits >> spot) & 1 == 1 }
 
 // Whether `parse_gesture` would accept this. The halves aren't tested in turn, for speed.
-inline fn Cups.allow(self, next: Gesture) -> Bool {
-  if next.kind == :reset { return @bits == @setup_bits and @glass == @setup_glass }
+inline fn Cups.allow(self, next: Gesture, in_setup: Cups) -> Bool {
+  if next.kind == :reset { return self == in_setup }
   (a, b) = (next.first.spot, next.second.spot)
   @has(a)
     & (b < @spot_count)
@@ -71,21 +64,25 @@ inline fn Cups.allow(self, next: Gesture) -> Bool {
 
 inline fn Cups.after(self, next: Gesture) -> Cups {
   ends = (1 << next.first.spot) | (1 << next.second.spot)
-  var after = Cups { ..self, bits: @bits ^ (ends * Int(next.kind == :slide)) }
-  if @glass & ends != 0 and next.kind.is_exchange { after.glass ^= ends }
-  after
+  Cups {
+    ..self,
+    bits: @bits ^ (ends * Int(next.kind == :slide)),
+    glass: @glass.map(spot => next.moved(spot)),
+  }
 }
 
 // The lines of a script come in this order. `cup_or_gesture` follows the first cup.
 type Part = table_line | turntable_line | first_cup | cup_or_gesture | gestures
 
-// Reads a script a line at a time. `last_line` is the last one that wasn't blank.
+// Reads a script a line at a time. `last_line` is the last one that wasn't blank, and `cups` is
+// where the lines so far leave the cups.
 pub type Parser {
   expected: Part = :table_line,
   line_count: Size = 0,
   last_line: Size = 0,
   stations: List<Station> = [],
   pockets: List<Color?> = [],
+  cups_in_setup: Cups = Cups {},
   cups: Cups = Cups {},
   gestures: List<Gesture> = [],
   jumps: List<Jump> = [],
@@ -114,7 +111,7 @@ fn Parser.add_gestures(edit self, run: [Gesture]) {
   if run.is_empty() { return }
   var cups = @cups, is_valid = @required_keyword() is none
   for next in run {
-    is_valid &= cups.allow(next)
+    is_valid &= cups.allow(next, @cups_in_setup)
     cups = cups.after(next)
   }
 
@@ -166,7 +163,7 @@ fn Parser.add_line(edit self, bytes: [u8]) {
     }
     :first_cup | :cup_or_gesture if keyword == "cup" => @add_cup(line)
     else => {
-      next = parse_gesture(line, @cups)
+      next = parse_gesture(line, @cups, @cups_in_setup)
       @note_gesture_line()
       @gestures.push(next)
       @cups = @cups.after(next)
@@ -192,12 +189,12 @@ fn Parser.add_cup(edit self, line: Line) {
   Reveal { spot, balls } = parse_spot_and_balls(line, words, @stations.size)
   if @cups.has(spot) { fail line.mistake("spot {spot + 1} already has a cup") }
   if is_glass {
-    if @cups.glass != 0 { fail line.mistake("there's only one glass cup") }
-    (@cups.glass, @cups.setup_glass) = (1 << spot, 1 << spot)
+    if @cups.glass is not none { fail line.mistake("there's only one glass cup") }
+    @cups.glass = Int(spot)
   }
 
   @cups.bits |= 1 << spot
-  @cups.setup_bits = @cups.bits
+  @cups_in_setup = @cups
   @stations[spot].cup = balls.colors()
   ball_count = @pockets.count(ball => ball is not none)
     + @stations.sum(each_one => Int(each_one.cup?.size else 0))
@@ -226,9 +223,8 @@ pub fn Parser.finish(take self) -> Script {
     fail Mistake { line: @last_line, reason: "expected a gesture after this line" }
   }
 
-  glass: Spot? = if @cups.setup_glass == 0 { none } else { @cups.setup_glass.trailing_zeros() }
   Script {
-    setup: Setup { stations: @stations, pockets: @pockets, glass },
+    setup: Setup { stations: @stations, pockets: @pockets, glass: @cups_in_setup.glass },
     gestures: @gestures,
     jumps: @jumps,
   }
@@ -254,7 +250,7 @@ fn parse_turntable(line: Line, spot_count: Int) -> List<Color?> {
   line.words.map(word => if word == "empty" { none } else { some(parse_color(line, word)) })
 }
 
-fn parse_gesture(line: Line, cups: Cups) -> Gesture {
+fn parse_gesture(line: Line, cups: Cups, in_setup: Cups) -> Gesture {
   match (line.keyword, line.words[..]) {
     ("lift", words) => {
       split = words.find("and") else return Gesture.lift(parse_reveal(line, words, cups))
@@ -278,16 +274,7 @@ fn parse_gesture(line: Line, cups: Cups) -> Gesture {
     }
     ("tap", [word]) => Gesture.tap(parse_cup(line, word, cups))
     ("reset", []) => {
-      bare = cups.setup_bits & ~cups.bits
-      if bare != 0 {
-        fail line.mistake("a reset needs a cup on spot {bare.trailing_zeros() + 1}")
-      }
-
-      if cups.glass != cups.setup_glass {
-        home = cups.setup_glass.trailing_zeros()
-        fail line.mistake("a reset needs the glass cup on spot {home + 1}")
-      }
-
+      check_cups_are_back(line, cups, in_setup)
       Gesture.reset()
     }
     ("slide" | "swap", _) => fail line.mistake("`{line.keyword}` takes two spots")
@@ -296,6 +283,18 @@ fn parse_gesture(line: Line, cups: Cups) -> Gesture {
     else => fail line.mistake(
       "a gesture is `lift`, `slide`, `swap`, `tap` or `reset`, not `{line.keyword}`"
     )
+  }
+}
+
+fn check_cups_are_back(line: Line, cups: Cups, in_setup: Cups) {
+  for spot in 0..machine.max_spots {
+    if in_setup.has(spot) and not cups.has(spot) {
+      fail line.mistake("a reset needs a cup on spot {spot + 1}")
+    }
+  }
+
+  if in_setup.glass is some(home) and cups.glass != home {
+    fail line.mistake("a reset needs the glass cup on spot {home + 1}")
   }
 }
 

@@ -41,6 +41,21 @@ fn Line.mistake(self, reason: Str) -> Mistake {
   Mistake { line: @number, reason: "{reason}{ending}" }
 }
 
+// Returns a line without its byte order mark or comment. It fails if a carriage return splits it.
+fn text_of_line(bytes: [u8], number: Int) -> Text {
+  // Files that are joined may each begin with a byte order mark.
+  unmarked = bytes.strip_prefix("\u{feff}") else bytes
+
+  // An editor would show two lines, and a comment on the first would swallow the second.
+  if unmarked.trim().has('\r') {
+    reason = "a carriage return splits this line; end each line with a line feed"
+    fail Mistake { line: number, reason }
+  }
+
+  // A byte that isn't UTF-8 is harmless in a comment, and anywhere else it makes an unknown word.
+  unmarked.cut('#').0.utf8_lossy()
+}
+
 pub fn parse(text: Str) -> Script {
   var parser = Parser.new()
   parser.add_lines(skim.lines(copy text.bytes))
@@ -132,23 +147,17 @@ fn Parser.add_gestures(edit self, run: [Gesture]) {
 // `bytes` is a whole line, without its line feed.
 fn Parser.add_line(edit self, bytes: [u8]) {
   @line_count += 1
-
-  // Files that are joined may each begin with a byte order mark.
-  unmarked = bytes.strip_prefix("\u{feff}") else bytes
-
-  // An editor would show two lines, and a comment on the first would swallow the second.
-  if unmarked.trim().has('\r') {
-    reason = "a carriage return splits this line; end each line with a line feed"
-    fail Mistake { line: @line_count, reason }
-  }
-
-  // A byte that isn't UTF-8 is harmless in a comment, and anywhere else it makes an unknown word.
-  text = unmarked.cut('#').0.utf8_lossy()
+  text = text_of_line(bytes, @line_count)
   words = text.words().list()
   keyword = words.first() else return
-  line = Line { number: @line_count, text, keyword, words: words[1..] }
-  if @required_keyword() is some(required) and keyword != required {
-    fail line.mistake("expected a `{required}` line")
+  @parse_line(Line { number: @line_count, text, keyword, words: words[1..] })
+  @last_line = @line_count
+}
+
+// Reads a line as the part of the script that's expected next.
+fn Parser.parse_line(edit self, line: Line) {
+  if @required_keyword() is some(required) and line.keyword != required {
+    fail line.mistake(missing_line(required))
   }
 
   match @expected {
@@ -161,7 +170,7 @@ fn Parser.add_line(edit self, bytes: [u8]) {
       @pockets = parse_turntable(line, @stations.size)
       @expected = :first_cup
     }
-    :first_cup | :cup_or_gesture if keyword == "cup" => @add_cup(line)
+    :first_cup | :cup_or_gesture if line.keyword == "cup" => @add_cup(line)
     else => {
       next = parse_gesture(line, @cups, @cups_in_setup)
       @note_gesture_line()
@@ -169,8 +178,6 @@ fn Parser.add_line(edit self, bytes: [u8]) {
       @cups = @cups.after(next)
     }
   }
-
-  @last_line = @line_count
 }
 
 fn Parser.required_keyword(self) -> Text? {
@@ -181,6 +188,8 @@ fn Parser.required_keyword(self) -> Text? {
     :cup_or_gesture | :gestures => none
   }
 }
+
+fn missing_line(keyword: Str) -> Text { "expected a `{keyword}` line" }
 
 fn Parser.add_cup(edit self, line: Line) {
   var words = copy line.words
@@ -216,7 +225,7 @@ fn Parser.note_gesture_line(edit self) {
 
 pub fn Parser.finish(take self) -> Script {
   if @required_keyword() is some(required) {
-    fail Mistake { line: @last_line + 1, reason: "expected a `{required}` line" }
+    fail Mistake { line: @last_line + 1, reason: missing_line(required) }
   }
 
   if @gestures.is_empty() {

@@ -25,28 +25,27 @@ data Options {
 
 Options is cli.Cli { script as "SCRIPT" }
 
+// Each form of the show ends with the summary, and has one way to write that suits it.
 fn print_show(performance: Show, options: Options) {
-  in_color = Terminal.is_terminal(:output)
-  io.with_stdout(add => {
-    if options.pictures {
-      storyboard.each_frame(performance, in_color, frame => add("{frame}\n"))
-    } else {
-      print_score(performance)
-      add("\n")
-    }
-
-    add(score.summary(performance))
-  })
+  if options.play {
+    play_pictures(performance)
+  } else if options.pictures {
+    print_pictures(performance)
+  } else {
+    print_score(performance)
+  }
 }
 
-// The pages are written on all cores, and printed in order.
+// A score is made about as fast as a file can take it, so it's printed in a Spool's large blocks.
 fn print_score(performance: Show) {
   layout = Score.of(performance)
   var output = Spool.new()
   output.add(layout.headings())
-  if performance.bookmarks.size == 1 {
+  if (Page {}).next(performance) is none {
+    // A single page is written before another core could start.
     output.add(layout.page_text(performance, Page {}))
   } else {
+    // The pages are written on all cores, and printed in order.
     first: Page? = Page {}
     (output, _) = cores.fold_stream(
       first,
@@ -58,11 +57,23 @@ fn print_score(performance: Show) {
     )
   }
 
-  output.flush()
+  output.finish(ending: "\n{score.summary(performance)}")
 }
 
+// Pictures take far longer to draw than to print, so the ordinary buffer is enough.
+fn print_pictures(performance: Show) {
+  in_color = Terminal.is_terminal(:output)
+  io.with_stdout(add => {
+    storyboard.each_frame(performance, in_color, frame => add("{frame}\n"))
+    add(score.summary(performance))
+  })
+}
+
+// Each picture has to be seen in its own tick, so nothing is buffered. That's also why a closed
+// pipe is a failure here, and doesn't end the tool quietly.
+//
 // On a terminal, each picture replaces the last. Elsewhere they follow one another.
-fn play_show(performance: Show) {
+fn play_pictures(performance: Show) {
   is_terminal = Terminal.is_terminal(:output)
   clear_screen = if is_terminal { "\u{1b}[H\u{1b}[J" } else { "" }
   storyboard.each_frame(performance, is_terminal, frame => {
@@ -100,11 +111,6 @@ fn main() -> u8 {
     }
   }
 
-  {
-    if options.play { play_show(performance) } else { print_show(performance, options) }
-  } catch e {
-    return report_lost_output(e)
-  }
-
+  print_show(performance, options) catch e { return report_lost_output(e) }
   0
 }

@@ -19,7 +19,13 @@ pub fn Spool.add(edit self, text: [u8]) {
   @held.extend(text[end..])
 }
 
-pub fn Spool.flush(edit self) {
+// Prints all that's still held, and then the ending.
+pub fn Spool.finish(take self, ending: [u8]) {
+  @flush()
+  print_now(ending)
+}
+
+fn Spool.flush(edit self) {
   print_now(@held)
   @held.clear()
 }

@@ -64,7 +64,7 @@ fn print_score(performance: Show) {
 fn print_pictures(performance: Show) {
   in_color = Terminal.is_terminal(:output)
   io.with_stdout(add => {
-    storyboard.each_frame(performance, in_color, frame => add("{frame}\n"))
+    storyboard.each_picture(performance, in_color, picture => add("{picture}\n"))
     add(score.summary(performance))
   })
 }
@@ -76,8 +76,8 @@ fn print_pictures(performance: Show) {
 fn play_pictures(performance: Show) {
   is_terminal = Terminal.is_terminal(:output)
   clear_screen = if is_terminal { "\u{1b}[H\u{1b}[J" } else { "" }
-  storyboard.each_frame(performance, is_terminal, frame => {
-    io.write_stdout("{clear_screen}{frame}\n")
+  storyboard.each_picture(performance, is_terminal, picture => {
+    io.write_stdout("{clear_screen}{picture}\n")
     _ = tasks.sleep(tick_time)  // Nothing cancels main's task, so this isn't cut short.
   })
 

@@ -4,10 +4,10 @@ import ./machine { Color, Direction, Handful, HiddenMove, PocketCount, Spot }
 import ./packed { Balls, State }
 
 // Any pocket can reach any spot in this many turns.
-const max_gap = machine.max_pockets / 2
+const max_turns = machine.max_pockets / 2
 
 // Each ball sinks at most once and rises at most once, and each transfer may need turns first.
-const max_route_size = 2 * machine.max_pockets * (max_gap + 1)
+const max_route_size = 2 * machine.max_pockets * (max_turns + 1)
 
 // What some of the cups have to hold, as the bits of a state.
 pub type Goal { cups: u64, bits: u64 }
@@ -137,19 +137,19 @@ inline fn Rules.should_sink(self, state: State, spot: Spot, color: Color) -> Boo
 // before its next. The best node of a level always has a child with a lower rank still, which is
 // why dropping the others can't lose the way to the goal.
 fn Rules.rank(self, node: Node) -> Int {
-  @turns_to_transfer(node.state) - (max_gap + 2) * Int(node.transfers)
+  @turns_to_transfer(node.state) - (max_turns + 2) * Int(node.transfers)
 }
 
-// Returns more than `max_gap` if no transfer is left.
+// Returns more than `max_turns` if no transfer is left.
 fn Rules.turns_to_transfer(self, state: State) -> Int {
   var left = state, right = state
-  for turns in 0..=max_gap {
+  for turns in 0..=max_turns {
     if @has_transfer(left) or @has_transfer(right) { return turns }
     left = left.turned(:left, @pockets)
     right = right.turned(:right, @pockets)
   }
 
-  max_gap + 1
+  max_turns + 1
 }
 
 fn Rules.has_transfer(self, state: State) -> Bool {

@@ -1,9 +1,9 @@
 // Performs a show's tape on the simulated machine, and holds each gesture against the script. It
 // can keep up with a tape that's still being written.
 import ./audience
+import ./faithfulness { is_faithful, is_right_until, progress_at, rig_at }
 import ./gesture { Gesture }
 import ./machine { Setup }
-import ./performance { is_faithful, is_right_until, progress_at, rig_at }
 import ./rig { Frame, Rig }
 import ./script { Script }
 import ./stage { Stage }
@@ -118,7 +118,7 @@ simd fn Rehearsal.perform(edit self, trick: Script, orders: Tape, stop: Size) {
     }
 
     // This is what the checks above come to.
-    prove performance.is_right(trick, orders, tick)
+    prove faithfulness.is_right(trick, orders, tick)
   }
 
   (@now, @progress, @tick) = (now, progress, stop)
@@ -157,5 +157,5 @@ pub proof fn goes_on_with(practice: Rehearsal, trick: Script, earlier: Tape, lat
   require practice.has_performed(trick, earlier), later.starts_like(earlier, practice.tick)
   claim practice.has_performed(trick, later)
 
-  performance.later_ticks_are_ignored(trick, later, earlier, practice.tick)
+  faithfulness.later_ticks_are_ignored(trick, later, earlier, practice.tick)
 }

@@ -39,7 +39,7 @@ type Lanes = [u64; 16]
 pub type Row = [u64; 8]
 
 // Any pocket can reach any spot in this many turns.
-pub const max_gap = machine.max_pockets / 2
+pub const max_turns = machine.max_pockets / 2
 
 pub const ranked_together = 32
 
@@ -59,8 +59,8 @@ pub type Rules {
   change: Lanes = [0; 16],
   moves: [HiddenMove; 16] = [:turn(:left); 16],
   needs: [Need; 16] = [Need {}; 16],
-  pocket_bits: u32 = 0,                           // the lowest bit of each pocket
-  within: [u32; max_gap + 1] = [0; max_gap + 1],  // the offsets that so many turns can make up
+  pocket_bits: u32 = 0,                               // the lowest bit of each pocket
+  within: [u32; max_turns + 1] = [0; max_turns + 1],  // the offsets that so many turns can make up
   kept: Row = [state_mask; 8],
   up: Row = [0; 8],
   from_below: Row = [0; 8],
@@ -86,7 +86,7 @@ pub fn Rules.new(setup: Setup) -> Rules {
     rules.pocket_bits |= u32(1) << (3 * pocket)
     for spot in 0..setup.stations.size {
       distance = (pocket - spot).abs()
-      for turns in min(distance, setup.pockets.size - distance)..=max_gap {
+      for turns in min(distance, setup.pockets.size - distance)..=max_turns {
         rules.within[turns] |= (u32(1) << (3 * pocket)).rotate_right(3 * spot)
       }
     }
@@ -290,7 +290,7 @@ pub inline fn Rules.ranks(self, nodes: [u64]) -> [u8; ranked_together] {
     wide[k] = ((counters[k] >> (remaining_start - counters_start)) & 31) << 3
   }
 
-  for turns in 0..max_gap + 1 {
+  for turns in 0..max_turns + 1 {
     for k in 0..ranked_together {
       wide[k] = if offsets[k] & @within[turns] == 0 { wide[k] +% 1 } else { wide[k] }
     }

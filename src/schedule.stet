@@ -17,10 +17,10 @@ const usual_ticks = 10
 
 // A transfer takes at most 7 ticks with the turns before it, and a search makes at most 16. The
 // rest is for the gesture before, and a reset's last turns.
-pub const max_gap = 7 * (16 + restore.max_transfers) + 16
+pub const max_gap_ticks = 7 * (16 + restore.max_transfers) + 16
 
 // How long after the one before a gesture begins, and for how many of those ticks it waited only
-// for hidden moves. Neither is over `max_gap`.
+// for hidden moves. Neither is over `max_gap_ticks`.
 pub data Timing { gap: u16, wait: u16 }
 
 pub data Schedule { tape: Tape, timings: List<Timing> }

@@ -3,11 +3,11 @@
 //
 // It's written a page at a time. A page starts at one of the rehearsal's bookmarks, so it needs
 // nothing from the page before. Its text is put together from pieces that are made at build time.
+import ./faithfulness { is_right, rig_at }
 import ./gesture { Gesture, Kind, Reveal }
 import ./machine
 import ./motion { Motion, Side }
 import ./packed { Balls }
-import ./performance { is_right, rig_at }
 import ./piece { Piece }
 import ./rehearsal
 import ./rig { Frame, Rig }
@@ -197,7 +197,7 @@ const space_padded = List.filled_by(1000, number => "{number} ".pad_start(4).byt
 const caption_start = piece.of<8>("-- line ")
 
 const caption_ends =
-  List.filled_by(schedule.max_gap + 1, wait => piece.of<32>("{wait_text(wait)}\n"))
+  List.filled_by(schedule.max_gap_ticks + 1, wait => piece.of<32>("{wait_text(wait)}\n"))
 
 const reset_wording = piece.of<8>(": {Kind.reset.keyword}")
 

@@ -24,7 +24,7 @@ const max_beam_width = 128
 type BeamWidth = Int where 1 <= it <= max_beam_width
 
 // Each ball sinks at most once and rises at most once, and each transfer may need turns first.
-const max_route_size = 2 * machine.max_pockets * (rules.max_gap + 1)
+const max_route_size = 2 * machine.max_pockets * (rules.max_turns + 1)
 
 // A node has at most 16 children, and a row may be read or written past the last.
 const max_level_size = 16 * max_beam_width

@@ -1,9 +1,9 @@
 // A script that has been planned, scheduled and rehearsed on the simulated machine. The output is
 // made only from a Show, so a mistake in the search or the scheduler is never printed.
 import cores
+import ./faithfulness { is_faithful }
 import ./outline { Act, Outline }
 import ./packed { State }
-import ./performance { is_faithful }
 import ./planner { Plan }
 import ./rehearsal { Flaw, Rehearsal }
 import ./rig { Rig }

@@ -6,7 +6,7 @@ import ./stage { Stage }
 
 // Calls `visit` with the opening picture and then each tick's, under a line that says where the
 // show has got to.
-pub fn each_frame<E>(performance: Show, in_color: Bool, visit: fn(Str) fails E) {
+pub fn each_picture<E>(performance: Show, in_color: Bool, visit: fn(Str) fails E) {
   visit("tick 0\n{picture.draw(Stage.new(performance.trick.setup), in_color)}")
   var caption = ""
   performance.each_tick((tick, now, begun) => {

@@ -5,7 +5,7 @@ import ./audience
 import ./gesture { Gesture }
 import ./machine { Color, Setup, Spot }
 import ./packed { Balls }
-import ./rig { Frame, Rig }
+import ./rig { Chassis, Rig }
 import ./script { Script }
 import ./tape { Orders, Tape }
 
@@ -14,7 +14,7 @@ pub spec fn is_faithful(trick: Script, orders: Tape) -> Bool {
   end = orders.size()
   is_right_until(trick, orders, end)
     and cue_at(trick.setup, orders, end + 1) >= trick.gestures.size
-    and rig_at(trick.setup, orders, end).is_safe(Frame.new(trick.setup), Orders {})
+    and rig_at(trick.setup, orders, end).is_safe(Chassis.new(trick.setup), Orders {})
 }
 
 pub spec fn is_right_until(trick: Script, orders: Tape, end: Int) -> Bool {
@@ -25,7 +25,7 @@ pub spec fn is_right_until(trick: Script, orders: Tape, end: Int) -> Bool {
 pub spec fn is_right(trick: Script, orders: Tape, tick: Int) -> Bool {
   (before, now) = (rig_at(trick.setup, orders, tick - 1), rig_at(trick.setup, orders, tick))
   cue = cue_at(trick.setup, orders, tick)
-  before.is_safe(Frame.new(trick.setup), orders_for(orders, tick))
+  before.is_safe(Chassis.new(trick.setup), orders_for(orders, tick))
     and (not audience.is_sight(now)
       or (cue < trick.gestures.size
         and audience.is_sight_of(now, trick.gestures[cue], Rig.new(trick.setup))))
@@ -33,14 +33,18 @@ pub spec fn is_right(trick: Script, orders: Tape, tick: Int) -> Bool {
 
 // The machine as a tick ends, if it's run from the start. It stands still for unsafe orders.
 pub spec fn rig_at(setup: Setup, orders: Tape, tick: Int) -> Rig {
-  claim result.fits(Frame.new(setup))
+  claim result.fits(Chassis.new(setup))
 
   // Whatever the orders, it has as many balls of each color as the setup.
   claim every color: Color { result.total(color) == setup.total(color) }
 
   if tick <= 0 { return Rig.new(setup) }
   (before, next) = (rig_at(setup, orders, tick - 1), orders_for(orders, tick))
-  if before.is_safe(Frame.new(setup), next) { before.after(Frame.new(setup), next) } else { before }
+  if before.is_safe(Chassis.new(setup), next) {
+    before.after(Chassis.new(setup), next)
+  } else {
+    before
+  }
 }
 
 // The position in the script of the gesture that's due in a tick.
@@ -76,7 +80,12 @@ pub proof fn nothing_unscripted_is_seen(trick: Script, orders: Tape, tick: Int, 
     if now.does(:raise, spot) {
       prove lifts(trick.gestures[cue_at(trick.setup, orders, tick)], spot, now.under(spot))
     } else {
-      rig.lifted_cup_keeps_its_balls(before, Frame.new(trick.setup), orders_for(orders, tick), spot)
+      rig.lifted_cup_keeps_its_balls(
+        before,
+        Chassis.new(trick.setup),
+        orders_for(orders, tick),
+        spot,
+      )
       nothing_unscripted_is_seen(trick, orders, tick - 1, spot)
     }
   }
@@ -117,8 +126,8 @@ pub proof fn glass_cup_never_changes(setup: Setup, orders: Tape, tick: Int, colo
   if tick > 0 and setup.glass is not none {
     glass_cup_never_changes(setup, orders, tick - 1, color)
     (before, next) = (rig_at(setup, orders, tick - 1), orders_for(orders, tick))
-    if before.is_safe(Frame.new(setup), next) {
-      rig.glass_cup_keeps_its_balls(before, Frame.new(setup), next, color)
+    if before.is_safe(Chassis.new(setup), next) {
+      rig.glass_cup_keeps_its_balls(before, Chassis.new(setup), next, color)
     }
   }
 }

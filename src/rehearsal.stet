@@ -4,7 +4,7 @@ import ./audience
 import ./faithfulness { is_faithful, is_right_until, progress_at, rig_at }
 import ./gesture { Gesture }
 import ./machine { Setup }
-import ./rig { Frame, Rig }
+import ./rig { Chassis, Rig }
 import ./script { Script }
 import ./stage { Stage }
 import ./tape { Orders, Tape }
@@ -18,7 +18,7 @@ pub data Flaw { reason: Text }
 
 // `progress` is how much of the script has been seen, in `audience.parts` of a gesture.
 pub type Rehearsal {
-  frame: Frame,
+  chassis: Chassis,
   opening: Rig,
   now: Rig,
   pub readonly tick: Size = 0,
@@ -32,7 +32,7 @@ pub spec fn Rehearsal.has_performed(self, trick: Script, orders: Tape) -> Bool {
 }
 
 spec fn Rehearsal.is_in_step(self, trick: Script, orders: Tape) -> Bool {
-  @frame == Frame.new(trick.setup)
+  @chassis == Chassis.new(trick.setup)
     and @opening == Rig.new(trick.setup)
     and @tick <= orders.size()
     and @now == rig_at(trick.setup, orders, @tick)
@@ -53,7 +53,7 @@ pub fn Rehearsal.new(setup: Setup) -> Rehearsal {
   }
 
   opening = Rig.new(setup)
-  Rehearsal { frame: Frame.new(setup), opening, now: opening, bookmarks: [opening] }
+  Rehearsal { chassis: Chassis.new(setup), opening, now: opening, bookmarks: [opening] }
 }
 
 // Performs the tape as far as `end`, or fails with a Flaw.
@@ -86,7 +86,10 @@ pub fn Rehearsal.finish(take self, trick: Script, orders: Tape) -> List<Rig> {
     }
   }
 
-  if not @now.allows(@frame, Orders {}) { fail Flaw { reason: "the machine doesn't come to rest" } }
+  if not @now.allows(@chassis, Orders {}) {
+    fail Flaw { reason: "the machine doesn't come to rest" }
+  }
+
   take @bookmarks
 }
 
@@ -104,8 +107,8 @@ simd fn Rehearsal.perform(edit self, trick: Script, orders: Tape, stop: Size) {
 
     spec tick = @tick + index + 1
     next = Orders { arms, hidden: hidden[index] }
-    if not now.allows(@frame, next) { fail hazard_in(trick.setup, orders) }
-    now = now.after(@frame, next)
+    if not now.allows(@chassis, next) { fail hazard_in(trick.setup, orders) }
+    now = now.after(@chassis, next)
     prove now == rig_at(trick.setup, orders, tick)
     parts = audience.progress_in(now)
     if parts > 0 {

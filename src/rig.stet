@@ -30,7 +30,7 @@ const is_working: u8 = 0x80
 inline fn at_all(flags: u8) -> u64 { u64(flags) * everywhere }
 
 // The parts of the machine that don't move. Its masks have all of a spot's byte, or none of it.
-pub type Frame {
+pub type Chassis {
   pub readonly spot_count: SpotCount,
   pub readonly pocket_count: PocketCount,
   spots: u64,
@@ -49,13 +49,13 @@ pub type Frame {
 // The shifts that turn the pockets' bytes.
 data Rotation { up: u8, down: u8 }
 
-pub fn Frame.new(setup: Setup) -> Frame {
+pub fn Chassis.new(setup: Setup) -> Chassis {
   claim never panics
   claim result.spot_count == setup.stations.size and result.pocket_count == setup.pockets.size
   claim every spot: Spot { result.has_trapdoor(spot) == setup.has_trapdoor(spot) }
 
   last = u8(8 * (setup.pockets.size - 1))
-  Frame {
+  Chassis {
     spot_count: setup.stations.size,
     pocket_count: setup.pockets.size,
     spots: u64.max_value() >> (64 - 8 * setup.stations.size),
@@ -133,7 +133,7 @@ pub fn Rig.new(setup: Setup) -> Rig {
   claim result.near_tows.size() == 0 and result.far_tows.size() == 0
   claim result.column(:near) == 0 and result.column(:far) == setup.stations.size - 1
   claim every color: Color { result.total(color) == setup.total(color) }
-  claim result.fits(Frame.new(setup)) and result.orders == Orders {}
+  claim result.fits(Chassis.new(setup)) and result.orders == Orders {}
   claim never panics
 
   var cups: u64 = 0, has_cup: u64 = 0, pockets: u64 = 0
@@ -173,40 +173,40 @@ pub fn Rig.new(setup: Setup) -> Rig {
 }
 
 // Whether these orders would break no rule.
-pub inline fn Rig.allows(self, frame: Frame, next: Orders) -> Bool {
+pub inline fn Rig.allows(self, chassis: Chassis, next: Orders) -> Bool {
   claim never panics
 
   // It refuses every tick that's unsafe, and no other.
-  claim if @fits(frame) { result == @is_safe(frame, next) }
+  claim if @fits(chassis) { result == @is_safe(chassis, next) }
 
   arms = moves_for(next)
   near = arm_word(arms.near_flags, moved(@near_place, arms.near_travel))
   far = arm_word(arms.far_flags, moved(@far_place, arms.far_travel))
   doors = door_flags(next)
   hazards = jerks(@orders, next)
-    | arm_hazards(near, far, frame.spots, @has_cup)
+    | arm_hazards(near, far, chassis.spots, @has_cup)
     | door_hazards(
       doors,
-      frame.trapdoors & @opaque_cups(),
+      chassis.trapdoors & @opaque_cups(),
       near | far,
       next.hidden >= tape.turn_left,
     )
     | ball_hazards(doors, @cups, @pockets)
 
-  proof if @fits(frame) and next.has_motions() {
-    arms_are_judged(self, frame, next, near, far)
+  proof if @fits(chassis) and next.has_motions() {
+    arms_are_judged(self, chassis, next, near, far)
     balls_are_judged(self, next, doors)
-    if @arms_are_safe(frame, next) { doors_are_judged(self, frame, next, near, far, doors) }
+    if @arms_are_safe(chassis, next) { doors_are_judged(self, chassis, next, near, far, doors) }
   }
 
   hazards == 0
 }
 
 // Returns the next tick, for orders that it allows.
-pub inline fn Rig.after(self, frame: Frame, next: Orders) -> Rig {
-  proved require @fits(frame), @is_safe(frame, next)
+pub inline fn Rig.after(self, chassis: Chassis, next: Orders) -> Rig {
+  proved require @fits(chassis), @is_safe(chassis, next)
   claim never panics
-  claim result.fits(frame) and result.orders == next
+  claim result.fits(chassis) and result.orders == next
   claim every side: Side { result.column(side) == @next_column(next, side) }
   claim every side: Side {
     result.pulled_from(side)
@@ -250,8 +250,8 @@ pub inline fn Rig.after(self, frame: Frame, next: Orders) -> Rig {
   }
 
   claim every pocket in 0..8, color: Color {
-    if pocket < frame.pocket_count {
-      source = frame.pocket_before(pocket, next.turn())
+    if pocket < chassis.pocket_count {
+      source = chassis.pocket_before(pocket, next.turn())
       result.in_pocket(pocket).count(color)
         == @in_pocket(source).count(color) - @brought_up(next, source, color)
     }
@@ -262,9 +262,9 @@ pub inline fn Rig.after(self, frame: Frame, next: Orders) -> Rig {
   far_place = moved(@far_place, arms.far_travel)
   prove near_place == 8 * @next_column(next, :near) and far_place == 8 * @next_column(next, :far)
   (cups, pockets) = @transferred(next)
-  prove every k in 0..8 { k < frame.pocket_count or byte(pockets, k) == 0 } by {
-    prove k < frame.pocket_count or k >= 5 or next.door(k) == :shut
-    prove k < frame.pocket_count or @in_pocket(k).size() == 0
+  prove every k in 0..8 { k < chassis.pocket_count or byte(pockets, k) == 0 } by {
+    prove k < chassis.pocket_count or k >= 5 or next.door(k) == :shut
+    prove k < chassis.pocket_count or @in_pocket(k).size() == 0
   }
 
   prove every side: Side {
@@ -293,7 +293,7 @@ pub inline fn Rig.after(self, frame: Frame, next: Orders) -> Rig {
     if @will(next, :pull, k) { balls_at(above.cups, k).size() == 0 }
   }
 
-  turned = frame.turned(pockets, next)
+  turned = chassis.turned(pockets, next)
   Rig {
     cups: above.cups,
     pockets: turned,
@@ -310,10 +310,10 @@ pub inline fn Rig.after(self, frame: Frame, next: Orders) -> Rig {
 }
 
 // While a cup is off the table, no ball comes or goes below it.
-pub proof fn lifted_cup_keeps_its_balls(before: Rig, frame: Frame, next: Orders, spot: Spot) {
-  spec now = before.after(frame, next)
+pub proof fn lifted_cup_keeps_its_balls(before: Rig, chassis: Chassis, next: Orders, spot: Spot) {
+  spec now = before.after(chassis, next)
 
-  require before.fits(frame), before.is_safe(frame, next)
+  require before.fits(chassis), before.is_safe(chassis, next)
   require now.does(:show, spot) or now.does(:lower, spot)
 
   claim before.does(:raise, spot) or before.does(:show, spot)
@@ -327,10 +327,10 @@ pub proof fn lifted_cup_keeps_its_balls(before: Rig, frame: Frame, next: Orders,
 }
 
 // No ball comes to the glass cup or leaves it, whether it's standing, raised or in tow.
-pub proof fn glass_cup_keeps_its_balls(before: Rig, frame: Frame, next: Orders, color: Color) {
-  spec now = before.after(frame, next)
+pub proof fn glass_cup_keeps_its_balls(before: Rig, chassis: Chassis, next: Orders, color: Color) {
+  spec now = before.after(chassis, next)
 
-  require before.fits(frame), before.is_safe(frame, next), before.in_glass(color) is not none
+  require before.fits(chassis), before.is_safe(chassis, next), before.in_glass(color) is not none
 
   claim now.in_glass(color) == before.in_glass(color)
 

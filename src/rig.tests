@@ -60,11 +60,11 @@ test "it allows just what a Stage does, and leaves every ball in the same place"
   for seed in 0..200 {
     var sampler = Sampler(seed, has_glass)
     setup = sampler.setup
-    frame = Frame.new(setup)
+    chassis = Chassis.new(setup)
     var now = Rig.new(setup), expected = Stage.new(setup)
     for _ in 0..500 {
       beat = any_beat(edit sampler.rng, expected)
-      is_allowed = now.allows(frame, Orders.of(beat))
+      is_allowed = now.allows(chassis, Orders.of(beat))
       expected = expected.after(beat) catch hazard {
         expect not is_allowed
         _ = hazards.add(hazard)
@@ -72,7 +72,7 @@ test "it allows just what a Stage does, and leaves every ball in the same place"
       }
 
       expect is_allowed
-      now = now.after(frame, Orders.of(beat))
+      now = now.after(chassis, Orders.of(beat))
       expect_same(now, expected)
       allowed += 1
     }
@@ -83,5 +83,6 @@ test "it allows just what a Stage does, and leaves every ball in the same place"
 
 test "it refuses a code that's no motion's" {
   setup = Sampler(1).setup
-  expect not Rig.new(setup).allows(Frame.new(setup), Orders { arms: each(0x0e, 0x0f, 0xe0, 0xff) })
+  expect not Rig.new(setup)
+    .allows(Chassis.new(setup), Orders { arms: each(0x0e, 0x0f, 0xe0, 0xff) })
 }

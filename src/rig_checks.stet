@@ -130,20 +130,24 @@ proof fn one_spot_of_arms(
 }
 
 // An arm that runs off the left of its rail is in the last byte, so it fails there.
-proof fn arms_are_judged(now: Rig, frame: Frame, next: Orders, near: u64, far: u64) {
-  require now.fits(frame), is_arm_word(near, now, next, :near), is_arm_word(far, now, next, :far)
-  claim (arm_hazards(near, far, frame.spots, now.has_cup) == 0) == now.arms_are_safe(frame, next)
+proof fn arms_are_judged(now: Rig, chassis: Chassis, next: Orders, near: u64, far: u64) {
+  require now.fits(chassis), is_arm_word(near, now, next, :near), is_arm_word(far, now, next, :far)
+  claim (arm_hazards(near, far, chassis.spots, now.has_cup) == 0)
+    == now.arms_are_safe(chassis, next)
 
   (a, b) = (now.next_column(next, :near), now.next_column(next, :far))
   (x, y) = (next.motion(:near), next.motion(:far))
   prove -1 <= a <= 5 and -1 <= b <= 5
-  prove every k in 0..8 { byte(frame.spots, k) == flag_if(k < frame.spot_count, 0xff) } by bits
+  prove every k in 0..8 {
+    byte(chassis.spots, k) == flag_if(k < chassis.spot_count, 0xff)
+  } by bits
+
   prove every k in 0..8 { byte(now.has_cup, k) == flag_if(now.is_covered(k), 0xff) }
   prove every k in 0..8 {
     (has_near, has_far) = (k == a or k == a + 8, k == b or k == b + 8)
-    arms_fit(byte(near, k), byte(far, k), byte(frame.spots, k), byte(now.has_cup, k))
-      == ((not has_near or now.arm_is_safe(frame, next, :near))
-        and (not has_far or now.arm_is_safe(frame, next, :far))
+    arms_fit(byte(near, k), byte(far, k), byte(chassis.spots, k), byte(now.has_cup, k))
+      == ((not has_near or now.arm_is_safe(chassis, next, :near))
+        and (not has_far or now.arm_is_safe(chassis, next, :far))
         and (not has_near or not has_far or keeps_to_lane(x) or keeps_to_lane(y)))
   } by {
     one_spot_of_arms(
@@ -151,12 +155,14 @@ proof fn arms_are_judged(now: Rig, frame: Frame, next: Orders, near: u64, far: u
       k == a or k == a + 8,
       y,
       k == b or k == b + 8,
-      k < frame.spot_count,
+      k < chassis.spot_count,
       now.is_covered(k),
     )
   }
 
-  prove if arm_hazards(near, far, frame.spots, now.has_cup) == 0 { now.arms_are_safe(frame, next) }
+  prove if arm_hazards(near, far, chassis.spots, now.has_cup) == 0 {
+    now.arms_are_safe(chassis, next)
+  }
 }
 
 proof fn one_spot_of_doors(
@@ -187,27 +193,34 @@ proof fn bytes_combine(a: u64, b: u64) {
   } by bits
 }
 
-proof fn doors_are_judged(now: Rig, frame: Frame, next: Orders, near: u64, far: u64, doors: u64) {
+proof fn doors_are_judged(
+  now: Rig,
+  chassis: Chassis,
+  next: Orders,
+  near: u64,
+  far: u64,
+  doors: u64,
+) {
   require is_arm_word(near, now, next, :near), is_arm_word(far, now, next, :far)
-  require is_door_word(doors, next), now.arms_are_safe(frame, next)
+  require is_door_word(doors, next), now.arms_are_safe(chassis, next)
 
-  spec covered = frame.trapdoors & now.opaque_cups()
+  spec covered = chassis.trapdoors & now.opaque_cups()
   spec is_turning = next.hidden >= tape.turn_left
   claim (door_hazards(doors, covered, near | far, is_turning) == 0)
-    == now.doors_are_safe(frame, next)
+    == now.doors_are_safe(chassis, next)
 
   (a, b) = (now.next_column(next, :near), now.next_column(next, :far))
   (x, y) = (next.motion(:near), next.motion(:far))
-  bytes_combine(frame.trapdoors, now.opaque_cups())
+  bytes_combine(chassis.trapdoors, now.opaque_cups())
   bytes_combine(near, far)
   prove every k in 0..5 {
     byte(covered, k)
-      == flag_if(frame.has_trapdoor(k) and now.is_covered(k) and not now.has_glass(k), 0xff)
+      == flag_if(chassis.has_trapdoor(k) and now.is_covered(k) and not now.has_glass(k), 0xff)
   }
 
   prove every k in 0..5 {
     door_fits(byte(doors, k), byte(covered, k), byte(near | far, k), is_turning)
-      == now.door_is_safe(frame, next, k)
+      == now.door_is_safe(chassis, next, k)
   } by {
     one_spot_of_doors(
       next.door(k),
@@ -215,7 +228,7 @@ proof fn doors_are_judged(now: Rig, frame: Frame, next: Orders, near: u64, far: 
       k == a,
       y,
       k == b,
-      frame.has_trapdoor(k) and now.is_covered(k) and not now.has_glass(k),
+      chassis.has_trapdoor(k) and now.is_covered(k) and not now.has_glass(k),
       is_turning,
     )
   }

@@ -157,7 +157,7 @@ inline fn Row.trade(edit self, flags: u8, place: Place, towed: Balls) -> Balls {
   Balls { counts: towed.counts ^ u8(difference) }
 }
 
-inline fn Frame.turned(self, pockets: u64, next: Orders) -> u64 {
+inline fn Chassis.turned(self, pockets: u64, next: Orders) -> u64 {
   proved require every k in 0..8 { k < @pocket_count or byte(pockets, k) == 0 }
   claim every k in 0..8 {
     byte(result, k)

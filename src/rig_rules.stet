@@ -70,18 +70,18 @@ spec fn in_bytes(bytes: u64, color: Color) -> Int {
   range_list(0, 8).sum(k => balls_at(bytes, k).count(color))
 }
 
-pub spec fn Frame.has_trapdoor(self, spot: Spot) -> Bool { byte(@trapdoors, spot) == 0xff }
+pub spec fn Chassis.has_trapdoor(self, spot: Spot) -> Bool { byte(@trapdoors, spot) == 0xff }
 
 // The arms, the cups and the balls are at spots and in pockets that this machine has, and only a
 // spot with a trapdoor opens.
-pub spec fn Rig.fits(self, frame: Frame) -> Bool {
-  @column(:near) < frame.spot_count
-    and @column(:far) < frame.spot_count
-    and (every spot in 0..8 { spot < frame.spot_count or not @is_covered(spot) })
+pub spec fn Rig.fits(self, chassis: Chassis) -> Bool {
+  @column(:near) < chassis.spot_count
+    and @column(:far) < chassis.spot_count
+    and (every spot in 0..8 { spot < chassis.spot_count or not @is_covered(spot) })
     and (every pocket in 0..8 {
-      pocket < frame.pocket_count or @in_pocket(pocket).size() == 0
+      pocket < chassis.pocket_count or @in_pocket(pocket).size() == 0
     })
-    and (every spot in 0..5 { @orders.door(spot) == :shut or frame.has_trapdoor(spot) })
+    and (every spot in 0..5 { @orders.door(spot) == :shut or chassis.has_trapdoor(spot) })
 }
 
 // The rules list the motions, so that a slip in Motion's table can't change both the checks and
@@ -102,10 +102,10 @@ pub spec fn keeps_to_lane(next: Motion) -> Bool {
 }
 
 // Whether the machine can carry out these orders, and break no rule.
-pub spec fn Rig.is_safe(self, frame: Frame, next: Orders) -> Bool {
+pub spec fn Rig.is_safe(self, chassis: Chassis, next: Orders) -> Bool {
   follows_on(@orders, next)
-    and @arms_are_safe(frame, next)
-    and @doors_are_safe(frame, next)
+    and @arms_are_safe(chassis, next)
+    and @doors_are_safe(chassis, next)
     and @balls_are_safe(next)
 }
 
@@ -132,27 +132,27 @@ pub spec fn Rig.next_glass(self, next: Orders) -> Glass {
   @glass
 }
 
-spec fn Rig.arms_are_safe(self, frame: Frame, next: Orders) -> Bool {
-  @arm_is_safe(frame, next, :near)
-    and @arm_is_safe(frame, next, :far)
+spec fn Rig.arms_are_safe(self, chassis: Chassis, next: Orders) -> Bool {
+  @arm_is_safe(chassis, next, :near)
+    and @arm_is_safe(chassis, next, :far)
     and (@next_column(next, :near) != @next_column(next, :far)
       or keeps_to_lane(next.motion(:near))
       or keeps_to_lane(next.motion(:far)))
 }
 
-spec fn Rig.arm_is_safe(self, frame: Frame, next: Orders, side: Side) -> Bool {
+spec fn Rig.arm_is_safe(self, chassis: Chassis, next: Orders, side: Side) -> Bool {
   (coming, column) = (next.motion(side), @next_column(next, side))
-  0 <= column < frame.spot_count
+  0 <= column < chassis.spot_count
     and (keeps_to_lane(coming) or @is_covered(column) == (coming != :push))
 }
 
-spec fn Rig.doors_are_safe(self, frame: Frame, next: Orders) -> Bool {
-  every spot in 0..5 { @door_is_safe(frame, next, spot) }
+spec fn Rig.doors_are_safe(self, chassis: Chassis, next: Orders) -> Bool {
+  every spot in 0..5 { @door_is_safe(chassis, next, spot) }
 }
 
-spec fn Rig.door_is_safe(self, frame: Frame, next: Orders, spot: Spot) -> Bool {
+spec fn Rig.door_is_safe(self, chassis: Chassis, next: Orders, spot: Spot) -> Bool {
   next.door(spot) == :shut
-    or (frame.has_trapdoor(spot)
+    or (chassis.has_trapdoor(spot)
       and next.turn() is none
       and @is_covered(spot)
       and not @has_glass(spot)
@@ -188,7 +188,7 @@ pub spec fn rising_through(door: Door, pocket: Balls, color: Color) -> Int {
 }
 
 // Returns where the pocket that's now at `pocket` was before this turn.
-pub spec fn Frame.pocket_before(self, pocket: Pocket, turn: Direction?) -> Pocket {
+pub spec fn Chassis.pocket_before(self, pocket: Pocket, turn: Direction?) -> Pocket {
   match turn {
     some(:right) => if pocket == 0 { @pocket_count - 1 } else { pocket - 1 }
     some(:left) => if pocket + 1 >= @pocket_count { 0 } else { pocket + 1 }

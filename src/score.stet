@@ -10,7 +10,7 @@ import ./motion { Motion, Side }
 import ./packed { Balls }
 import ./piece { Piece }
 import ./rehearsal
-import ./rig { Frame, Rig }
+import ./rig { Chassis, Rig }
 import ./scene { Scene }
 import ./schedule
 import ./show { Entrance, Show }
@@ -72,7 +72,7 @@ pub simd fn Score.page_text(self, performance: Show, page: Page) -> List<u8> {
     shown == rig_at(setup, orders, page.number * page_size + Score.put_row.calls.size)
   }
 
-  frame = Frame.new(performance.trick.setup)
+  chassis = Chassis.new(performance.trick.setup)
   first_tick = page.number * page_size
   end_tick = min(first_tick + page_size, performance.tape.size() + 1)
   thousands = if first_tick >= 1000 { "{first_tick / 1000}" } else { "" }
@@ -103,7 +103,7 @@ pub simd fn Score.page_text(self, performance: Show, page: Page) -> List<u8> {
       invariant now == rig_at(setup, orders, max(tick - 1, first_tick))
 
       prove tick == first_tick or is_right(performance.trick, orders, tick)
-      if tick > first_tick { now = now.after(frame, performance.tape.at(tick - 1)) }
+      if tick > first_tick { now = now.after(chassis, performance.tape.at(tick - 1)) }
       prove now == rig_at(setup, orders, tick)
       edit out = text[size..size + max_row_bytes]
       at = prefix.put(edit out, 0)

@@ -49,8 +49,8 @@ spec fn is_still(now: Rig) -> Bool { now.orders == Orders {} }
 
 // The cups, the balls and the arms are in the same places. Nothing's in tow in a still tick.
 fn is_arranged_like(now: Rig, other: Rig) -> Bool {
-  (now.has_cup, now.glass, now.cups, now.pockets, now.near_place, now.far_place)
-    == (other.has_cup, other.glass, other.cups, other.pockets, other.near_place, other.far_place)
+  (now.has_cup, now.glass, now.cups, now.pockets, now.near_offset, now.far_offset)
+    == (other.has_cup, other.glass, other.cups, other.pockets, other.near_offset, other.far_offset)
 }
 
 spec fn acts(now: Rig, side: Side) -> Bool { now.motion(side) is :raise | :push | :tap }
@@ -79,8 +79,8 @@ pub inline fn shows(now: Rig, next: Gesture, opening: Rig) -> Bool {
     return now.orders == (Orders {}) and is_arranged_like(now, opening)
   }
 
-  near = Deed.of_arm(now, now.orders.arms & 15, now.near_place, now.near_origin)
-  far = Deed.of_arm(now, now.orders.arms >> 4, now.far_place, now.far_origin)
+  near = Deed.of_arm(now, now.orders.arms & 15, now.near_offset, now.near_origin)
+  far = Deed.of_arm(now, now.orders.arms >> 4, now.far_offset, now.far_origin)
   first = Deed.of_script(next.kind, next.first, next.second)
   second = Deed.of_script(next.kind, next.second, next.first).only_if(next.kind.arms == 2)
   ((near == first) & (far == second)) | ((far == first) & (near == second))
@@ -99,9 +99,9 @@ inline fn Deed.new(code: u8, spot: u8, balls: u8, to: u8) -> Deed {
   Deed { bytes: u32(code) | (u32(spot) << 8) | (u32(detail) << 16) }
 }
 
-inline fn Deed.of_arm(now: Rig, code: u8, place: rig.Place, origin: rig.Place) -> Deed {
-  taken_at = if code == push_code { origin } else { place }
-  Deed(code, u8(taken_at / 8), u8.wrap(now.cups >> place), u8(place / 8))
+inline fn Deed.of_arm(now: Rig, code: u8, offset: rig.BitOffset, origin: rig.BitOffset) -> Deed {
+  taken_at = if code == push_code { origin } else { offset }
+  Deed(code, u8(taken_at / 8), u8.wrap(now.cups >> offset), u8(offset / 8))
     .only_if((code == raise_code) | (code == push_code) | (code == tap_code))
 }
 

@@ -70,7 +70,7 @@ pub fn Chassis.new(setup: Setup) -> Chassis {
 }
 
 // The machine in one tick. Each byte of `cups` and `pockets` is a Balls, and `has_cup` is a mask.
-// An arm's place is the first bit of its spot's byte, and its origin is where it last pulled a cup.
+// An arm's offset is that of its spot, and its origin is where it last pulled a cup.
 pub type Rig {
   pub readonly cups: u64,
   pub readonly pockets: u64,
@@ -78,10 +78,10 @@ pub type Rig {
   pub readonly glass: Glass,
   pub readonly near_tows: Balls = Balls {},
   pub readonly far_tows: Balls = Balls {},
-  pub readonly near_place: Place = 0,
-  pub readonly far_place: Place,
-  pub readonly near_origin: Place = 0,
-  pub readonly far_origin: Place = 0,
+  pub readonly near_offset: BitOffset = 0,
+  pub readonly far_offset: BitOffset,
+  pub readonly near_origin: BitOffset = 0,
+  pub readonly far_origin: BitOffset = 0,
   pub readonly orders: Orders = Orders {},
 }
   // A trapdoor is open only while a cup hides it, and the turntable is still.
@@ -101,9 +101,13 @@ pub type Rig {
   claim every place in 0..8 { @in_pocket(place).size() <= 1 and @under(place).size() <= 3 }
   claim every side: Side { @towed(side).size() <= 3 }
   // The words are in the form that the code expects.
-  claim is_mask(@has_cup) and @near_place % 8 == 0 and @far_place % 8 == 0 and @orders.has_motions()
+  claim is_mask(@has_cup)
+    and @near_offset % 8 == 0
+    and @far_offset % 8 == 0
+    and @orders.has_motions()
 
-pub type Place = Int where 0 <= it < 64
+// Where a spot's byte begins, in a word that has a byte for each spot.
+pub type BitOffset = Int where 0 <= it < 64
 
 // Where the glass cup is: its spot, or one of the numbers that are past the last. It's copied in
 // every tick, which took 5% more instructions in all when it was a variant.
@@ -169,7 +173,7 @@ pub fn Rig.new(setup: Setup) -> Rig {
   }
 
   glass: Glass = setup.glass else no_glass
-  Rig { cups, pockets, has_cup, glass, far_place: 8 * (setup.stations.size - 1) }
+  Rig { cups, pockets, has_cup, glass, far_offset: 8 * (setup.stations.size - 1) }
 }
 
 // Whether these orders would break no rule.
@@ -180,8 +184,8 @@ pub inline fn Rig.allows(self, chassis: Chassis, next: Orders) -> Bool {
   claim if @fits(chassis) { result == @is_safe(chassis, next) }
 
   arms = moves_for(next)
-  near = arm_word(arms.near_flags, moved(@near_place, arms.near_travel))
-  far = arm_word(arms.far_flags, moved(@far_place, arms.far_travel))
+  near = arm_word(arms.near_flags, moved(@near_offset, arms.near_travel))
+  far = arm_word(arms.far_flags, moved(@far_offset, arms.far_travel))
   doors = door_flags(next)
   hazards = jerks(@orders, next)
     | arm_hazards(near, far, chassis.spots, @has_cup)
@@ -258,9 +262,9 @@ pub inline fn Rig.after(self, chassis: Chassis, next: Orders) -> Rig {
   }
 
   arms = moves_for(next)
-  near_place = moved(@near_place, arms.near_travel)
-  far_place = moved(@far_place, arms.far_travel)
-  prove near_place == 8 * @next_column(next, :near) and far_place == 8 * @next_column(next, :far)
+  near_offset = moved(@near_offset, arms.near_travel)
+  far_offset = moved(@far_offset, arms.far_travel)
+  prove near_offset == 8 * @next_column(next, :near) and far_offset == 8 * @next_column(next, :far)
   (cups, pockets) = @transferred(next)
   prove every k in 0..8 { k < chassis.pocket_count or byte(pockets, k) == 0 } by {
     prove k < chassis.pocket_count or k >= 5 or next.door(k) == :shut
@@ -273,7 +277,7 @@ pub inline fn Rig.after(self, chassis: Chassis, next: Orders) -> Rig {
     cases side
   }
 
-  above = @traded(cups, next, near_place, far_place)
+  above = @traded(cups, next, near_offset, far_offset)
   prove every k in 0..8 {
     byte(above.has_cup, k)
       == if @will(next, :pull, k) {
@@ -298,13 +302,13 @@ pub inline fn Rig.after(self, chassis: Chassis, next: Orders) -> Rig {
     cups: above.cups,
     pockets: turned,
     has_cup: above.has_cup,
-    glass: @glass_after(next, near_place, far_place),
+    glass: @glass_after(next, near_offset, far_offset),
     near_tows: above.near_tows,
     far_tows: above.far_tows,
-    near_place,
-    far_place,
-    near_origin: if arms.near_flags & pulls != 0 { near_place } else { @near_origin },
-    far_origin: if arms.far_flags & pulls != 0 { far_place } else { @far_origin },
+    near_offset,
+    far_offset,
+    near_origin: if arms.near_flags & pulls != 0 { near_offset } else { @near_origin },
+    far_origin: if arms.far_flags & pulls != 0 { far_offset } else { @far_origin },
     orders: next,
   }
 }
@@ -373,7 +377,7 @@ inline fn Rig.lifted(self) -> u64 {
   }
 
   arms = moves_for(@orders)
-  (near, far) = (arm_word(arms.near_flags, @near_place), arm_word(arms.far_flags, @far_place))
+  (near, far) = (arm_word(arms.near_flags, @near_offset), arm_word(arms.far_flags, @far_offset))
   proof bytes_combine(near, far)
   prove every k in 0..8 {
     (byte(near | far, k) & holds_aloft != 0) == (@does(:raise, k) or @does(:show, k))
@@ -399,7 +403,7 @@ inline fn Rig.opaque_cups(self) -> u64 {
 }
 
 // An arm that runs off the left of its rail comes round to the last byte, which is no spot's.
-inline fn moved(place: Place, travel: i8) -> Place { (place + travel) & 63 }
+inline fn moved(offset: BitOffset, travel: i8) -> BitOffset { (offset + travel) & 63 }
 
 // Returns the whole of each byte that has this flag.
 inline fn byte_masks(bytes: u64, flag: u8) -> u64 {

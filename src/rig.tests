@@ -26,8 +26,8 @@ fn expect_same(now: Rig, expected: Stage) {
 
   expect now.near_tows.colors() == expected.colors_at(:towed(:near))
   expect now.far_tows.colors() == expected.colors_at(:towed(:far))
-  expect now.near_place == 8 * expected.arms.near.column
-  expect now.far_place == 8 * expected.arms.far.column
+  expect now.near_offset == 8 * expected.arms.near.column
+  expect now.far_offset == 8 * expected.arms.far.column
 }
 
 // Most of what's drawn follows on from the last tick, or nearly every beat would be a jerk.

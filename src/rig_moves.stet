@@ -69,18 +69,24 @@ inline fn pass_balls(doors: u64, cups: u64, pockets: u64) -> (u64, u64) {
 data Above { cups: u64, has_cup: u64, near_tows: Balls, far_tows: Balls }
 
 // Returns what's above the table once the arms have pulled and pushed their cups.
-inline fn Rig.traded(self, cups: u64, next: Orders, near_place: Place, far_place: Place) -> Above {
+inline fn Rig.traded(
+  self,
+  cups: u64,
+  next: Orders,
+  near_offset: BitOffset,
+  far_offset: BitOffset,
+) -> Above {
   spec near_trades = next.motion(:near) is :pull | :push
   spec far_trades = next.motion(:far) is :pull | :push
-  proved require next.has_motions(), near_place % 8 == 0, far_place % 8 == 0
-  proved require not (near_trades and far_trades and near_place == far_place)
-  claim result.near_tows == if near_trades { balls_at(cups, near_place / 8) } else { @near_tows }
-  claim result.far_tows == if far_trades { balls_at(cups, far_place / 8) } else { @far_tows }
+  proved require next.has_motions(), near_offset % 8 == 0, far_offset % 8 == 0
+  proved require not (near_trades and far_trades and near_offset == far_offset)
+  claim result.near_tows == if near_trades { balls_at(cups, near_offset / 8) } else { @near_tows }
+  claim result.far_tows == if far_trades { balls_at(cups, far_offset / 8) } else { @far_tows }
   claim every k in 0..8 {
     balls_at(result.cups, k)
-      == if near_trades and near_place == 8 * k {
+      == if near_trades and near_offset == 8 * k {
         @near_tows
-      } else if far_trades and far_place == 8 * k {
+      } else if far_trades and far_offset == 8 * k {
         @far_tows
       } else {
         balls_at(cups, k)
@@ -88,7 +94,7 @@ inline fn Rig.traded(self, cups: u64, next: Orders, near_place: Place, far_place
   }
 
   claim every k in 0..8 {
-    is_traded = (near_trades and near_place == 8 * k) or (far_trades and far_place == 8 * k)
+    is_traded = (near_trades and near_offset == 8 * k) or (far_trades and far_offset == 8 * k)
     byte(result.has_cup, k) == if is_traded { ~byte(@has_cup, k) } else { byte(@has_cup, k) }
   }
 
@@ -101,26 +107,31 @@ inline fn Rig.traded(self, cups: u64, next: Orders, near_place: Place, far_place
   var row = Row { cups, has_cup: @has_cup }, near_tows = @near_tows, far_tows = @far_tows
   proof motion_trades(next.motion(:near), next.motion(:far))
   if (arms.near_flags | arms.far_flags) & (pulls | pushes) != 0 {
-    near_tows = row.trade(arms.near_flags, near_place, @near_tows)
-    far_tows = row.trade(arms.far_flags, far_place, @far_tows)
+    near_tows = row.trade(arms.near_flags, near_offset, @near_tows)
+    far_tows = row.trade(arms.far_flags, far_offset, @far_tows)
   }
 
   Above { cups: row.cups, has_cup: row.has_cup, near_tows, far_tows }
 }
 
 // Returns where the glass cup is once the arms have pulled and pushed their cups.
-inline fn Rig.glass_after(self, next: Orders, near_place: Place, far_place: Place) -> Glass {
-  proved require next.has_motions(), near_place < 40, far_place < 40
-  proved require near_place == 8 * @next_column(next, :near),
-    far_place == 8 * @next_column(next, :far)
+inline fn Rig.glass_after(
+  self,
+  next: Orders,
+  near_offset: BitOffset,
+  far_offset: BitOffset,
+) -> Glass {
+  proved require next.has_motions(), near_offset < 40, far_offset < 40
+  proved require near_offset == 8 * @next_column(next, :near),
+    far_offset == 8 * @next_column(next, :far)
   claim result == @next_glass(next)
 
   if @glass == no_glass { return no_glass }
   arms = moves_for(next)
-  if arms.near_flags & pulls != 0 and @glass == near_place / 8 { return near_lane }
-  if arms.far_flags & pulls != 0 and @glass == far_place / 8 { return far_lane }
-  if arms.near_flags & pushes != 0 and @glass == near_lane { return near_place / 8 }
-  if arms.far_flags & pushes != 0 and @glass == far_lane { return far_place / 8 }
+  if arms.near_flags & pulls != 0 and @glass == near_offset / 8 { return near_lane }
+  if arms.far_flags & pulls != 0 and @glass == far_offset / 8 { return far_lane }
+  if arms.near_flags & pushes != 0 and @glass == near_lane { return near_offset / 8 }
+  if arms.far_flags & pushes != 0 and @glass == far_lane { return far_offset / 8 }
   @glass
 }
 
@@ -129,10 +140,10 @@ data Row { cups: u64, has_cup: u64 }
 
 // If an arm pulls or pushes, it trades what it tows for what's on its spot. Returns what it tows
 // then.
-inline fn Row.trade(edit self, flags: u8, place: Place, towed: Balls) -> Balls {
+inline fn Row.trade(edit self, flags: u8, offset: BitOffset, towed: Balls) -> Balls {
   spec trades = flags & (pulls | pushes) != 0
-  spec spot = place / 8
-  proved require place % 8 == 0
+  spec spot = offset / 8
+  proved require offset % 8 == 0
   claim result == if trades { balls_at(old @cups, spot) } else { towed } by bits
   claim every k in 0..8 {
     balls_at(@cups, k) == if trades and k == spot { towed } else { balls_at(old @cups, k) }
@@ -151,9 +162,9 @@ inline fn Row.trade(edit self, flags: u8, place: Place, towed: Balls) -> Balls {
   }
 
   mask = u64(0xff * Int(flags & (pulls | pushes) != 0))
-  difference = ((@cups >> place) ^ u64(towed.counts)) & mask
-  @cups ^= difference <<% place
-  @has_cup ^= mask <<% place
+  difference = ((@cups >> offset) ^ u64(towed.counts)) & mask
+  @cups ^= difference <<% offset
+  @has_cup ^= mask <<% offset
   Balls { counts: towed.counts ^ u8(difference) }
 }
 

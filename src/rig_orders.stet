@@ -20,14 +20,14 @@ inline fn moves_for(next: Orders) -> ArmMoves {
 }
 
 // Puts an arm's flags at the spot that it's level with.
-inline fn arm_word(flags: u8, place: Place) -> u64 {
-  claim if place % 8 == 0 {
+inline fn arm_word(flags: u8, offset: BitOffset) -> u64 {
+  claim if offset % 8 == 0 {
     every k in 0..8 {
-      byte(result, k) == if place == 8 * k { flags } else { 0 }
+      byte(result, k) == if offset == 8 * k { flags } else { 0 }
     }
   } by bits
 
-  u64(flags).rotate_left(place)
+  u64(flags).rotate_left(offset)
 }
 
 // What a byte of orders tells the arms to do. No grips match those of an unused code.

@@ -26,7 +26,7 @@ pub spec fn Rig.in_pocket(self, pocket: Pocket) -> Balls { balls_at(@pockets, po
 pub spec fn Rig.motion(self, side: Side) -> Motion { @orders.motion(side) }
 
 pub spec fn Rig.column(self, side: Side) -> Int {
-  if side == :near { @near_place / 8 } else { @far_place / 8 }
+  if side == :near { @near_offset / 8 } else { @far_offset / 8 }
 }
 
 pub spec fn Rig.pulled_from(self, side: Side) -> Int {

@@ -134,8 +134,8 @@ inline fn tick_of(performance: Show, cue: Size, last_tick: Int) -> Int {
 
 // Writes all of a row after its tick, and returns where it ends.
 inline fn Score.put_row(self, edit out: [u8], start: Int, now: Rig) -> Int {
-  _ = arm_texts[now.orders.arms & 15][now.near_place / 8].put(edit out, start)
-  _ = arm_texts[now.orders.arms >> 4][now.far_place / 8].put(edit out, start + arm_width)
+  _ = arm_texts[now.orders.arms & 15][now.near_offset / 8].put(edit out, start)
+  _ = arm_texts[now.orders.arms >> 4][now.far_offset / 8].put(edit out, start + arm_width)
   middle = start + 1 + 2 * arm_width
   out[middle..middle + scene.max_width].copy_from(@scene.text(now))
 

@@ -1,6 +1,6 @@
 // The simulated machine in a few words, with a byte for each spot, so that a tick is tried on all
-// of them at once. It's held to the same rules as a Stage, and like that, it knows nothing of the
-// search or the scheduler.
+// of them at once. Every show is rehearsed on it, and the score is written from it. It knows
+// nothing of the search or the scheduler, so that it can judge them.
 part rig_rules, rig_orders, rig_checks, rig_moves
 
 import ./machine { Color, Direction, Pocket, PocketCount, Setup, Spot, SpotCount }

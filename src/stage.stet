@@ -1,5 +1,6 @@
-// The simulated machine. It moves real balls, one tick at a time, and refuses any orders that would
-// break a rule. It knows nothing of the search or the scheduler, so that it can judge them.
+// The plainer of the two simulated machines. It moves each ball by itself, one tick at a time, and
+// is held to the same rules as a Rig. The pictures are drawn from it, and when a Rig refuses a
+// tick, it says which rule was broken.
 import ./machine { Color, Direction, Pocket, PocketCount, Setup, Spot, SpotCount }
 import ./motion { Beat, Door, Motion, Side }
 

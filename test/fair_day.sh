@@ -14,7 +14,8 @@ check_day() {
 
 check_day "2856719823 115973715"
 
-# This checksum is from before a crossing cup could keep its balls.
+# On this day every cup that goes to the solid spot is lifted there, so none is only crossing. A
+# change to what a crossing cup keeps may alter the other two checksums, but not this one.
 check_day "1552583513 119097209" -v no_crossing=1
 
 # With resets, the row after each one's caption has to be that of tick 0, but for its number.
